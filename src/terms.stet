@@ -1,0 +1,74 @@
+// What expressions look like, apart from who made them and when. Each distinct term is stored once,
+// so two expressions read the same exactly when they have the same TermId.
+
+pub type TermId = index of Terms.measures
+
+// A term that doubles each round passes any count within a few dozen rounds. Above this many
+// symbols, a term's size is this number plus its depth, so that deeper still means larger.
+pub const max_counted_size = 1_000_000_000_000_000_000
+
+const max_shown_bytes = 72
+
+data Node { symbol: Int, arguments: List<TermId> }
+data Measure { size: Int, depth: Int }
+
+pub type Terms {
+  symbols: Set<Text> = Set(),
+  nodes: Set<Node> = Set(),  // A node's position is its TermId.
+  measures: List<Measure> = [],
+}
+
+pub fn Terms.new() -> Terms { Terms {} }
+
+pub fn Terms.intern(edit self, symbol: Str, take arguments: List<TermId>) -> TermId {
+  @symbols.add(symbol)
+  node = Node { symbol: @symbols.position(symbol) else panic("it was just added"), arguments }
+  if @nodes.position(node) is some(known) { return TermId.at(@measures, known) }
+
+  @measures.push(measure(node.arguments.map(argument => @measures[argument])))
+  @nodes.put(node)
+  TermId.at(@measures, @measures.size - 1)
+}
+
+fn measure(arguments: [Measure]) -> Measure {
+  var symbols: i128 = 1, depth = 1
+  for argument in arguments {
+    symbols += argument.size
+    depth = max(depth, argument.depth + 1)
+  }
+
+  Measure {
+    size: if symbols <= max_counted_size { Int(symbols) } else { max_counted_size + depth },
+    depth,
+  }
+}
+
+// How many symbols the term has when it's written out in full.
+pub fn Terms.size(self, term: TermId) -> Int { @measures[term].size }
+
+// A number that two terms share exactly when they have the same outermost symbol.
+pub fn Terms.head(self, term: TermId) -> Int { @nodes.key_at(Int(term)).symbol }
+
+pub fn Terms.symbol(self, term: TermId) -> Str { @symbols.key_at(@head(term)) }
+
+// Writes the term as SMT-LIB does, and cuts it short if it wouldn't fit on a line.
+pub fn Terms.show(self, term: TermId) -> Text {
+  var text = ""
+  @write(term, edit text)
+  if text.size <= max_shown_bytes { text } else { "{text.first_bytes(max_shown_bytes)}…" }
+}
+
+// Each level adds a parenthesis, so the limit on the text also limits the recursion.
+fn Terms.write(self, term: TermId, edit text: Text) {
+  arguments = @nodes.key_at(Int(term)).arguments
+  if arguments.is_empty() { return text.add(@symbol(term)) }
+
+  text.add("({@symbol(term)}")
+  for argument in arguments {
+    if text.size > max_shown_bytes { return }
+    text.add(" ")
+    @write(argument, edit text)
+  }
+
+  text.add(")")
+}

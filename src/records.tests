@@ -1,0 +1,61 @@
+expect parse("[mk-app] #7 f #5 datatype#6") == :expression("#7", "f", ["#5", "datatype#6"])
+expect parse("[mk-app] #7 x#0") == :expression("#7", "x#0", [])
+expect parse("[mk-app] #7 |two words| #5") == :expression("#7", "|two words|", ["#5"])
+expect parse("[mk-quant] #9 a rule 2 #7 #8") == :expression("#9", "a rule", ["#7", "#8"])
+expect parse("[mk-var] #3 1") == :expression("#3", "?1", [])
+expect parse("[attach-meaning] #4 arith (- 1)") == :meaning("#4", "(- 1)")
+expect parse("[instance] 0x5d #12 ; 3") == :begin_use("0x5d")
+expect parse("[attach-enode] #7 3") == :produced("#7")
+expect parse("[end-of-instance]\r") == :end_use
+expect parse("[push] 0") == :open_branch(0)
+expect parse("[pop] 2 5") == :retreat(2, 5)
+expect parse("[assign] #7 decision axiom") == :guess("#7", false)
+expect parse("[assign] (not #7) decision axiom") == :guess("#7", true)
+expect parse("[assign] #7 justification -1: 4") == :irrelevant
+expect parse("[conflict] (not #7) #8") == :conflict
+expect parse("[eq-expl] #7 root") == :irrelevant
+expect parse("hello") == :unknown
+
+test "a match lists its bindings and its triggers" {
+  expect parse("[new-match] 0x5d #9 #7 #1 #2 ; #3 (#4 #5)") == :matched(Match {
+    fingerprint: "0x5d",
+    source: :quantifier("#9"),
+    bindings: ["#1", "#2"],
+    triggers: ["#3", "#4", "#5"],
+  })
+
+  expect parse("[inst-discovered] theory-solving 0 arith# ; #3") == :matched(Match {
+    fingerprint: "0",
+    source: :theory("arith"),
+    bindings: [],
+    triggers: ["#3"],
+  })
+
+  expect parse("[inst-discovered] MBQI 0 #9 #1") == :matched(Match {
+    fingerprint: "0",
+    source: :quantifier("#9"),
+    bindings: ["#1"],
+    triggers: ["#1"],
+  })
+}
+
+test "a known record with the wrong fields is malformed" {
+  line = each(
+    "[mk-app] #7",
+    "[mk-app] seven f",
+    "[mk-quant] #9 rule #7 #8",
+    "[mk-quant] #9 1 #7 #8",
+    "[mk-var] #3 x",
+    "[attach-meaning] #4 arith",
+    "[new-match] 0x5d #9 #7 #1",
+    "[new-match] 0x5d #9 #7 #1 ; x",
+    "[inst-discovered] magic 0 #9",
+    "[instance]",
+    "[attach-enode] #",
+    "[push] -1",
+    "[pop] 1",
+    "[pop] 1 99999999999999999999",
+    "[assign] (not #7 decision axiom",
+  )
+  expect parse(line) fails Malformed { .. }
+}

@@ -1,0 +1,139 @@
+// Replays a log, one line at a time, to rebuild the prover's branches and its uses of rules.
+import ./branches { Branches, Literal }
+import ./expressions { ExpressionId, Expressions, Origin, UseId }
+import ./records { Record }
+import ./terms { TermId, Terms }
+
+// A position in `Search.rules`.
+pub type RuleId = Size
+
+pub data Trigger { term: TermId, producer: UseId? }
+
+pub data Use { rule: RuleId, line: Int, triggers: List<Trigger> }
+
+// Identifiers are looked up when the match is logged, since they can be reused before it's used.
+data Match { rule: RuleId, is_theory: Bool, triggers: List<ExpressionId> }
+
+pub type Problem =
+  | malformed(tag: Text)
+  | undeclared(id: Text)
+  | unmatched(fingerprint: Text)
+  | wrong_level(logged: Int, open: Int)
+  | too_far(count: Int, open: Int)
+
+pub data Damage { line: Int, problem: Problem }
+
+pub type Search {
+  pub readonly terms: Terms = Terms.new(),
+  pub readonly branches: Branches = Branches.new(),
+  pub readonly rules: Set<Text> = Set(),
+  pub readonly uses: List<Use> = [],
+  pub readonly line_count: Int = 0,
+  pub readonly unknown_lines: Int = 0,
+  pub readonly first_unknown_line: Int? = none,
+  expressions: Expressions = Expressions.new(),
+  matches: Map<Text, Match> = Map(),
+  open_uses: List<Origin> = [],  // A theory's step can happen in the middle of another use.
+}
+  // Every use has its one charge.
+  claim @uses.size == @branches.charges.size
+
+pub fn Search.new() -> Search { Search {} }
+
+pub fn Search.read_line(edit self, line: Str) {
+  @line_count += 1
+  record = records.parse(line) catch e {
+    fail Damage { line: @line_count, problem: :malformed(e.tag) }
+  }
+
+  @apply(record) catch problem { fail Damage { line: @line_count, problem } }
+}
+
+fn Search.apply(edit self, record: Record) {
+  match record {
+    :expression(id, symbol, arguments) => {
+      term = @terms.intern(symbol, arguments.map(argument => @term_of(argument)))
+      @expressions.declare(id, term)
+    }
+    :meaning(id, value) => @expressions.set_term(@find(id), @terms.intern(value, []))
+    :matched(found) => @add_match(found)
+    :begin_use(fingerprint) => @begin_use(fingerprint)
+    :produced(id) => {
+      origin = @open_uses.last() else :given(@branches.current())
+      @expressions.introduce(@find(id), origin, @branches)
+    }
+    :end_use => _ = @open_uses.pop()
+    :open_branch(level) => @open_branch(level)
+    :guess(id, is_negated) => @branches.note_guess(Literal { atom: @term_of(id), is_negated })
+    :conflict => @branches.note_conflict()
+    :retreat(count, level) => @retreat(count, level)
+    :irrelevant => {}
+    :unknown => {
+      @unknown_lines += 1
+      if @first_unknown_line is none { @first_unknown_line = @line_count }
+    }
+  }
+}
+
+fn Search.find(self, id: Str) -> ExpressionId {
+  @expressions.find(id) else fail Problem.undeclared(id)
+}
+
+fn Search.term_of(self, id: Str) -> TermId { @expressions.all[@find(id)].term }
+
+// A rule is known by its name, since a nested quantifier is declared anew for each outer use.
+fn Search.add_match(edit self, found: records.Match) {
+  name: Text = match found.source {
+    :quantifier(id) => @terms.symbol(@term_of(id))
+    :theory(theory) => "theory:{theory}"
+  }
+
+  @rules.add(name)
+  @matches[found.fingerprint] = Match {
+    rule: @rules.position(name) else panic("it was just added"),
+    is_theory: found.source is :theory(_),
+    triggers: found.triggers.map(id => @find(id)),
+  }
+}
+
+fn Search.begin_use(edit self, fingerprint: Str) {
+  claim if succeeds {
+    @branches.charges == old @branches.charges + [old @branches.current()]
+  }
+
+  found = @matches.get(fingerprint) else fail Problem.unmatched(fingerprint)
+  triggers = found.triggers.map(id => Trigger {
+    term: @expressions.all[id].term,
+    producer: @expressions.producer(id, @branches),
+  })
+
+  use = @uses.size
+  @open_uses.push(if found.is_theory { :theory(use) } else { :rule(use) })
+  @uses.push(Use { rule: found.rule, line: @line_count, triggers })
+  @branches.charge_use()
+}
+
+// A helper solver writes to the same log and counts its own scopes from 0. Its search hangs below
+// the branch that called it.
+fn Search.open_branch(edit self, level: Size) {
+  if level != @branches.level() and level != 0 {
+    fail Problem.wrong_level(level, @branches.level())
+  }
+
+  @open_uses.clear()  // A use that was interrupted has no line to end it.
+  @branches.open(level + 1, @line_count)
+}
+
+fn Search.retreat(edit self, count: Size, level: Size) {
+  if level != @branches.level() { fail Problem.wrong_level(level, @branches.level()) }
+  if count > level { fail Problem.too_far(count, level) }
+
+  @open_uses.clear()
+  @branches.retreat(count, @line_count)
+}
+
+pub fn Search.rule_name(self, rule: RuleId) -> Str { @rules.key_at(rule) }
+
+pub fn Search.is_discarded(self, use: UseId) -> Bool {
+  @branches.is_discarded(@branches.charges[use])
+}

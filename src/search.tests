@@ -1,0 +1,92 @@
+import ./logs { Log, replay }
+
+fn Search.producers(self) -> List<List<UseId?>> {
+  @uses.map(use => use.triggers.map(trigger => trigger.producer))
+}
+
+test "a use is fed by the uses that produced its triggers" {
+  var log = Log.new()
+  log.use("A", ["f a"], ["g a"])
+  log.guess("p")
+  log.use("B", ["f a"], ["h a"])
+  log.use("A", ["g a", "h a", "f a"], [])
+
+  found = replay(log.text)
+  expect found.producers() == [[none], [none], [0, 1, none]]
+  expect found.uses.map(use => use.rule) == [0, 1, 0] and found.rule_name(1) == "B"
+  expect found.branches.charges == [0, 1, 1]
+}
+
+test "an identifier that's reused after a retreat is a new expression" (reads_the_same: Bool) {
+  var log = Log.new()
+  log.use("A", ["a"], [])
+  log.guess("p")
+  log.use("A", ["a"], ["g a"])
+  log.retreat(1)
+  log.use("A", [if reads_the_same { "g a" } else { "h a" }], [])
+
+  found = replay(log.text)
+  expect log.text.count("[mk-app] #4 ") == 2
+  expect found.producers()[2] == [none]
+  expect found.is_discarded(1) and not found.is_discarded(2)
+}
+
+const start = """
+  [mk-app] #1 a
+  [mk-app] #2 f #1
+  [mk-quant] #3 A 1 #2
+  [new-match] 0x1 #3 #2 #1 ; #2
+
+  """
+
+test "a match keeps its expressions when their identifiers are reused" {
+  found = replay(start + "[mk-app] #1 b\n[mk-app] #2 g #1\n[instance] 0x1")
+  expect found.terms.show(found.uses[0].triggers[0].term) == "(f a)"
+}
+
+test "a use is charged to the branch that it's made in, and not the one that matched it" {
+  found = replay(start + "[push] 0\n[instance] 0x1\n[pop] 1 1\n[instance] 0x1")
+  expect found.branches.charges == [1, 0]
+}
+
+test "a theory's step inside a use gets its own products, and the use keeps the rest" {
+  found = replay(
+    start + """
+      [mk-app] #4 Int
+      [attach-meaning] #4 arith 7
+      [mk-app] #5 g #4
+      [instance] 0x1
+      [inst-discovered] theory-solving 0 arith# ; #1
+      [instance] 0 #4
+      [attach-enode] #4 0
+      [end-of-instance]
+      [attach-enode] #5 1
+      [end-of-instance]
+      [attach-enode] #2 0
+      [new-match] 0x2 #3 #2 #4 ; #5 (#4 #2)
+      [instance] 0x2
+      """
+  )
+
+  expect found.producers()[2] == [0, 1, none]
+  expect found.rule_name(found.uses[1].rule) == "theory:arith"
+  expect found.terms.show(found.uses[2].triggers[0].term) == "(g 7)"
+}
+
+test "a use that's never ended produces nothing in another branch" {
+  found = replay(start + "[instance] 0x1\n[push] 0\n[attach-enode] #2 0\n[instance] 0x1")
+  expect found.producers() == [[none], [none]]
+}
+
+test "a helper solver's scopes nest inside the branch that called it" {
+  found = replay("[push] 0\n[push] 1\n[push] 0\n[pop] 1 1\n[push] 2\n[pop] 3 3")
+  expect found.branches.all.map(branch => branch.parent) == [none, 0, 1, 2, 2]
+  expect found.branches.path == [0]
+}
+
+expect replay("[mk-app] #1 f #2") fails Damage { line: 1, problem: :undeclared("#2") }
+expect replay("\n[instance] 0x1") fails Damage { line: 2, problem: :unmatched("0x1") }
+expect replay("[push] 3") fails Damage { line: 1, problem: :wrong_level(3, 0) }
+expect replay("[push] 0\n[pop] 1 2") fails Damage { line: 2, problem: :wrong_level(2, 1) }
+expect replay("[push] 0\n[pop] 2 1") fails Damage { line: 2, problem: :too_far(2, 1) }
+expect replay("[pop] x") fails Damage { line: 1, problem: :malformed("[pop]") }

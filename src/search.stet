@@ -9,10 +9,18 @@ pub type RuleId = Size
 
 pub data Trigger { term: TermId, producer: UseId? }
 
-pub data Use { rule: RuleId, line: Int, triggers: List<Trigger> }
+pub data Use {
+  rule: RuleId,
+  line: Int,
+  triggers: List<Trigger>,
+  is_repeat: Bool,  // The same work had been done before, and all of that had been discarded.
+}
+
+// Two uses do the same work if their formulas and values read the same, whatever their identifiers.
+data Work { rule: RuleId, formula: TermId?, values: List<TermId> }
 
 // Identifiers are looked up when the match is logged, since they can be reused before it's used.
-data Match { rule: RuleId, is_theory: Bool, triggers: List<ExpressionId> }
+data Match { work: Work, triggers: List<ExpressionId> }
 
 pub type Problem =
   | malformed(tag: Text)
@@ -33,7 +41,8 @@ pub type Search {
   pub readonly first_unknown_line: Int? = none,
   expressions: Expressions = Expressions.new(),
   matches: Map<Text, Match> = Map(),
-  open_uses: List<Origin> = [],  // A theory's step can happen in the middle of another use.
+  done: Map<Work, UseId> = Map(),  // Of the uses that did this work, the one that lasts longest.
+  open_uses: List<Origin> = [],    // A theory's step can happen in the middle of another use.
 }
   // Every use has its one charge.
   claim @uses.size == @branches.charges.size
@@ -83,17 +92,26 @@ fn Search.term_of(self, id: Str) -> TermId { @expressions.all[@find(id)].term }
 
 // A rule is known by its name, since a nested quantifier is declared anew for each outer use.
 fn Search.add_match(edit self, found: records.Match) {
-  name: Text = match found.source {
-    :quantifier(id) => @terms.symbol(@term_of(id))
-    :theory(theory) => "theory:{theory}"
+  bindings = found.bindings.map(id => @term_of(id))
+  work = match found.source {
+    :quantifier(id) => {
+      formula = @term_of(id)
+      Work { rule: @rule_named(copy @terms.symbol(formula)), formula, values: bindings }
+    }
+    // A theory often binds nothing, and then only its triggers say what it worked on.
+    :theory(name) => Work {
+      rule: @rule_named("theory:{name}"),
+      formula: none,
+      values: bindings + found.triggers.map(id => @term_of(id)),
+    }
   }
 
+  @matches[found.fingerprint] = Match { work, triggers: found.triggers.map(id => @find(id)) }
+}
+
+fn Search.rule_named(edit self, name: Str) -> RuleId {
   @rules.add(name)
-  @matches[found.fingerprint] = Match {
-    rule: @rules.position(name) else panic("it was just added"),
-    is_theory: found.source is :theory(_),
-    triggers: found.triggers.map(id => @find(id)),
-  }
+  @rules.position(name) else panic("it was just added")
 }
 
 fn Search.begin_use(edit self, fingerprint: Str) {
@@ -108,8 +126,12 @@ fn Search.begin_use(edit self, fingerprint: Str) {
   })
 
   use = @uses.size
-  @open_uses.push(if found.is_theory { :theory(use) } else { :rule(use) })
-  @uses.push(Use { rule: found.rule, line: @line_count, triggers })
+  earlier = @done.get(found.work)
+  is_repeat = earlier is some(first) and @is_discarded(first)
+  if earlier is none or is_repeat { @done[found.work] = use }
+
+  @open_uses.push(if found.work.formula is none { :theory(use) } else { :rule(use) })
+  @uses.push(Use { rule: found.work.rule, line: @line_count, triggers, is_repeat })
   @branches.charge_use()
 }
 

@@ -90,3 +90,76 @@ expect replay("[push] 3") fails Damage { line: 1, problem: :wrong_level(3, 0) }
 expect replay("[push] 0\n[pop] 1 2") fails Damage { line: 2, problem: :wrong_level(2, 1) }
 expect replay("[push] 0\n[pop] 2 1") fails Damage { line: 2, problem: :too_far(2, 1) }
 expect replay("[pop] x") fails Damage { line: 1, problem: :malformed("[pop]") }
+
+fn repeats(text: Str) -> List<Bool> { replay(text).uses.map(use => use.is_repeat) }
+
+test "work is repeated if it reads the same as discarded work, whatever its identifiers" {
+  var log = Log.new()
+  log.guess("p")
+  log.use("A", ["f a"], [])
+  log.retreat(1)
+  log.use("A", ["f b"], [])  // This has the identifiers that the first use had.
+  log.use("B", ["f a"], [])
+  log.use("A", ["f a"], [])
+  log.use("A", ["f a"], [])
+  expect repeats(log.text) == [false, false, false, true, false]
+}
+
+test "another formula with the same name, or a theory's step on another term, is new work" {
+  expect repeats(
+    start + """
+      [push] 0
+      [instance] 0x1
+      [inst-discovered] theory-solving 0 arith# ; #1
+      [instance] 0
+      [pop] 1 1
+      [mk-quant] #3 A 1 #1
+      [new-match] 0x1 #3 #2 #1 ; #2
+      [instance] 0x1
+      [inst-discovered] theory-solving 0 arith# ; #2
+      [instance] 0
+      [inst-discovered] theory-solving 0 arith# ; #1
+      [instance] 0
+      """
+  ) == [false, false, false, false, true]
+}
+
+type Word = a | b | c
+type Step = guess | retreat(u8) | use(trigger: Word, product: Word)
+
+// The model keeps, for each open branch, the uses that were made in it.
+data Made { number: Int, trigger: Word, product: Word }
+
+test "charges, ancestry and repeats agree with a plain model" (steps: List<Step>) {
+  var log = Log.new(), open: List<(Int, List<Made>)> = [(0, [])], branch_count = 1
+  var tried = List<Word>(), charges = List<Int>(), producers = List<List<UseId?>>()
+  var repeated = List<Bool>()
+  for step in steps {
+    match step {
+      :guess => {
+        log.guess("p")
+        open.push((branch_count, []))
+        branch_count += 1
+      }
+      :retreat(wanted) => {
+        count = Int(wanted) % open.size
+        log.retreat(count)
+        open.truncate(open.size - count)
+      }
+      :use(trigger, product) => {
+        log.use("A", [trigger.name], [product.name])
+        live = open.flat_map(((_, made)) => made)
+        producers.push([live.first_where(made => made.product == trigger)?.number])
+        repeated.push(tried.has(trigger) and not live.any(made => made.trigger == trigger))
+        open[open.size - 1].1.push(Made { number: tried.size, trigger, product })
+        charges.push(open[open.size - 1].0)
+        tried.push(trigger)
+      }
+    }
+  }
+
+  found = replay(log.text)
+  expect found.branches.charges == charges
+  expect found.producers() == producers
+  expect found.uses.map(use => use.is_repeat) == repeated
+}

@@ -29,6 +29,16 @@ pub type Problem =
   | wrong_level(logged: Int, open: Int)
   | too_far(count: Int, open: Int)
 
+pub fn Problem.message(self) -> Text {
+  match self {
+    :malformed(tag) => "this {tag} record has the wrong fields"
+    :undeclared(id) => "{id} hasn't been declared"
+    :unmatched(fingerprint) => "no match has the fingerprint {fingerprint}"
+    :wrong_level(logged, open) => "the log is at level {logged} here, but was at level {open}"
+    :too_far(count, open) => "can't retreat by {count} from level {open}"
+  }
+}
+
 pub data Damage { line: Int, problem: Problem }
 
 pub type Search {
@@ -159,3 +169,6 @@ pub fn Search.rule_name(self, rule: RuleId) -> Str { @rules.key_at(rule) }
 pub fn Search.is_discarded(self, use: UseId) -> Bool {
   @branches.is_discarded(@branches.charges[use])
 }
+
+// Z3 declares `true` and `false` before it does anything else, so every real log has expressions.
+pub fn Search.has_expressions(self) -> Bool { not @expressions.all.is_empty() }

@@ -1,0 +1,62 @@
+import server/scenarios { CommandResult, run_command, write_file }
+import ./logs { Log }
+
+fn with_tool(scene: fn()) { scenarios.run(main, autostart: false, scene) }
+
+fn refusal(message: Str) -> CommandResult {
+  CommandResult { exit_code: 2, stderr: "lost: {message}\n" }
+}
+
+test "branches lists each branch with its uses and its fate" with scenarios {
+  var log = Log.new()
+  log.use("A", ["a"], [])
+  log.guess("p a")
+  log.use("A", ["b"], [])
+  log.guess("q")
+  log.use("A", ["c"], [])
+  log.line("[conflict] #0")
+  log.retreat(2)
+  log.line("[push] 0")
+  log.line("[assign] (not #2) decision axiom")
+  log.use("A", ["c"], [])
+
+  with_tool(() => {
+    write_file("z3.log", log.text)
+    expect run_command("branches z3.log") == CommandResult {
+      stdout: """
+        branch  parent  line  uses  repeats  subtree  outcome                    guess
+             0       -     1     1        0        4  open                       -
+             1       0     8     1        0        2  discarded at 22            (p a)
+             2       1    15     1        0        1  conflict, discarded at 22  q
+             3       0    23     1        1        1  open                       (not a)
+
+        """,
+    }
+  })
+}
+
+test "a cut-off line and unknown lines are left out, with a warning" with scenarios {
+  with_tool(() => {
+    whole = run_command("branches -", input: "[mk-app] #1 a\r\n")
+    expect run_command("branches -", input: "[mk-app] #1 a\n[new]\nnoise\n[push] 0")
+      == CommandResult {
+        stdout: whole.stdout,
+        stderr: """
+          lost: line 4 is cut off, so it was left out
+          lost: skipped 2 unknown lines, starting at line 2
+
+          """,
+      }
+  })
+}
+
+test "input that's missing, damaged or not a trace is refused" with scenarios {
+  with_tool(() => {
+    expect run_command("branches none") == refusal("none: no such file or folder")
+    expect run_command("branches -", input: "[mk-app] #1 a\n[mk-app] #2 f #9\n")
+      == refusal("line 2: #9 hasn't been declared")
+    expect run_command("branches -", input: each("", "(assert false)\n"))
+      == refusal("this isn't a Z3 trace, since it declares no expressions")
+    expect run_command("branches").exit_code == 2
+  })
+}

@@ -1,5 +1,6 @@
 import cli
 import io
+import ./ancestry_table
 import ./branch_table
 import ./search { Damage, Search }
 
@@ -9,6 +10,7 @@ data Options { command: Command }
 
 type Command =
   | branches(trace: cli.FileOrDash)  // list the branches, and the rule uses charged to each
+  | ancestry(trace: cli.FileOrDash, line: Int)  // show what led to the rule use on this line
 
 Options is cli.Cli { command as "COMMAND" }
 
@@ -47,6 +49,14 @@ fn read_search(trace: cli.FileOrDash) -> Search {
 fn run(command: Command) -> u8 {
   match command {
     :branches(trace) => io.write_stdout(branch_table.render(read_search(trace)))
+    :ancestry(trace, line) => {
+      replayed = read_search(trace)
+      last = replayed.uses.find_where(use => use.line == line) else fail Refusal {
+        message: "line {line} isn't an [instance] line, so it isn't a rule use",
+      }
+
+      io.write_stdout(ancestry_table.render(replayed, last))
+    }
   }
 
   0

@@ -60,3 +60,26 @@ test "input that's missing, damaged or not a trace is refused" with scenarios {
     expect run_command("branches").exit_code == 2
   })
 }
+
+test "ancestry shows the uses that led to one, and where each trigger came from" with scenarios {
+  var log = Log.new()
+  log.use("A", [], ["f a"])
+  log.use("unrelated", ["f a"], ["h a"])
+  log.guess("p")
+  log.use("B", ["f a", "c"], ["g f a"])
+
+  with_tool(() => {
+    expect run_command("ancestry - 22", input: log.text) == CommandResult {
+      stdout: """
+        line  branch  rule  from  trigger
+           6       0  A
+          22       1  B        6  (f a)
+                               -  c
+
+        """,
+    }
+
+    expect run_command("ancestry - 23", input: log.text)
+      == refusal("line 23 isn't an [instance] line, so it isn't a rule use")
+  })
+}

@@ -66,3 +66,14 @@ pub fn replay(text: Str) -> Search {
   for line in text.lines() { replayed.read_line(line) }
   replayed
 }
+
+// The expression f(g(g(…a))), with `depth` g's. Its size is depth + 2.
+pub fn nested(symbol: Str, depth: Size) -> Text { "{symbol} {"g ".repeat(depth)}a" }
+
+// Two rules that feed each other: `wrap` turns f(x) into h(x), and `unwrap` that into f(g(x)).
+pub fn Log.loop_for(edit self, rounds: Size) {
+  for round in 0..rounds {
+    @use("wrap", [nested("f", round)], [nested("h", round)])
+    @use("unwrap", [nested("h", round)], [nested("f", round + 1)])
+  }
+}

@@ -12,6 +12,8 @@ pub data Episode {
   side_effects: Int = 0,   // How many uses descend from those, and are on no runaway chain.
 }
 
+pub fn Episode.cost(self) -> Int { @uses.size + @side_effects }
+
 // A run, with the position of the lineage that it was found in.
 data Found { lineage: Size, run: Run }
 

@@ -2,6 +2,9 @@ import cli
 import io
 import ./ancestry_table
 import ./branch_table
+import ./episodes
+import ./report { Top }
+import ./runaway { Rounds }
 import ./search { Damage, Search }
 
 // Rebuilds a prover's search from its trace, which Z3 writes when it's run with trace=true.
@@ -9,13 +12,21 @@ import ./search { Damage, Search }
 data Options { command: Command }
 
 type Command =
+  | report(trace: cli.FileOrDash, Report)  // find runaway episodes and repeated work
   | branches(trace: cli.FileOrDash)  // list the branches, and the rule uses charged to each
   | ancestry(trace: cli.FileOrDash, line: Int)  // show what led to the rule use on this line
 
+data Report {
+  rounds: Rounds = 5,  // how many rounds a growing pattern needs to be runaway
+  top: Top = 10,       // how many loops, and rows of each table, to show
+}
+
 Options is cli.Cli { command as "COMMAND" }
+Report is cli.Cli { rounds as "--rounds N", top as "--top N" }
 
 data Refusal { message: Text }
 
+const runaway_code: u8 = 1
 const refused_code: u8 = 2
 
 fn warn(message: Str) { io.print_error("lost: {message}") }
@@ -48,6 +59,12 @@ fn read_search(trace: cli.FileOrDash) -> Search {
 
 fn run(command: Command) -> u8 {
   match command {
+    :report(trace, options) => {
+      replayed = read_search(trace)
+      found = episodes.find(replayed, options.rounds)
+      io.write_stdout(report.render(replayed, found, options.rounds, options.top))
+      if not found.is_empty() { return runaway_code }
+    }
     :branches(trace) => io.write_stdout(branch_table.render(read_search(trace)))
     :ancestry(trace, line) => {
       replayed = read_search(trace)

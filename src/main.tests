@@ -83,3 +83,17 @@ test "ancestry shows the uses that led to one, and where each trigger came from"
       == refusal("line 23 isn't an [instance] line, so it isn't a rule use")
   })
 }
+
+test "report exits with 1 if a chain has enough rounds to be runaway" with scenarios {
+  var log = Log.new()
+  log.loop_for(5)
+
+  with_tool(() => {
+    found = run_command("report -", input: log.text)
+    expect found.exit_code == 1 and found.stdout.starts_with("Found 1 runaway episode,")
+
+    quiet = run_command("report - --rounds 6", input: log.text)
+    expect quiet.exit_code == 0 and quiet.stdout.starts_with("No runaway episodes")
+    expect run_command("report - --rounds 2", input: log.text).exit_code == 2
+  })
+}

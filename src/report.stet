@@ -1,0 +1,112 @@
+// The output of `lost report`.
+import printf
+import unicode { Align }
+import ./episodes { Episode }
+import ./runaway { Rounds, Runaway }
+import ./search { RuleId, Search }
+import ./terms
+
+// How many loops, and how many rows of each table, are shown.
+pub type Top = Int where it >= 1, "must be at least 1"
+
+// The episodes that involve the same rules. A prover often rediscovers a loop after each retreat.
+data Loop { rules: List<RuleId>, episodes: List<Episode> }
+
+pub fn render(search: Search, found: [Episode], rounds: Rounds, top: Top) -> Text {
+  var sections: List<Text> = [verdict(search, found, rounds)]
+  loops = loops_of(search, found)
+  for at, each in loops.first_items(top) { sections.push(loop_section(search, at + 1, each, top)) }
+  if loops.size > top {
+    sections.push("… and {(loops.size - top).with_noun("more loop")}\n")
+  }
+
+  sections.join("\n")
+}
+
+fn verdict(search: Search, found: [Episode], rounds: Rounds) -> Text {
+  if found.is_empty() {
+    return "No runaway episodes: no chain was found to repeat and grow for {rounds} rounds.\n"
+  }
+
+  cost = found.sum(episode => episode.cost())
+  "Found {found.size.with_noun("runaway episode")}, behind {share(cost, search.uses.size)}.\n"
+}
+
+fn share(part: Int, uses: Int) -> Text {
+  "{part.with_commas()} of {uses.with_noun("rule use")} ({100 * part / uses}%)"
+}
+
+// The costliest loops come first, and so do the costliest episodes of each.
+fn loops_of(search: Search, found: [Episode]) -> List<Loop> {
+  var by_rules = Map<List<RuleId>, List<Episode>>()
+  for episode in found.sorted_by(episode => -episode.cost()) {
+    rules = Set.of(episode.uses.map(use => search.uses[use].rule)).keys().sorted()
+    by_rules.get_or_insert(rules, []).push(episode)
+  }
+
+  by_rules
+    .map((rules, members) => Loop { rules, episodes: members })
+    .sorted_by(each => -each.episodes.sum(episode => episode.cost()))
+}
+
+fn loop_section(search: Search, number: Int, found: Loop, top: Top) -> Text {
+  chain = found.episodes[0].longest
+  pattern = chain.links[..chain.period + 1].map(link => link.rule)
+  "Loop {number}: {names(search, found.rules, ", ")}\n"
+    + "  Pattern: {names(search, pattern, " → ")}\n\n"
+    + chain_table(search, chain)
+    + "\n"
+    + episode_table(search, found.episodes, top)
+}
+
+fn names(search: Search, rules: [RuleId], separator: Str) -> Text {
+  printf.replace_control_chars(rules.map(rule => search.rule_name(rule)).join(separator))
+}
+
+// The first two rounds show how the expressions grow, and the last shows how far they got.
+fn chain_table(search: Search, chain: Runaway) -> Text {
+  var rows: List<List<Text>> = [["round", "line", "size", "rule", "triggered by"]]
+  for round in [1, 2, chain.rounds()] {
+    if round > 3 { rows.push(["…"]) }
+    for link in chain.links[(round - 1) * chain.period..round * chain.period] {
+      rows.push([
+        "{round}",
+        "{search.uses[link.use].line}",
+        if link.size > terms.max_counted_size { ">10^18" } else { link.size.with_commas() },
+        search.rule_name(link.rule),
+        search.terms.show(link.term),
+      ])
+    }
+  }
+
+  indented_table(rows, [:right, :right, :right])
+}
+
+fn episode_table(search: Search, found: [Episode], top: Top) -> Text {
+  var rows: List<List<Text>> = [
+    ["lines", "branch", "rounds", "uses", "side effects", "discarded", "repeats"],
+  ]
+  for episode in found.first_items(top) {
+    first = episode.uses[0]
+    last = episode.uses[episode.uses.size - 1]
+    rows.push([
+      "{search.uses[first].line}-{search.uses[last].line}",
+      "{search.branches.charges[first]}",
+      episode.longest.rounds().with_commas(),
+      episode.uses.size.with_commas(),
+      episode.side_effects.with_commas(),
+      episode.uses.count(use => search.is_discarded(use)).with_commas(),
+      episode.uses.count(use => search.uses[use].is_repeat).with_commas(),
+    ])
+  }
+
+  indented_table(rows, List.filled(7, Align.right)) + omitted(found.size, top, "more episode")
+}
+
+fn indented_table(rows: [List<Text>], alignments: [Align]) -> Text {
+  unicode.format_table(rows, alignments).lines().map(line => "  {line}\n").join("")
+}
+
+fn omitted(count: Int, top: Top, noun: Str) -> Text {
+  if count > top { "  … and {(count - top).with_noun(noun)}\n" } else { "" }
+}

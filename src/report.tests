@@ -1,0 +1,59 @@
+import ./logs { Log, nested, replay }
+
+fn report_of(log: Log, top: Top = 10) -> Text {
+  replayed = replay(log.text)
+  render(replayed, episodes.find(replayed, 5), 5, top)
+}
+
+// A loop that's discarded and then done again, and a smaller one that's never discarded.
+fn two_loops() -> Log {
+  var log = Log.new()
+  for n in 0..5 { log.use("self", [nested("k", n)], [nested("k", n + 1)]) }
+  log.guess("p")
+  log.loop_for(5)
+  log.retreat(1)
+  log.guess("q")
+  log.loop_for(6)
+  log.use("bystander", [nested("h", 2)], [])
+  log
+}
+
+test "loops and their episodes are listed, costliest first" {
+  expect report_of(two_loops()).starts_with("""
+    Found 3 runaway episodes, behind 28 of 28 rule uses (100%).
+
+    Loop 1: wrap, unwrap
+      Pattern: wrap → unwrap → wrap
+
+      round  line  size  rule    triggered by
+          1    99     2  wrap    (f a)
+          1   105     2  unwrap  (h a)
+          2   110     3  wrap    (f (g a))
+          2   115     3  unwrap  (h (g a))
+          …
+          6   150     7  wrap    (f (g (g (g (g (g a))))))
+          6   156     7  unwrap  (h (g (g (g (g (g a))))))
+
+       lines  branch  rounds  uses  side effects  discarded  repeats
+      99-156       2       6    12             1          0       10
+       42-88       1       5    10             0         10        0
+
+    Loop 2: self
+      Pattern: self → self
+    """)
+}
+
+test "what's left out for brevity is counted" {
+  text = report_of(two_loops(), top: 1)
+  expect text.contains("  … and 1 more episode\n\n… and 1 more loop\n")
+  expect not text.contains("Loop 2")
+}
+
+test "a rule's name can't send commands to the terminal" {
+  var log = Log.new()
+  for n in 0..5 {
+    log.use("A\u{1b}[2J", [nested("f\u{1b}", n)], [nested("f\u{1b}", n + 1)])
+  }
+
+  expect report_of(log).contains("Loop 1") and not report_of(log).contains("\u{1b}")
+}

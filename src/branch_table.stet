@@ -7,7 +7,7 @@ pub fn render(search: Search) -> Text {
   subtree_uses = search.branches.subtree_uses()
   var repeats = List.filled(search.branches.all.size, 0)
   for id, use in search.uses {
-    if use.is_repeat { repeats[search.branches.charges[id]] += 1 }
+    if use.is_repeat() { repeats[search.branches.charges[id]] += 1 }
   }
 
   var rows: List<List<Text>> = [

@@ -2,6 +2,7 @@
 import printf
 import unicode { Align }
 import ./episodes { Episode }
+import ./expressions { UseId }
 import ./runaway { Rounds, Runaway }
 import ./search { RuleId, Search }
 import ./terms
@@ -19,6 +20,10 @@ pub fn render(search: Search, found: [Episode], rounds: Rounds, top: Top) -> Tex
   if loops.size > top {
     sections.push("… and {(loops.size - top).with_noun("more loop")}\n")
   }
+
+  sections.push(search_section(search))
+  if not search.uses.is_empty() { sections.push(rules_section(search, found, top)) }
+  if search.uses.any(use => use.is_repeat()) { sections.push(repeats_section(search, top)) }
 
   sections.join("\n")
 }
@@ -96,11 +101,82 @@ fn episode_table(search: Search, found: [Episode], top: Top) -> Text {
       episode.uses.size.with_commas(),
       episode.side_effects.with_commas(),
       episode.uses.count(use => search.is_discarded(use)).with_commas(),
-      episode.uses.count(use => search.uses[use].is_repeat).with_commas(),
+      episode.uses.count(use => search.uses[use].is_repeat()).with_commas(),
     ])
   }
 
   indented_table(rows, List.filled(7, Align.right)) + omitted(found.size, top, "more episode")
+}
+
+fn search_section(search: Search) -> Text {
+  all = search.branches.all
+  discarded = search.uses.size - search.branches.path.sum(id => all[id].uses)
+  repeats = search.uses.count(use => use.is_repeat())
+  conflicts = all.count(branch => branch.has_conflict)
+  "Search\n"
+    + "  {all.size.with_noun("branch", "branches")}: {search.branches.path.size.with_commas()} "
+    + "still open, {conflicts.with_commas()} with a conflict\n"
+    + "  {search.uses.size.with_noun("rule use")}: {discarded.with_commas()} discarded, "
+    + "{repeats.with_commas()} repeating discarded work\n"
+}
+
+data RuleTotals {
+  rule: RuleId,
+  uses: Int = 0,
+  runaway: Int = 0,
+  discarded: Int = 0,
+  repeats: Int = 0,
+}
+
+fn rules_section(search: Search, found: [Episode], top: Top) -> Text {
+  var by_rule = Map<RuleId, RuleTotals>()
+  for id, use in search.uses {
+    edit totals = by_rule.get_or_insert(use.rule, RuleTotals { rule: use.rule })
+    totals.uses += 1
+    if search.is_discarded(id) { totals.discarded += 1 }
+    if use.is_repeat() { totals.repeats += 1 }
+  }
+
+  for episode in found {
+    for id in episode.uses { by_rule[search.uses[id].rule].runaway += 1 }
+  }
+
+  var rows: List<List<Text>> = [["uses", "runaway", "discarded", "repeats", "rule"]]
+  for totals in by_rule.values().sorted_by(each => -each.uses).first_items(top) {
+    rows.push([
+      totals.uses.with_commas(),
+      totals.runaway.with_commas(),
+      totals.discarded.with_commas(),
+      totals.repeats.with_commas(),
+      search.rule_name(totals.rule),
+    ])
+  }
+
+  "Most used rules\n"
+    + indented_table(rows, [:right, :right, :right, :right])
+    + omitted(by_rule.size, top, "more rule")
+}
+
+fn repeats_section(search: Search, top: Top) -> Text {
+  var counts = Map<UseId, Int>()
+  for use in search.uses {
+    if use.repeat_of is some(original) { counts.increment(original) }
+  }
+
+  var rows: List<List<Text>> = [["repeats", "first line", "rule", "triggered by"]]
+  for (id, count) in counts.into_list().sorted_by(((id, count)) => (-count, id)).first_items(top) {
+    use = search.uses[id]
+    rows.push([
+      count.with_commas(),
+      "{use.line}",
+      search.rule_name(use.rule),
+      if use.triggers.first() is some(trigger) { search.terms.show(trigger.term) } else { "-" },
+    ])
+  }
+
+  "Work repeated after being discarded\n"
+    + indented_table(rows, [:right, :right])
+    + omitted(counts.size, top, "more repeated use")
 }
 
 fn indented_table(rows: [List<Text>], alignments: [Align]) -> Text {

@@ -57,3 +57,47 @@ test "a rule's name can't send commands to the terminal" {
 
   expect report_of(log).contains("Loop 1") and not report_of(log).contains("\u{1b}")
 }
+
+test "a busy search without a loop gets its totals, its rules and its repeated work" {
+  var log = Log.new()
+  log.use("once", ["c"], [])
+  for attempt in 0..3 {
+    log.guess("p")
+    if attempt > 0 { log.use("busy", ["f b"], []) }
+    log.use("busy", ["f a"], [])
+    if attempt == 0 { log.line("[conflict] #0") }
+    if attempt < 2 { log.retreat(1) }
+  }
+
+  expect report_of(log) == """
+    No runaway episodes: no chain was found to repeat and grow for 5 rounds.
+
+    Search
+      4 branches: 2 still open, 1 with a conflict
+      6 rule uses: 3 discarded, 3 repeating discarded work
+
+    Most used rules
+      uses  runaway  discarded  repeats  rule
+         5        0          3        3  busy
+         1        0          0        0  once
+
+    Work repeated after being discarded
+      repeats  first line  rule  triggered by
+            2          14  busy  (f a)
+            1          24  busy  (f b)
+
+    """
+  expect report_of(log, top: 1).contains("busy\n  … and 1 more rule\n")
+  expect report_of(log, top: 1).ends_with("(f a)\n  … and 1 more repeated use\n")
+}
+
+expect report_of(two_loops()).contains("""
+    uses  runaway  discarded  repeats  rule
+      11       11          5        5  wrap
+      11       11          5        5  unwrap
+       5        5          0        0  self
+       1        0          0        0  bystander
+
+  """)
+
+expect report_of(Log.new()).ends_with("0 rule uses: 0 discarded, 0 repeating discarded work\n")

@@ -13,11 +13,17 @@ pub data Use {
   rule: RuleId,
   line: Int,
   triggers: List<Trigger>,
-  is_repeat: Bool,  // The same work had been done before, and all of that had been discarded.
+  // The first use to do the same work, if every use that had done it had been discarded.
+  repeat_of: UseId?,
 }
+
+pub fn Use.is_repeat(self) -> Bool { @repeat_of is not none }
 
 // Two uses do the same work if their formulas and values read the same, whatever their identifiers.
 data Work { rule: RuleId, formula: TermId?, values: List<TermId> }
+
+// Of the uses that did some work, `lasting` is the one that will be the last to be discarded.
+data Done { first: UseId, lasting: UseId }
 
 // Identifiers are looked up when the match is logged, since they can be reused before it's used.
 data Match { work: Work, triggers: List<ExpressionId> }
@@ -51,8 +57,8 @@ pub type Search {
   pub readonly first_unknown_line: Int? = none,
   expressions: Expressions = Expressions.new(),
   matches: Map<Text, Match> = Map(),
-  done: Map<Work, UseId> = Map(),  // Of the uses that did this work, the one that lasts longest.
-  open_uses: List<Origin> = [],    // A theory's step can happen in the middle of another use.
+  done: Map<Work, Done> = Map(),
+  open_uses: List<Origin> = [],  // A theory's step can happen in the middle of another use.
 }
   // Every use has its one charge.
   claim @uses.size == @branches.charges.size
@@ -136,12 +142,13 @@ fn Search.begin_use(edit self, fingerprint: Str) {
   })
 
   use = @uses.size
-  earlier = @done.get(found.work)
-  is_repeat = earlier is some(first) and @is_discarded(first)
-  if earlier is none or is_repeat { @done[found.work] = use }
+  edit done = @done.get_or_insert(found.work, Done { first: use, lasting: use })
+  is_repeat = done.lasting != use and @branches.is_discarded(@branches.charges[done.lasting])
+  if is_repeat { done.lasting = use }
+  repeat_of = if is_repeat { some(done.first) } else { none }
 
   @open_uses.push(if found.work.formula is none { :theory(use) } else { :rule(use) })
-  @uses.push(Use { rule: found.work.rule, line: @line_count, triggers, is_repeat })
+  @uses.push(Use { rule: found.work.rule, line: @line_count, triggers, repeat_of })
   @branches.charge_use()
 }
 

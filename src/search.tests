@@ -91,7 +91,7 @@ expect replay("[push] 0\n[pop] 1 2") fails Damage { line: 2, problem: :wrong_lev
 expect replay("[push] 0\n[pop] 2 1") fails Damage { line: 2, problem: :too_far(2, 1) }
 expect replay("[pop] x") fails Damage { line: 1, problem: :malformed("[pop]") }
 
-fn repeats(text: Str) -> List<Bool> { replay(text).uses.map(use => use.is_repeat) }
+fn repeats(text: Str) -> List<Bool> { replay(text).uses.map(use => use.is_repeat()) }
 
 test "work is repeated if it reads the same as discarded work, whatever its identifiers" {
   var log = Log.new()
@@ -161,5 +161,5 @@ test "charges, ancestry and repeats agree with a plain model" (steps: List<Step>
   found = replay(log.text)
   expect found.branches.charges == charges
   expect found.producers() == producers
-  expect found.uses.map(use => use.is_repeat) == repeated
+  expect found.uses.map(use => use.is_repeat()) == repeated
 }

@@ -1,0 +1,54 @@
+#!/bin/sh
+# Runs each command on large logs of awkward shapes, and checks the answers. USES sets their size.
+set -eu
+uses=${USES:-200000}
+
+# Writes a log in which use n is triggered by the expression that an earlier use produced.
+generate() {
+  awk -v shape="$1" -v uses="$uses" 'BEGIN {
+    print "[mk-app] #1 body\n[mk-quant] #2 A 1 #1\n[mk-quant] #3 B 1 #1\n[mk-app] #10 f #1"
+    for (n = 0; n < uses; n++) {
+      rule = 2; made = 11 + n; from = made - 1; arguments = " #" from
+      if (shape == "doubling") arguments = arguments arguments
+      if (shape == "blip" && n == uses / 2) rule = 3
+      if (shape == "long-pattern" && n % (uses / 10) == 0) rule = 3
+      if (shape == "bushy") { rule = 2 + n % 2; from = 10 + int(n / 2); arguments = " #" from " #" rule }
+      if (shape == "flat") { print "[mk-app] #4 c" n; arguments = " #4" }
+      if (shape == "deep") print "[push] " n "\n[assign] #" from " decision axiom"
+      if (shape == "retreats") {
+        made = 11 + n % 10; from = made - 1; arguments = " #" from
+        if (n % 10 == 0) print (n ? "[conflict] #1\n[pop] 1 1\n" : "") "[push] 0"
+      }
+      print "[new-match] 0x" n " #" rule " #1 #" from " ; #" from
+      print "[mk-app] #" made " f" arguments
+      print "[instance] 0x" n " ; 1\n[attach-enode] #" made " 1\n[end-of-instance]"
+    }
+  }' > trace
+}
+
+check() {
+  shape=$1 expected_code=$2 expected_text=$3
+  generate "$shape"
+  start=$(date +%s)
+  code=0
+  "$PROGRAM" report trace > out || code=$?
+  if [ "$code" != "$expected_code" ] || ! tr -d , < out | grep -qF -- "$expected_text"; then
+    echo "$shape: expected exit code $expected_code and '$expected_text', but got $code:"
+    head -c 2000 out
+    exit 1
+  fi
+
+  charged=$("$PROGRAM" branches trace | awk 'NR > 1 { total += $4 } END { print total }')
+  [ "$charged" = "$uses" ] || { echo "$shape: $charged of $uses uses are charged"; exit 1; }
+
+  "$PROGRAM" ancestry trace $(($(wc -l < trace) - 2)) > out
+  echo "$shape: three commands on $uses uses took $(($(date +%s) - start)) s"
+}
+
+check deep 1 "Found 1 runaway episode behind $uses of $uses "
+check doubling 1 "Found 1 runaway episode behind $uses of $uses "
+check blip 1 "Found 2 runaway episodes behind $uses of $uses "
+check long-pattern 1 "Found 1 runaway episode behind $uses of $uses "
+check bushy 1 "behind"
+check retreats 1 "$((uses - 10)) discarded $((uses - 10)) repeating"
+check flat 0 "No runaway episodes"

@@ -1,4 +1,5 @@
-// Gathers runaway chains into episodes. Chains that share a use are one episode.
+// Gathers runaway chains into episodes. Chains that share a use are one episode, and so are
+// chains of the same rules that go back to the same first one.
 import graph
 import ./ancestry { Lineage, Link }
 import ./expressions { UseId }
@@ -26,6 +27,8 @@ pub fn find(search: Search, rounds: Rounds) -> List<Episode> {
     join_runs(edit groups, links, runs)
     for run in runs { found.push(Found { lineage, run }) }
   }
+
+  join_offshoots(edit groups, search, found)
 
   // A group is known by its first use.
   var longest = Map<UseId, Found>()
@@ -92,6 +95,31 @@ fn join_runs(edit groups: graph.UnionFind, links: [Link?], runs: [Run]) {
       use = producer
       length -= 1
     }
+  }
+}
+
+// Rules that can feed each other in several orders make a tree, with a short chain in every corner.
+// That's one explosion, which would otherwise be reported as thousands of episodes.
+fn join_offshoots(edit groups: graph.UnionFind, search: Search, found: [Found]) {
+  var rules = Map<UseId, List<RuleId>>()
+  for each in found { rules[groups.find(each.run.last)] = [] }
+
+  // For each use, the earliest group that it's in or descends from.
+  var sources = List<UseId?>()
+  for id, use in search.uses {
+    var candidates = use.triggers.filter_map(trigger => sources[try trigger.producer])
+    group = groups.find(id)
+    if edit rules.get(group) is some(used) {
+      used.push_unique(use.rule)
+      candidates.push(group)
+    }
+
+    sources.push(candidates.min())
+  }
+
+  var first_alike = Map<(UseId?, List<RuleId>), UseId>()
+  for group, used in rules {
+    _ = groups.union(first_alike.get_or_insert((sources[group], used.sorted()), group), group)
   }
 }
 

@@ -103,6 +103,17 @@ test "one rule that alternates between two triggers has a pattern of two uses" {
   expect outline(log) == [(2, 5, 10, 0)]
 }
 
+test "the chains that an episode sets off are one episode for each set of rules" {
+  var log = Log.new()
+  for n in 0..5 { log.use("A", [nested("f", n)], [nested("f", n + 1)]) }
+  for (rule, symbol) in [("A", "h"), ("B", "k"), ("B", "m")] {
+    log.use("detour", [nested("f", 3)], [nested(symbol, 0)])
+    for n in 0..6 { log.use(rule, [nested(symbol, n)], [nested(symbol, n + 1)]) }
+  }
+
+  expect outline(log) == [(1, 6, 11, 3), (1, 6, 12, 0)]
+}
+
 type Choice = Int where 0 <= it < 4
 type Step = guess | retreat | use(rule: Bool, first: Choice, second: Choice, growth: Choice)
 

@@ -47,8 +47,8 @@ check() {
 
 check deep 1 "Found 1 runaway episode behind $uses of $uses "
 check doubling 1 "Found 1 runaway episode behind $uses of $uses "
-check blip 1 "Found 2 runaway episodes behind $uses of $uses "
+check blip 1 "Found 1 runaway episode behind $uses of $uses "
 check long-pattern 1 "Found 1 runaway episode behind $uses of $uses "
-check bushy 1 "behind"
+check bushy 1 "Found 6 runaway episodes"
 check retreats 1 "$((uses - 10)) discarded $((uses - 10)) repeating"
 check flat 0 "No runaway episodes"

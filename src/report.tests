@@ -101,3 +101,44 @@ expect report_of(two_loops()).contains("""
   """)
 
 expect report_of(Log.new()).ends_with("0 rule uses: 0 discarded, 0 repeating discarded work\n")
+
+type Few = Int where 0 <= it < 3
+
+type Line =
+  | declare(Few, Few, Few)
+  | meaning(Few)
+  | matched(Few, Few, Few)
+  | theory(Few, Few)
+  | instance(Few)
+  | attach(Few)
+  | end
+  | push(Few)
+  | pop(Few, Few)
+  | other(Text)
+
+fn Line.text(self) -> Text {
+  match self {
+    :declare(id, left, right) => "[mk-app] #{id} f #{left} #{right}"
+    :meaning(id) => "[attach-meaning] #{id} arith 1"
+    :matched(fingerprint, rule, id) => "[new-match] {fingerprint} #{rule} #0 #{id} ; #{id}"
+    :theory(fingerprint, id) => "[inst-discovered] theory-solving {fingerprint} arith# ; #{id}"
+    :instance(fingerprint) => "[instance] {fingerprint}"
+    :attach(id) => "[attach-enode] #{id} 0"
+    :end => "[end-of-instance]"
+    :push(level) => "[push] {level}"
+    :pop(count, level) => "[pop] {count} {level}"
+    :other(text) => text
+  }
+}
+
+test "records in any order are refused or reported on" (lines: List<Line>) {
+  var replayed = replay("[mk-app] #0 a\n[mk-app] #1 b\n[mk-app] #2 c")
+  for _ in 0..5 {
+    for line in lines {
+      replayed.read_line(line.text()) catch damage { expect damage.line == replayed.line_count }
+    }
+  }
+
+  expect replayed.branches.subtree_uses()[0] == replayed.uses.size
+  expect render(replayed, episodes.find(replayed, 3), 3, 2).contains("Search\n")
+}

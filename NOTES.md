@@ -18,3 +18,20 @@
 5. Work is called repeated only if the same work was done before, and all of that was discarded.
 6. A log that was cut off by a timeout is still reported on, and a damaged one is never passed off
    as healthy.
+
+## Other rules that a user would notice
+- A last line with no line break is taken to be cut off. It's left out, with a warning.
+- Lines of an unknown kind are skipped, with one warning that counts them.
+- A known line that has the wrong fields, an undeclared identifier, an unknown fingerprint or the
+  wrong level is refused with its line number, and nothing is reported. So is a log that declares
+  no expressions.
+- Quantifiers with the same name are one rule. A theory's steps are uses of a rule such as
+  `theory:arith`.
+- A use produces the expressions that `[attach-enode]` lines add while it's open. The first origin
+  stands until its branch is discarded, except that a theory gives way to any other origin.
+- An expression that comes back after a retreat without being declared again has lost its ancestry.
+- Every `[push]` opens a branch, including a scope that the prover's caller asked for. A `[push] 0`
+  inside a branch is another solver starting, and its search hangs below that branch.
+- A use that descends from several episodes is a side effect of the one that began last.
+- Sizes count a shared argument each time that it's written. Past 10^18 symbols, deeper is larger.
+- Expressions are shown up to 72 bytes.

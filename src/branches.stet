@@ -35,6 +35,9 @@ pub type Branches {
   claim every id, branch in @all { branch.uses == @charges.count(charged => charged == id) }
   claim @all.sum(branch => branch.uses) == @charges.size
 
+  // A charge is never moved to another branch.
+  claim every method { (old @charges).is_prefix_of(@charges) }
+
 pub fn Branches.new() -> Branches {
   Branches { all: [Branch { parent: none, line: 1, level: 0 }], path: [0], charges: [] }
 }

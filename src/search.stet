@@ -164,6 +164,10 @@ fn Search.open_branch(edit self, level: Size) {
 }
 
 fn Search.retreat(edit self, count: Size, level: Size) {
+  claim if succeeds {
+    @branches.path == (old @branches.path)[..old @branches.path.size - count]
+  }
+
   if level != @branches.level() { fail Problem.wrong_level(level, @branches.level()) }
   if count > level { fail Problem.too_far(count, level) }
 

@@ -66,7 +66,6 @@ pub fn Branches.retreat(edit self, count: Size, line: Int) {
 
   for done in 0..count {
     invariant @path == (old @path)[..old @path.size - done]
-    invariant @charges == old @charges and @all.size == old @all.size
 
     @leave(line)
   }

@@ -25,6 +25,8 @@
 - A known line that has the wrong fields, an undeclared identifier, an unknown fingerprint or the
   wrong level is refused with its line number, and nothing is reported. So is a log that declares
   no expressions.
+- An `[end-of-instance]` is refused if every use has had one. Uses that never get theirs are still
+  counted, with one warning.
 - Quantifiers with the same name are one rule. A theory's steps are uses of a rule such as
   `theory:arith`.
 - A use produces the expressions that `[attach-enode]` lines add while it's open. The first origin

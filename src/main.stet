@@ -54,6 +54,11 @@ fn read_search(trace: cli.FileOrDash) -> Search {
     warn("skipped {replayed.unknown_lines.with_noun("unknown line")}, starting at line {first}")
   }
 
+  if replayed.unended.first() is some(first) {
+    count = replayed.unended.size.with_noun("rule use")
+    warn("found {count} with no [end-of-instance], starting at line {replayed.uses[first].line}")
+  }
+
   replayed
 }
 

@@ -50,6 +50,18 @@ test "a cut-off line and unknown lines are left out, with a warning" with scenar
   })
 }
 
+test "a trace that has lost the starts or the ends of its uses isn't healthy" with scenarios {
+  var log = Log.new()
+  log.loop_for(5)
+
+  with_tool(() => {
+    expect run_command("report -", input: log.text.replace("[instance] 0x1 ; 1\n", ""))
+      == refusal("line 8: this [end-of-instance] has no [instance] to end")
+    expect run_command("report -", input: log.text.replace("[end-of-instance]\n", "")).stderr
+      == "lost: found 10 rule uses with no [end-of-instance], starting at line 7\n"
+  })
+}
+
 test "input that's missing, damaged or not a trace is refused" with scenarios {
   with_tool(() => {
     expect run_command("branches none") == refusal("none: no such file or folder")

@@ -34,6 +34,7 @@ pub type Problem =
   | unmatched(fingerprint: Text)
   | wrong_level(logged: Int, open: Int)
   | too_far(count: Int, open: Int)
+  | nothing_to_end
 
 pub fn Problem.message(self) -> Text {
   match self {
@@ -42,6 +43,7 @@ pub fn Problem.message(self) -> Text {
     :unmatched(fingerprint) => "no match has the fingerprint {fingerprint}"
     :wrong_level(logged, open) => "the log is at level {logged} here, but was at level {open}"
     :too_far(count, open) => "can't retreat by {count} from level {open}"
+    :nothing_to_end => "this [end-of-instance] has no [instance] to end"
   }
 }
 
@@ -52,6 +54,7 @@ pub type Search {
   pub readonly branches: Branches = Branches.new(),
   pub readonly rules: Set<Text> = Set(),
   pub readonly uses: List<Use> = [],
+  pub readonly unended: List<UseId> = [],  // The uses that still await their [end-of-instance].
   pub readonly line_count: Int = 0,
   pub readonly unknown_lines: Int = 0,
   pub readonly first_unknown_line: Int? = none,
@@ -87,7 +90,7 @@ fn Search.apply(edit self, record: Record) {
       origin = @open_uses.last() else :given(@branches.current())
       @expressions.introduce(@find(id), origin, @branches)
     }
-    :end_use => _ = @open_uses.pop()
+    :end_use => @end_use()
     :open_branch(level) => @open_branch(level)
     :guess(id, is_negated) => @branches.note_guess(Literal { atom: @term_of(id), is_negated })
     :conflict => @branches.note_conflict()
@@ -149,7 +152,15 @@ fn Search.begin_use(edit self, fingerprint: Str) {
 
   @open_uses.push(if found.work.formula is none { :theory(use) } else { :rule(use) })
   @uses.push(Use { rule: found.work.rule, line: @line_count, triggers, repeat_of })
+  @unended.push(use)
   @branches.charge_use()
+}
+
+// A use that was interrupted is no longer open, but it may still be ended, as it is when a helper
+// solver runs in the middle of it.
+fn Search.end_use(edit self) {
+  _ = @unended.pop() else fail Problem.nothing_to_end
+  _ = @open_uses.pop()
 }
 
 // A helper solver writes to the same log and counts its own scopes from 0. Its search hangs below
@@ -159,7 +170,7 @@ fn Search.open_branch(edit self, level: Size) {
     fail Problem.wrong_level(level, @branches.level())
   }
 
-  @open_uses.clear()  // A use that was interrupted has no line to end it.
+  @open_uses.clear()  // A use that was interrupted may have no line to end it.
   @branches.open(level + 1, @line_count)
 }
 

@@ -78,6 +78,16 @@ test "a use that's never ended produces nothing in another branch" {
   expect found.producers() == [[none], [none]]
 }
 
+test "a use can be ended once, even after a helper solver has interrupted it" {
+  interrupted = start + "[instance] 0x1\n[push] 0\n[pop] 1 1\n"
+  expect replay(interrupted).unended == [0]
+  expect replay(interrupted + "[end-of-instance]").unended == []
+  expect replay(interrupted + "[end-of-instance]\n[end-of-instance]") fails Damage {
+    line: 9,
+    problem: :nothing_to_end,
+  }
+}
+
 test "a helper solver's scopes nest inside the branch that called it" {
   found = replay("[push] 0\n[push] 1\n[push] 0\n[pop] 1 1\n[push] 2\n[pop] 3 3")
   expect found.branches.all.map(branch => branch.parent) == [none, 0, 1, 2, 2]

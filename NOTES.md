@@ -25,6 +25,8 @@
 - A known line that has the wrong fields, an undeclared identifier, an unknown fingerprint or the
   wrong level is refused with its line number, and nothing is reported. So is a log that declares
   no expressions.
+- Identifiers are checked on every known line, except in the reason of an `[assign]` and the names
+  of an `[attach-var-names]`, which are free text.
 - An `[end-of-instance]` is refused if every use has had one. Uses that never get theirs are still
   counted, with one warning.
 - Quantifiers with the same name are one rule. A theory's steps are uses of a rule such as

@@ -4,20 +4,21 @@ pub type Record =
   | expression(id: Str, symbol: Text, arguments: List<Str>)
   | meaning(id: Str, value: Str)  // The expression is a literal value, such as a number.
   | matched(Match)
-  | begin_use(fingerprint: Str)
+  | begin_use(fingerprint: Str, fact: Str?)  // The fact is what the use adds, or a proof of that.
   | produced(id: Str)
   | end_use
   | open_branch(level: Size)
   | guess(id: Str, is_negated: Bool)
-  | conflict
+  | conflict(ids: List<Str>)
   | retreat(count: Size, level: Size)
+  | mention(ids: List<Str>)  // The search has no use for it, but it names these expressions.
   | irrelevant
   | unknown
 
 // A rule that's ready to be used. A later line names its fingerprint if it is.
 pub data Match { fingerprint: Str, source: Source, bindings: List<Str>, triggers: List<Str> }
 
-pub type Source = quantifier(id: Str) | theory(name: Str)
+pub type Source = quantifier(id: Str, pattern: Str?) | theory(name: Str)
 
 pub data Malformed { tag: Text }
 
@@ -43,18 +44,26 @@ fn parse_fields(tag: Str, fields: Str) -> Record? {
     }
     "[new-match]" => parse_pattern_match(fields)
     "[inst-discovered]" => parse_discovery(fields)
-    "[instance]" => :begin_use(try fields.words().first())
-    "[attach-enode]" => :produced(try as_id(try fields.words().first()))
-    "[end-of-instance]" => :end_use
+    "[instance]" => parse_instance(fields)
+    "[attach-enode]" => {
+      [id, generation] = fields.words().list() else return none
+      _ = try as_count(generation)
+      :produced(try as_id(id))
+    }
+    "[end-of-instance]" => if fields.is_empty() { :end_use } else { none }
     "[push]" => :open_branch(try as_count(fields))
     "[pop]" => {
       [count, level] = fields.words().list() else return none
       :retreat(try as_count(count), try as_count(level))
     }
     "[assign]" => parse_assignment(fields)
-    "[conflict]" => :conflict
-    "[tool-version]" | "[attach-var-names]" | "[eq-expl]" | "[decide-and-or]" | "[resolve-lit]"
-      | "[resolve-process]" | "[begin-check]" | "[query-done]" | "[eof]" => :irrelevant
+    "[conflict]" => :conflict(try mentioned_ids(fields))
+    "[eq-expl]" | "[decide-and-or]" | "[resolve-lit]" | "[resolve-process]" => {
+      :mention(try mentioned_ids(fields))
+    }
+    // The names that follow can look like identifiers.
+    "[attach-var-names]" => :mention([try as_id(fields.cut(' ').0)])
+    "[tool-version]" | "[begin-check]" | "[query-done]" | "[eof]" => :irrelevant
     else => :unknown
   }
 }
@@ -68,6 +77,13 @@ fn as_id(word: Str) -> Str? {
 fn as_ids(words: [Str]) -> List<Str>? {
   ids = words.filter_map(word => as_id(word))
   if ids.size == words.size { ids } else { none }
+}
+
+fn without_parentheses(word: Str) -> Str { word.trim_prefix("(").trim_suffix(")") }
+
+// Picks the identifiers out of text such as `(not #7) #8` or `#7 lit #9 ; #8`.
+fn mentioned_ids(text: Str) -> List<Str>? {
+  as_ids(text.words().filter(word => word.has('#')).map(without_parentheses))
 }
 
 fn as_count(word: Str) -> Size? { Size.of(try word.to_int()) }
@@ -91,10 +107,10 @@ fn parse_expression(fields: Str, has_variable_count: Bool) -> Record? {
 fn parse_pattern_match(fields: Str) -> Record? {
   (head, tail) = fields.cut(';')
   words = head.words().list()
-  [fingerprint, quantifier, _pattern, ..] = words else return none
+  [fingerprint, quantifier, pattern, ..] = words else return none
   :matched(Match {
     fingerprint,
-    source: :quantifier(try as_id(quantifier)),
+    source: :quantifier(try as_id(quantifier), try as_id(pattern)),
     bindings: try as_ids(words[3..]),
     triggers: try parse_triggers(try tail),
   })
@@ -108,7 +124,7 @@ fn parse_discovery(fields: Str) -> Record? {
   [method, fingerprint, name, ..] = words else return none
   source: Source = match method {
     "theory-solving" => :theory(name.cut('#').0)
-    "MBQI" => :quantifier(try as_id(name))
+    "MBQI" => :quantifier(try as_id(name), none)
     else => return none
   }
 
@@ -118,13 +134,27 @@ fn parse_discovery(fields: Str) -> Record? {
 }
 
 // A pair such as `(#4 #9)` is two expressions that the match needed to be equal. Both are triggers.
-fn parse_triggers(text: Str) -> List<Str>? {
-  as_ids(text.words().map(word => word.trim_prefix("(").trim_suffix(")")))
+fn parse_triggers(text: Str) -> List<Str>? { as_ids(text.words().map(without_parentheses)) }
+
+// Reads `FINGERPRINT FACT ; GENERATION`, where the fact and the generation can each be left out.
+fn parse_instance(fields: Str) -> Record? {
+  (head, tail) = fields.cut(';')
+  if tail is some(generation) { _ = try as_count(generation.trim()) }
+
+  match head.words().list() {
+    [fingerprint] => :begin_use(fingerprint, none)
+    [fingerprint, fact] => :begin_use(fingerprint, try as_id(fact))
+    else => none
+  }
 }
 
-// Reads `LITERAL REASON`. Only a decision is a guess, and the rest follow from what's known.
+// Reads `LITERAL REASON`. Only a decision is a guess, and the rest follow from what's known. Their
+// reasons can quote whole formulas, whose names can look like identifiers.
 fn parse_assignment(fields: Str) -> Record? {
-  (literal, some(_)) = fields.cut_text(" decision") else return :irrelevant
-  negated = literal.strip_prefix("(not ") else return :guess(try as_id(literal), false)
-  :guess(try as_id(try negated.strip_suffix(")")), true)
+  negated = fields.strip_prefix("(not ")
+  (atom, reason) = if negated is some(rest) { rest.cut(')') } else { fields.cut(' ') }
+  kind = try (try reason).words().first()
+  if kind != "decision" { return :mention(try mentioned_ids(atom)) }
+
+  :guess(try as_id(atom), negated is not none)
 }

@@ -85,7 +85,10 @@ fn Search.apply(edit self, record: Record) {
     }
     :meaning(id, value) => @expressions.set_term(@find(id), @terms.intern(value, []))
     :matched(found) => @add_match(found)
-    :begin_use(fingerprint) => @begin_use(fingerprint)
+    :begin_use(fingerprint, fact) => {
+      if fact is some(id) { _ = @find(id) }
+      @begin_use(fingerprint)
+    }
     :produced(id) => {
       origin = @open_uses.last() else :given(@branches.current())
       @expressions.introduce(@find(id), origin, @branches)
@@ -93,8 +96,12 @@ fn Search.apply(edit self, record: Record) {
     :end_use => @end_use()
     :open_branch(level) => @open_branch(level)
     :guess(id, is_negated) => @branches.note_guess(Literal { atom: @term_of(id), is_negated })
-    :conflict => @branches.note_conflict()
+    :conflict(ids) => {
+      @check_declared(ids)
+      @branches.note_conflict()
+    }
     :retreat(count, level) => @retreat(count, level)
+    :mention(ids) => @check_declared(ids)
     :irrelevant => {}
     :unknown => {
       @unknown_lines += 1
@@ -107,14 +114,19 @@ fn Search.find(self, id: Str) -> ExpressionId {
   @expressions.find(id) else fail Problem.undeclared(id)
 }
 
+fn Search.check_declared(self, ids: [Str]) {
+  for id in ids { _ = @find(id) }
+}
+
 fn Search.term_of(self, id: Str) -> TermId { @expressions.all[@find(id)].term }
 
 // A rule is known by its name, since a nested quantifier is declared anew for each outer use.
 fn Search.add_match(edit self, found: records.Match) {
   bindings = found.bindings.map(id => @term_of(id))
   work = match found.source {
-    :quantifier(id) => {
+    :quantifier(id, pattern) => {
       formula = @term_of(id)
+      if pattern is some(pattern_id) { _ = @find(pattern_id) }
       Work { rule: @rule_named(copy @terms.symbol(formula)), formula, values: bindings }
     }
     // A theory often binds nothing, and then only its triggers say what it worked on.

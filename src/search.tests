@@ -101,6 +101,38 @@ expect replay("[push] 0\n[pop] 1 2") fails Damage { line: 2, problem: :wrong_lev
 expect replay("[push] 0\n[pop] 2 1") fails Damage { line: 2, problem: :too_far(2, 1) }
 expect replay("[pop] x") fails Damage { line: 1, problem: :malformed("[pop]") }
 
+test "an undeclared identifier is refused wherever it stands" {
+  line = each(
+    "[mk-app] #4 g #1 #99",
+    "[mk-proof] #4 asserted #99",
+    "[mk-quant] #4 B 1 #99 #2",
+    "[mk-lambda] #4 B 1 #99",
+    "[attach-meaning] #99 arith 7",
+    "[attach-var-names] #99 (x ; Int)",
+    "[attach-enode] #99 0",
+    "[new-match] 0x2 #99 #2 #1 ; #2",
+    "[new-match] 0x2 #3 #99 #1 ; #2",
+    "[new-match] 0x2 #3 #2 #99 ; #2",
+    "[new-match] 0x2 #3 #2 #1 ; #99",
+    "[new-match] 0x2 #3 #2 #1 ; #2 (#1 #99)",
+    "[inst-discovered] MBQI 0 #99 #1",
+    "[inst-discovered] MBQI 0 #3 #99",
+    "[inst-discovered] theory-solving 0 arith# #99 ; #1",
+    "[inst-discovered] theory-solving 0 arith# ; #99",
+    "[instance] 0x1 #99 ; 1",
+    "[assign] #99 decision axiom",
+    "[assign] (not #99) bin 3",
+    "[conflict] #99",
+    "[conflict] #1 (not #99)",
+    "[eq-expl] #1 cg (#1 #99) ; #2",
+    "[decide-and-or] #1 #99",
+    "[resolve-lit] 0 (not #99)",
+    "[resolve-process] #99",
+  )
+  expect replay(start + line) fails Damage { line: 5, problem: :undeclared("#99") }
+  expect replay(start + line.replace("#99", "#1")) succeeds
+}
+
 fn repeats(text: Str) -> List<Bool> { replay(text).uses.map(use => use.is_repeat()) }
 
 test "work is repeated if it reads the same as discarded work, whatever its identifiers" {

@@ -34,6 +34,11 @@ fn Log.ids(edit self, expressions: [Str]) -> List<Text> {
   ids
 }
 
+// The expressions enter the search without being produced by a use.
+pub fn Log.given(edit self, expressions: [Str]) {
+  for id in @ids(expressions) { @line("[attach-enode] {id} 0") }
+}
+
 // The rule's variables are bound to its triggers.
 pub fn Log.use(edit self, rule: Str, triggers: [Str], products: [Str]) {
   body = @id("body")

@@ -50,15 +50,7 @@ fn read_search(trace: cli.FileOrDash) -> Search {
     fail Refusal { message: "this isn't a Z3 trace, since it declares no expressions" }
   }
 
-  if replayed.first_unknown_line is some(first) {
-    warn("skipped {replayed.unknown_lines.with_noun("unknown line")}, starting at line {first}")
-  }
-
-  if replayed.unended.first() is some(first) {
-    count = replayed.unended.size.with_noun("rule use")
-    warn("found {count} with no [end-of-instance], starting at line {replayed.uses[first].line}")
-  }
-
+  for warning in replayed.warnings() { warn(warning) }
   replayed
 }
 

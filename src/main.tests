@@ -9,6 +9,7 @@ fn refusal(message: Str) -> CommandResult {
 
 test "branches lists each branch with its uses and its fate" with scenarios {
   var log = Log.new()
+  log.given(["a", "b", "c"])
   log.use("A", ["a"], [])
   log.guess("p a")
   log.use("A", ["b"], [])
@@ -17,7 +18,7 @@ test "branches lists each branch with its uses and its fate" with scenarios {
   log.line("[conflict] #0")
   log.retreat(2)
   log.line("[push] 0")
-  log.line("[assign] (not #2) decision axiom")
+  log.line("[assign] (not #0) decision axiom")
   log.use("A", ["c"], [])
 
   with_tool(() => {
@@ -26,9 +27,9 @@ test "branches lists each branch with its uses and its fate" with scenarios {
       stdout: """
         branch  parent  line  uses  repeats  subtree  outcome                    guess
              0       -     1     1        0        4  open                       -
-             1       0     8     1        0        2  discarded at 22            (p a)
-             2       1    15     1        0        1  conflict, discarded at 22  q
-             3       0    23     1        1        1  open                       (not a)
+             1       0    13     1        0        2  discarded at 25            (p a)
+             2       1    19     1        0        1  conflict, discarded at 25  q
+             3       0    26     1        1        1  open                       (not a)
 
         """,
     }
@@ -52,13 +53,14 @@ test "a cut-off line and unknown lines are left out, with a warning" with scenar
 
 test "a trace that has lost the starts or the ends of its uses isn't healthy" with scenarios {
   var log = Log.new()
+  log.given(["f a"])
   log.loop_for(5)
 
   with_tool(() => {
     expect run_command("report -", input: log.text.replace("[instance] 0x1 ; 1\n", ""))
-      == refusal("line 8: this [end-of-instance] has no [instance] to end")
+      == refusal("line 9: this [end-of-instance] has no [instance] to end")
     expect run_command("report -", input: log.text.replace("[end-of-instance]\n", "")).stderr
-      == "lost: found 10 rule uses with no [end-of-instance], starting at line 7\n"
+      == "lost: found 10 rule uses with no [end-of-instance], starting at line 8\n"
   })
 }
 
@@ -78,21 +80,22 @@ test "ancestry shows the uses that led to one, and where each trigger came from"
   log.use("A", [], ["f a"])
   log.use("unrelated", ["f a"], ["h a"])
   log.guess("p")
+  log.given(["c"])
   log.use("B", ["f a", "c"], ["g f a"])
 
   with_tool(() => {
-    expect run_command("ancestry - 22", input: log.text) == CommandResult {
+    expect run_command("ancestry - 23", input: log.text) == CommandResult {
       stdout: """
         line  branch  rule  from  trigger
            6       0  A
-          22       1  B        6  (f a)
+          23       1  B        6  (f a)
                                -  c
 
         """,
     }
 
-    expect run_command("ancestry - 23", input: log.text)
-      == refusal("line 23 isn't an [instance] line, so it isn't a rule use")
+    expect run_command("ancestry - 24", input: log.text)
+      == refusal("line 24 isn't an [instance] line, so it isn't a rule use")
   })
 }
 

@@ -29,6 +29,15 @@ pub fn parse(line: Str) -> Record {
   parse_fields(tag, rest else "") else fail Malformed { tag }
 }
 
+// Whether a known tag stands anywhere but at the start. A quoted name could have one by chance.
+pub fn has_second_tag(line: Str) -> Bool {
+  (_, some(rest)) = line.cut(']') else return false
+  rest.has('[') and rest.split('[').any(part => {
+    (name, some(_)) = part.cut(']') else return false
+    parse_fields("[{name}]", "") is not some(:unknown)
+  })
+}
+
 fn parse_fields(tag: Str, fields: Str) -> Record? {
   match tag {
     "[mk-app]" | "[mk-proof]" => parse_expression(fields, has_variable_count: false)

@@ -78,3 +78,8 @@ test "a known record with the wrong fields is malformed" {
   )
   expect parse(line) fails Malformed { .. }
 }
+
+expect has_second_tag("[assign] #7 bin 3[pop] 1 1")
+expect has_second_tag("[mk-app] #7 a[0][end-of-instance]")
+expect not has_second_tag("[mk-app] #7 a[0] #5")
+expect not has_second_tag("[pop] 1 1")

@@ -1,5 +1,6 @@
 // Replays a log, one line at a time, to rebuild the prover's branches and its uses of rules.
 import ./branches { Branches, Literal }
+import ./doubts { Doubt, Tally }
 import ./expressions { ExpressionId, Expressions, Origin, UseId }
 import ./records { Record }
 import ./terms { TermId, Terms }
@@ -54,14 +55,13 @@ pub type Search {
   pub readonly branches: Branches = Branches.new(),
   pub readonly rules: Set<Text> = Set(),
   pub readonly uses: List<Use> = [],
-  pub readonly unended: List<UseId> = [],  // The uses that still await their [end-of-instance].
   pub readonly line_count: Int = 0,
-  pub readonly unknown_lines: Int = 0,
-  pub readonly first_unknown_line: Int? = none,
   expressions: Expressions = Expressions.new(),
   matches: Map<Text, Match> = Map(),
   done: Map<Work, Done> = Map(),
   open_uses: List<Origin> = [],  // A theory's step can happen in the middle of another use.
+  unended: List<UseId> = [],     // The uses that still await their [end-of-instance].
+  doubts: Map<Doubt, Tally> = Map(),
 }
   // Every use has its one charge.
   claim @uses.size == @branches.charges.size
@@ -75,6 +75,7 @@ pub fn Search.read_line(edit self, line: Str) {
   }
 
   @apply(record) catch problem { fail Damage { line: @line_count, problem } }
+  if record is not :unknown and records.has_second_tag(line) { @note_doubt(:joined_line) }
 }
 
 fn Search.apply(edit self, record: Record) {
@@ -95,7 +96,7 @@ fn Search.apply(edit self, record: Record) {
     }
     :end_use => @end_use()
     :open_branch(level) => @open_branch(level)
-    :guess(id, is_negated) => @branches.note_guess(Literal { atom: @term_of(id), is_negated })
+    :guess(id, is_negated) => @note_guess(Literal { atom: @term_of(id), is_negated })
     :conflict(ids) => {
       @check_declared(ids)
       @branches.note_conflict()
@@ -103,11 +104,12 @@ fn Search.apply(edit self, record: Record) {
     :retreat(count, level) => @retreat(count, level)
     :mention(ids) => @check_declared(ids)
     :irrelevant => {}
-    :unknown => {
-      @unknown_lines += 1
-      if @first_unknown_line is none { @first_unknown_line = @line_count }
-    }
+    :unknown => @note_doubt(:unknown_line)
   }
+}
+
+fn Search.note_doubt(edit self, doubt: Doubt) {
+  @doubts.get_or_insert(doubt, Tally { count: 0, first_line: @line_count }).count += 1
 }
 
 fn Search.find(self, id: Str) -> ExpressionId {
@@ -137,7 +139,14 @@ fn Search.add_match(edit self, found: records.Match) {
     }
   }
 
-  @matches[found.fingerprint] = Match { work, triggers: found.triggers.map(id => @find(id)) }
+  triggers = found.triggers.map(id => @find(id))
+  if found.source is :quantifier(_, some(_)) {
+    for id in triggers {
+      if @expressions.all[id].origin is none { @note_doubt(:unattached_trigger) }
+    }
+  }
+
+  @matches[found.fingerprint] = Match { work, triggers }
 }
 
 fn Search.rule_named(edit self, name: Str) -> RuleId {
@@ -186,6 +195,12 @@ fn Search.open_branch(edit self, level: Size) {
   @branches.open(level + 1, @line_count)
 }
 
+fn Search.note_guess(edit self, guess: Literal) {
+  branch = @branches.current()
+  if branch == 0 or @branches.all[branch].guess is not none { @note_doubt(:stray_guess) }
+  @branches.note_guess(guess)
+}
+
 fn Search.retreat(edit self, count: Size, level: Size) {
   claim if succeeds {
     @branches.path == (old @branches.path)[..old @branches.path.size - count]
@@ -206,3 +221,14 @@ pub fn Search.is_discarded(self, use: UseId) -> Bool {
 
 // Z3 declares `true` and `false` before it does anything else, so every real log has expressions.
 pub fn Search.has_expressions(self) -> Bool { not @expressions.all.is_empty() }
+
+// One line for each kind of damage that's suspected, if the trace ends here.
+pub fn Search.warnings(self) -> List<Text> {
+  var warnings = @doubts.map((doubt, tally) => doubt.warning(tally))
+  if @unended.first() is some(first) {
+    tally = Tally { count: @unended.size, first_line: @uses[first].line }
+    warnings.push(Doubt.unended_use.warning(tally))
+  }
+
+  warnings
+}

@@ -133,6 +133,21 @@ test "an undeclared identifier is refused wherever it stands" {
   expect replay(start + line.replace("#99", "#1")) succeeds
 }
 
+test "a line that only makes sense if another was lost gets a warning" {
+  (lines, warning) = each(
+    ("[assign] #1 decision axiom", "1 guess with no [push], starting at line 6"),
+    (
+      "[push] 0\n" + "[assign] #1 decision axiom\n".repeat(3),
+      "2 guesses with no [push], starting at line 8",
+    ),
+    ("[new-match] 0x1 #3 #2 #1 ; #1", "1 trigger with no [attach-enode], starting at line 6"),
+    ("[assign] #1 bin 3[push] 0", "1 line with more than one tag, starting at line 6"),
+  )
+  healthy = start.replace("[mk-quant]", "[attach-enode] #2 0\n[mk-quant]")
+  expect replay(healthy).warnings() == []
+  expect replay(healthy + lines).warnings() == ["found {warning}"]
+}
+
 fn repeats(text: Str) -> List<Bool> { replay(text).uses.map(use => use.is_repeat()) }
 
 test "work is repeated if it reads the same as discarded work, whatever its identifiers" {

@@ -7,6 +7,7 @@ uses=${USES:-200000}
 generate() {
   awk -v shape="$1" -v uses="$uses" 'BEGIN {
     print "[mk-app] #1 body\n[mk-quant] #2 A 1 #1\n[mk-quant] #3 B 1 #1\n[mk-app] #10 f #1"
+    print "[attach-enode] #10 0"
     for (n = 0; n < uses; n++) {
       rule = 2; made = 11 + n; from = made - 1; arguments = " #" from
       if (shape == "doubling") arguments = arguments arguments

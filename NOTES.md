@@ -29,8 +29,8 @@
   of an `[attach-var-names]`, which are free text.
 - An `[end-of-instance]` is refused if every use has had one.
 - These are reported on as they stand, with one warning for each kind and the usual exit code: a use
-  that's never ended, a guess with no `[push]` of its own, a `[new-match]` whose trigger was never
-  attached, and a line that has a second tag in it.
+  that's never ended, a guess with no `[push]` of its own, a `[push]` in a branch that has had a
+  conflict, a `[new-match]` whose trigger was never attached, and a line that has a second tag in it.
 - Quantifiers with the same name are one rule. A theory's steps are uses of a rule such as
   `theory:arith`.
 - A use produces the expressions that `[attach-enode]` lines add while it's open. The first origin

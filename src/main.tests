@@ -112,3 +112,120 @@ test "report exits with 1 if a chain has enough rounds to be runaway" with scena
     expect run_command("report - --rounds 2", input: log.text).exit_code == 2
   })
 }
+
+const tree: Str = embed "../examples/tree.log"
+const every_kind: Str = embed "../examples/every_kind.log"
+
+fn report_on(trace: [u8]) -> CommandResult {
+  write_file("z3.log", trace)
+  run_command("report z3.log --rounds 3")
+}
+
+fn tag_of(line: Str) -> Str { line.cut(' ').0 }
+
+test "a trace that's cut at any byte is reported on as far as its last whole line" with scenarios {
+  set_time_limit(120s)
+  line_break = each("\n", "\r\n")
+  with_tool(() => {
+    var kept = "", begun = 0, open_lines = List<Int>()
+    for at, line in every_kind.lines() {
+      whole = report_on(kept)
+      if at < 2 {
+        expect whole == refusal("this isn't a Z3 trace, since it declares no expressions")
+      } else {
+        // The use on line 36 completes the loop's third round.
+        expect whole.exit_code == if at >= 36 { 1 } else { 0 }
+        expect whole.stdout.contains("  {begun.with_noun("rule use")}: ")
+        expect whole.stderr
+          == if open_lines.first() is some(first) {
+            count = open_lines.size.with_noun("rule use")
+            "lost: found {count} with no [end-of-instance], starting at line {first}\n"
+          } else {
+            ""
+          }
+      }
+
+      next = "{line}{line_break}"
+      stderr = "lost: line {at + 1} is cut off, so it was left out\n{whole.stderr}"
+      for size in 1..next.size {
+        expect report_on(concat([kept, next.bytes[..size]])) == CommandResult { ..whole, stderr }
+      }
+
+      kept.add(next)
+      if tag_of(line) == "[end-of-instance]" { _ = open_lines.pop() }
+      if tag_of(line) == "[instance]" {
+        begun += 1
+        open_lines.push(at + 1)
+      }
+    }
+  })
+}
+
+type Accident = lost | doubled | joined | halved | garbled
+
+// Each line is followed by a blank one, which gives an accident room without moving other lines.
+fn after_accident(lines: [Str], at: Size, accident: Accident) -> List<u8> {
+  line = lines[at]
+  next = lines.get(at + 1) else ""
+  damaged: Text = match accident {
+    :lost => "\n\n\n{next}\n"
+    :doubled => "\n{line}\n{line}\n{next}\n"
+    :joined => "\n{line}{next}\n\n\n"
+    :halved => "\n{line.first_bytes(line.size / 2)}\n\n{next}\n"
+    :garbled => "\n{line.replace("[", "(")}\n\n{next}\n"
+  }
+
+  concat([spaced(lines[..at]), damaged, spaced(lines[min(at + 2, lines.size)..])])
+}
+
+fn spaced(lines: [Str]) -> Text { lines.map(line => "\n{line}\n").join("") }
+
+// The lines at which this accident changes the report, with no refusal and no warning.
+fn unnoticed(trace: Str, accident: Accident) -> List<Text> {
+  lines = trace.lines()
+  healthy = report_on(spaced(lines))
+  expect healthy.exit_code == 1 and healthy.stderr == ""
+
+  var found = List<Text>()
+  for at, line in lines {
+    outcome = report_on(after_accident(lines, at, accident))
+    expect outcome.exit_code <= 2 and outcome.stdout.is_empty() == (outcome.exit_code == 2)
+    if outcome.stderr == "" and outcome != healthy { found.push("{at + 1} {tag_of(line)}") }
+  }
+
+  found
+}
+
+// What's left after each of the exceptions is a trace that a prover could have written: a number
+// with no value, a retreat with no conflict, a last branch that's never left, or a helper solver.
+test "a damaged line is refused, warned of or harmless" with scenarios {
+  set_time_limit(120s)
+  with_tool(() => {
+    expect unnoticed(every_kind, :lost) == ["10 [attach-meaning]", "40 [conflict]", "41 [pop]"]
+    expect unnoticed(every_kind, :doubled) == ["14 [push]"]
+    expect unnoticed(tree, :lost) == ["242 [conflict]"]
+    expect unnoticed(tree, :doubled) == ["170 [push]", "244 [push]"]
+
+    for trace in [every_kind, tree] {
+      for accident in [Accident.joined, :halved, :garbled] {
+        expect unnoticed(trace, accident) == []
+      }
+    }
+  })
+}
+
+test "a trace that has lost every line of a kind that chains need isn't healthy" with scenarios {
+  tag = each(
+    "[mk-app]",
+    "[mk-quant]",
+    "[new-match]",
+    "[instance]",
+    "[attach-enode]",
+    "[end-of-instance]",
+    "[push]",
+    "[pop]",
+  )
+  with_tool(() => {
+    expect report_on(spaced(tree.lines().filter(line => tag_of(line) != tag))).stderr != ""
+  })
+}

@@ -191,6 +191,9 @@ fn Search.open_branch(edit self, level: Size) {
     fail Problem.wrong_level(level, @branches.level())
   }
 
+  parent = @branches.current()
+  if parent != 0 and @branches.all[parent].has_conflict { @note_doubt(:missing_retreat) }
+
   @open_uses.clear()  // A use that was interrupted may have no line to end it.
   @branches.open(level + 1, @line_count)
 }

@@ -140,6 +140,10 @@ test "a line that only makes sense if another was lost gets a warning" {
       "[push] 0\n" + "[assign] #1 decision axiom\n".repeat(3),
       "2 guesses with no [push], starting at line 8",
     ),
+    (
+      "[push] 0\n[conflict] #1\n[push] 0",
+      "1 branch opened after a conflict with no [pop], starting at line 8",
+    ),
     ("[new-match] 0x1 #3 #2 #1 ; #1", "1 trigger with no [attach-enode], starting at line 6"),
     ("[assign] #1 bin 3[push] 0", "1 line with more than one tag, starting at line 6"),
   )

@@ -1,0 +1,26 @@
+// Signs of damage that don't stop a trace from being replayed, so they only get a warning.
+
+pub type Doubt =
+  | unknown_line
+  | joined_line         // It has another record's tag in it, as if a line break had been lost.
+  | stray_guess         // It's in the root, or in a branch that already has its guess.
+  | unattached_trigger  // A pattern matched an expression that never entered the search.
+  | missing_retreat     // A branch is opened below one that has had a conflict.
+  | unended_use
+
+pub data Tally { count: Int, first_line: Int }
+
+pub fn Doubt.warning(self, tally: Tally) -> Text {
+  count = tally.count
+  finding: Text = match self {
+    :unknown_line => "skipped {count.with_noun("unknown line")}"
+    :joined_line => "found {count.with_noun("line")} with more than one tag"
+    :stray_guess => "found {count.with_noun("guess", "guesses")} with no [push]"
+    :unattached_trigger => "found {count.with_noun("trigger")} with no [attach-enode]"
+    :missing_retreat =>
+      "found {count.with_noun("branch", "branches")} opened after a conflict with no [pop]"
+    :unended_use => "found {count.with_noun("rule use")} with no [end-of-instance]"
+  }
+
+  "{finding}, starting at line {tally.first_line}"
+}

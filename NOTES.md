@@ -33,6 +33,8 @@
   conflict, a `[new-match]` whose trigger was never attached, and a line that has a second tag in it.
 - Quantifiers with the same name are one rule. A theory's steps are uses of a rule such as
   `theory:arith`.
+- Two of a theory's steps are the same work if their bindings, their triggers and the fact on their
+  `[instance]` lines read the same. A step that names none of those is never a repeat.
 - A use produces the expressions that `[attach-enode]` lines add while it's open. The first origin
   stands until its branch is discarded, except that a theory gives way to any other origin.
 - An expression that comes back after a retreat without being declared again has lost its ancestry.

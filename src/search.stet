@@ -21,7 +21,11 @@ pub data Use {
 pub fn Use.is_repeat(self) -> Bool { @repeat_of is not none }
 
 // Two uses do the same work if their formulas and values read the same, whatever their identifiers.
+// A theory has no quantifier, so its formula is the fact that its step adds, if the log names that.
 data Work { rule: RuleId, formula: TermId?, values: List<TermId> }
+
+// A step that names nothing can't be known to be the same as another.
+fn Work.is_known(self) -> Bool { @formula is not none or not @values.is_empty() }
 
 // Of the uses that did some work, `lasting` is the one that will be the last to be discarded.
 data Done { first: UseId, lasting: UseId }
@@ -86,10 +90,7 @@ fn Search.apply(edit self, record: Record) {
     }
     :meaning(id, value) => @expressions.set_term(@find(id), @terms.intern(value, []))
     :matched(found) => @add_match(found)
-    :begin_use(fingerprint, fact) => {
-      if fact is some(id) { _ = @find(id) }
-      @begin_use(fingerprint)
-    }
+    :begin_use(fingerprint, fact) => @begin_use(fingerprint, fact.map(id => @term_of(id)))
     :produced(id) => {
       origin = @open_uses.last() else :given(@branches.current())
       @expressions.introduce(@find(id), origin, @branches)
@@ -154,7 +155,7 @@ fn Search.rule_named(edit self, name: Str) -> RuleId {
   @rules.position(name) else panic("it was just added")
 }
 
-fn Search.begin_use(edit self, fingerprint: Str) {
+fn Search.begin_use(edit self, fingerprint: Str, fact: TermId?) {
   claim if succeeds {
     @branches.charges == old @branches.charges + [old @branches.current()]
   }
@@ -166,8 +167,11 @@ fn Search.begin_use(edit self, fingerprint: Str) {
   })
 
   use = @uses.size
-  edit done = @done.get_or_insert(found.work, Done { first: use, lasting: use })
-  is_repeat = done.lasting != use and @branches.is_discarded(@branches.charges[done.lasting])
+  work = Work { ..found.work, formula: found.work.formula else fact }
+  edit done = @done.get_or_insert(work, Done { first: use, lasting: use })
+  is_repeat = work.is_known()
+    and done.lasting != use
+    and @branches.is_discarded(@branches.charges[done.lasting])
   if is_repeat { done.lasting = use }
   repeat_of = if is_repeat { some(done.first) } else { none }
 

@@ -185,6 +185,13 @@ test "another formula with the same name, or a theory's step on another term, is
   ) == [false, false, false, false, true]
 }
 
+test "a theory's step is only repeated if the log shows that it's the same step" {
+  step = "[inst-discovered] theory-solving 0 arith#\n[instance] 0"
+  expect repeats(start + "[push] 0\n{step} #1\n[pop] 1 1\n{step} #2\n{step} #1")
+    == [false, false, true]
+  expect repeats(start + "[push] 0\n{step}\n[pop] 1 1\n{step}") == [false, false]
+}
+
 type Word = a | b | c
 type Step = guess | retreat(u8) | use(trigger: Word, product: Word)
 

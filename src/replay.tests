@@ -1,0 +1,249 @@
+// Compares the replay with a plain model of NOTES.md, on traces that mix every kind of step.
+import random
+import ./logs { replay }
+
+// Few names and values, so that steps often meet. A value is one of #0 to #2, and a quantifier is
+// #10 or #11. Any of them can be declared again at any time, or come back without that.
+type Few = Int where 0 <= it < 3
+
+type Source = pattern(Bool) | model_based(Bool) | theory(Bool)
+
+type Step =
+  | declare(id: Few, symbol: Bool, argument: Few?)
+  | meaning(id: Few, value: Bool)
+  | quantify(id: Bool, name: Bool, body: Few)
+  | matched(fingerprint: Few, source: Source, bindings: List<Few>, triggers: List<Few>)
+  | begin(fingerprint: Few, fact: Few?)
+  | attach(id: Few)
+  | end
+  | guess
+  | helper
+  | retreat(count: Few)
+
+// What the replay should say of a use. Each trigger is its producer.
+data Seen { rule: Text, line: Int, branch: Int, producers: List<Int?>, repeat_of: Int? }
+
+data Arrival { branch: Int, use: Int?, is_theory: Bool }
+data Expression { text: Text, arrival: Arrival? = none }
+data Pending { rule: Text, is_theory: Bool, work: List<Text>, triggers: List<Int> }
+data Scope { branch: Int, level: Int }
+
+data Model {
+  lines: List<Text> = [],
+  expressions: List<Expression> = [],
+  names: Map<Int, Int> = Map(),
+  rule_names: Map<Int, Text> = Map(),
+  pending: Map<Int, Pending> = Map(),
+  scopes: List<Scope> = [Scope { branch: 0, level: 0 }],
+  branch_count: Int = 1,
+  open: List<Arrival> = [],
+  unended: Int = 0,
+  works: List<List<Text>> = [],
+  uses: List<Seen> = [],
+}
+
+fn Model.scope(self) -> Scope { @scopes[@scopes.size - 1] }
+
+fn Model.is_live(self, branch: Int) -> Bool { @scopes.any(scope => scope.branch == branch) }
+
+fn Model.text(self, id: Int) -> Text { @expressions[@names[id]].text }
+
+fn Model.declare(edit self, id: Int, text: Str) {
+  @names[id] = @expressions.size
+  @expressions.push(Expression { text })
+}
+
+fn written(ids: [Few]) -> Text { ids.map(id => " #{id}").join("") }
+
+fn quantifier_id(which: Bool) -> Int {
+  if which { 11 } else { 10 }
+}
+
+fn Model.take_step(edit self, step: Step) {
+  match step {
+    :declare(id, symbol, some(argument)) => {
+      @lines.push("[mk-app] #{id} {symbol} #{argument}")
+      @declare(id, "({symbol} {@text(argument)})")
+    }
+    :declare(id, symbol, none) => {
+      @lines.push("[mk-app] #{id} {symbol}")
+      @declare(id, "{symbol}")
+    }
+    :meaning(id, value) => {
+      @lines.push("[attach-meaning] #{id} arith value-{value}")
+      @expressions[@names[id]].text = "value-{value}"
+    }
+    :quantify(which, name, body) => {
+      id = quantifier_id(which)
+      @lines.push("[mk-quant] #{id} rule-{name} 1 #{body}")
+      @declare(id, "(rule-{name} {@text(body)})")
+      @rule_names[id] = "rule-{name}"
+    }
+    :matched(fingerprint, source, bindings, triggers) => {
+      @add_match(fingerprint, source, bindings, triggers)
+    }
+    :begin(fingerprint, fact) => @begin(fingerprint, fact)
+    :attach(id) => @attach(id)
+    :end => if @unended > 0 {
+      @lines.push("[end-of-instance]")
+      @unended -= 1
+      _ = @open.pop()
+    }
+    :guess => @enter(@scope().level)
+    :helper => @enter(0)
+    :retreat(count) => @retreat(min(count, @scope().level))
+  }
+}
+
+fn Model.add_match(edit self, fingerprint: Few, source: Source, bindings: [Few], triggers: [Few]) {
+  heading: Text = match source {
+    :pattern(which) => "[new-match] {fingerprint} #{quantifier_id(which)} #0"
+    :model_based(which) => "[inst-discovered] MBQI {fingerprint} #{quantifier_id(which)}"
+    :theory(name) => "[inst-discovered] theory-solving {fingerprint} {name}#"
+  }
+
+  @lines.push("{heading}{written(bindings)} ;{written(triggers)}")
+
+  values = bindings.map(id => @text(id))
+  (rule, work) = match source {
+    :pattern(which) | :model_based(which) => {
+      id = quantifier_id(which)
+      (@rule_names[id], values + [@text(id)])
+    }
+    :theory(name) => ("theory:{name}", values + triggers.map(id => @text(id)))
+  }
+
+  @pending[fingerprint] = Pending {
+    rule,
+    is_theory: source is :theory(_),
+    work,
+    triggers: triggers.map(id => @names[id]),
+  }
+}
+
+fn Model.begin(edit self, fingerprint: Few, fact: Few?) {
+  found = @pending.get(fingerprint) else return
+  @lines.push("[instance] {fingerprint}{fact.map(id => " #{id}") else ""} ; 1")
+
+  // A quantifier's line names a proof, which doesn't tell one piece of work from another.
+  var work = found.work
+  if found.is_theory and fact is some(id) { work.push("fact {@text(id)}") }
+  is_known = not work.is_empty()
+  work.push(found.rule)
+
+  var earlier = List<Int>()
+  for use, done in @works {
+    if is_known and done == work { earlier.push(use) }
+  }
+
+  branch = @scope().branch
+  @open.push(Arrival { branch, use: @uses.size, is_theory: found.is_theory })
+  @unended += 1
+  @works.push(work)
+  @uses.push(Seen {
+    rule: found.rule,
+    line: @lines.size,
+    branch,
+    producers: found.triggers.map(trigger => @expressions[trigger].arrival?.use),
+    repeat_of: if earlier.any(use => @is_live(@uses[use].branch)) { none } else { earlier.first() },
+  })
+}
+
+fn Model.attach(edit self, id: Few) {
+  @lines.push("[attach-enode] #{id} 0")
+  arrival = @open.last() else Arrival { branch: @scope().branch, use: none, is_theory: false }
+  edit expression = @expressions[@names[id]]
+  if expression.arrival is some(first) and (not first.is_theory or arrival.is_theory) { return }
+  expression.arrival = arrival
+}
+
+fn Model.enter(edit self, level: Int) {
+  @lines.push("[push] {level}")
+  @scopes.push(Scope { branch: @branch_count, level: level + 1 })
+  @branch_count += 1
+  @open.clear()
+}
+
+// The model forgets at once where a discarded expression came from, which the replay puts off.
+fn Model.retreat(edit self, count: Int) {
+  @lines.push("[pop] {count} {@scope().level}")
+  @scopes.truncate(@scopes.size - count)
+  @open.clear()
+  for at in 0..@expressions.size {
+    if @expressions[at].arrival is some(arrival) and not @is_live(arrival.branch) {
+      @expressions[at].arrival = none
+    }
+  }
+}
+
+fn modeled(steps: [Step]) -> Model {
+  var model = Model {}
+  for id in 0..3 { model.take_step(:declare(id, id == 0, none)) }
+  for which in [false, true] { model.take_step(:quantify(which, which, 0)) }
+  for step in steps { model.take_step(step) }
+  model
+}
+
+fn expect_agreement(model: Model) {
+  found = replay(model.lines.join("\n"))
+  expect found.uses.size == model.uses.size
+  for id, use in found.uses {
+    expect model.uses[id] == Seen {
+      rule: found.rule_name(use.rule),
+      line: use.line,
+      branch: found.branches.charges[id],
+      producers: use.triggers.map(trigger => trigger.producer),
+      repeat_of: use.repeat_of,
+    }
+
+    expect found.is_discarded(id) == not model.is_live(model.uses[id].branch)
+  }
+}
+
+test "the replay agrees with the model when any steps are taken three times" (steps: List<Step>) {
+  expect_agreement(modeled(steps + steps + steps))
+}
+
+fn random_step(edit rng: random.Rng) -> Step {
+  id: Few = rng.below(3)
+  other: Few = rng.below(3)
+  maybe: Few? = if rng.below(2) == 0 { other } else { none }
+  first = rng.below(2) == 0
+  match rng.below(30) {
+    0 => :declare(id, first, maybe)
+    1 => :meaning(id, first)
+    2 => :quantify(first, other == 0, id)
+    3..=6 => {
+      source = [Source.pattern(first), :model_based(first), :theory(first)][other]
+      bindings: List<Few> = List.filled_by(rng.below(2), _ => rng.below(3))
+      :matched(id, source, bindings, List.filled_by(rng.below(3), _ => rng.below(3)))
+    }
+    7..=13 => :begin(id, maybe)
+    14..=18 => :attach(id)
+    19..=22 => :end
+    23..=25 => :guess
+    26 => :helper
+    else => :retreat(id)
+  }
+}
+
+fn long_model(seed: u32) -> Model {
+  var rng = random.new(seed)
+  modeled(List.filled_by(500, _ => random_step(edit rng)))
+}
+
+test "the replay agrees with the model on long traces" (seed: u32) {
+  expect_agreement(long_model(seed))
+}
+
+test "the long traces have rules and theories that are fed or not, and repeated or not" {
+  var kinds = Set<(Bool, Bool, Bool)>()
+  for seed in 0..20 {
+    for use in long_model(u32(seed)).uses {
+      is_fed = use.producers.any(producer => producer is not none)
+      kinds.add((use.rule.starts_with("theory"), is_fed, use.repeat_of is not none))
+    }
+  }
+
+  expect kinds.size == 8
+}

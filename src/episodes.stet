@@ -54,7 +54,7 @@ pub fn find(search: Search, rounds: Rounds) -> List<Episode> {
       episodes[at].side_effects += 1
     }
 
-    blame.push(own else inherited)
+    blame.push([own, inherited].filter_map(episode => episode).max())
   }
 
   episodes

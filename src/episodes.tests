@@ -1,3 +1,4 @@
+import random
 import ./logs { Log, nested, replay }
 
 // Each episode's period, rounds, number of uses and side effects.
@@ -66,6 +67,15 @@ test "what leads into a loop is left out, and what follows from it is a side eff
   log.use("later", ["x"], [])
   log.use("unrelated", ["y"], [])
   expect outline(log) == [(2, 5, 10, 2)]
+}
+
+test "a side effect belongs to the later episode, though it descends through the earlier one" {
+  var log = Log.new()
+  for n in 0..5 { log.use("A", [nested("f", n)], [nested("f", n + 1)]) }
+  for n in 0..5 { log.use("B", [nested("h", n)], [nested("h", n + 1)]) }
+  log.use("A", [nested("f", 5), nested("h", 5)], ["x"])
+  log.use("bystander", ["x"], [])
+  expect outline(log) == [(1, 6, 6, 0), (1, 5, 5, 1)]
 }
 
 test "a large trigger that never changes doesn't hide a loop" {
@@ -154,4 +164,177 @@ test "every reported chain is one that the log contains" (steps: List<Step>) {
   }
 
   expect counted.size + side_effects <= replayed.uses.size
+}
+
+// The rest of this file compares the episodes with a plain reading of README.md and NOTES.md. It
+// shares only the choice of each use's trigger with the code.
+data PlainEpisode { uses: List<UseId>, longest: Int, side_effects: Int = 0 }
+
+// `back` is a chain, newest use first, and this is how much of it repeats and grows.
+fn growing_length(back: [Link], period: Int) -> Int {
+  var length = period
+  while length < back.size {
+    earlier = back[length]
+    later = back[length - period]
+    if earlier.rule != later.rule or earlier.head != later.head or earlier.size >= later.size {
+      break
+    }
+
+    length += 1
+  }
+
+  length
+}
+
+// Tries every period at every use. Growth is judged by the shortest pattern.
+fn plain_chains(search: Search, rounds: Int) -> List<List<UseId>> {
+  var chains = List<List<UseId>>()
+  for lineage in Lineage.all {
+    links = ancestry.links(search, lineage)
+    for last in 0..links.size {
+      var back = List<Link>(), next: UseId? = last
+      while next is some(use) and links[use] is some(link) {
+        back.push(link)
+        next = link.producer
+      }
+
+      for period in 1..=back.size / rounds {
+        length = growing_length(back, period)
+        kinds = back[..length].map(link => (link.rule, link.head))
+        var has_shorter = false
+        for shorter in 1..period {
+          if kinds[shorter..] == kinds[..length - shorter] { has_shorter = true }
+        }
+
+        if length >= rounds * period and not has_shorter {
+          chains.push(back[..length].map(link => link.use))
+        }
+      }
+    }
+  }
+
+  chains
+}
+
+// Merges those that belong together, directly or through others, and sorts them by first use.
+fn merged(
+  parts: [PlainEpisode],
+  belong: fn(PlainEpisode, PlainEpisode) -> Bool,
+) -> List<PlainEpisode> {
+  var groups = List<List<PlainEpisode>>()
+  for part in parts {
+    joined = groups.filter(group => group.any(other => belong(part, other))).flat_map(each => each)
+    groups.retain(group => not group.any(other => belong(part, other)))
+    groups.push(joined + [part])
+  }
+
+  groups
+    .map(group => PlainEpisode {
+      uses: Set.of(group.flat_map(part => part.uses)).keys().sorted(),
+      longest: group.map(part => part.longest).max() else 0,
+    })
+    .sorted_by(episode => episode.uses[0])
+}
+
+// For each use, itself and all the uses that it descends from.
+fn families(search: Search) -> List<Set<UseId>> {
+  var found = List<Set<UseId>>()
+  for id, use in search.uses {
+    var family = Set<UseId>()
+    family.add(id)
+    for trigger in use.triggers {
+      if trigger.producer is some(producer) { family.add_all(found[producer]) }
+    }
+
+    found.push(family)
+  }
+
+  found
+}
+
+fn plain_episodes(search: Search, rounds: Int) -> List<PlainEpisode> {
+  family = families(search)
+  chains = plain_chains(search, rounds).map(uses => PlainEpisode { uses, longest: uses.size })
+  crossing = merged(chains, (a, b) => a.uses.any(use => b.uses.has(use)))
+
+  var episodes = merged(crossing, (a, b) => {
+    keys = [a, b].map(
+      part => (
+        Set.of(part.uses.map(use => search.uses[use].rule)),
+        crossing.find_where(source => source.uses.any(use => family[part.uses[0]].has(use))),
+      )
+    )
+    keys[0] == keys[1]
+  })
+
+  for id in 0..search.uses.size {
+    if episodes.any(episode => episode.uses.has(id)) { continue }
+    last = episodes.find_last_where(episode => episode.uses.any(use => family[id].has(use)))
+    if last is some(at) { episodes[at].side_effects += 1 }
+  }
+
+  episodes
+}
+
+// Each of a few strands mostly feeds on its own last product. Now and then it changes its rules,
+// stops growing, or feeds on another strand, so that chains start, break and cross.
+fn random_strands(seed: u32) -> Log {
+  var rng = random.new(seed), log = Log.new(), open = 0
+  var depths = [0; 3], periods = [1; 3], rules = [0; 3]
+  for _ in 0..70 {
+    strand = rng.below(3)
+    match rng.below(30) {
+      0 => {
+        log.guess("p")
+        open += 1
+      }
+      1 => if open > 0 {
+        log.retreat(1)
+        open -= 1
+      }
+      2..=4 => {
+        periods[strand] = 1 + rng.below(2)
+        rules[strand] = rng.below(3)
+      }
+      5..=9 => log.use("bystander", [nested("f{strand}", depths[strand])], ["x{strand}"])
+      else => {
+        other = rng.below(3)
+        own = nested("f{strand}", depths[strand])
+        second: Text = match rng.below(10) {
+          0 => nested("f{other}", rng.below(depths[other] + 1))
+          1 => "x{other}"
+          else => "a"
+        }
+
+        rule = rules[strand] + depths[strand] % periods[strand]
+        depths[strand] = if rng.below(15) == 0 { rng.below(20) } else { depths[strand] + 1 }
+        log.use("R{rule}", [own, second], [nested("f{strand}", depths[strand])])
+      }
+    }
+  }
+
+  log
+}
+
+test "episodes, their uses and their side effects agree with a plain model" (seed: u32) {
+  replayed = replay(random_strands(seed).text)
+  for rounds in 3..=4 {
+    expect plain_episodes(replayed, rounds) == find(replayed, rounds).map(episode => PlainEpisode {
+      uses: episode.uses,
+      longest: episode.longest.links.size,
+      side_effects: episode.side_effects,
+    })
+  }
+}
+
+test "the random strands have many episodes, with side effects and merged chains" {
+  var found = List<Episode>()
+  for seed in 0..10 {
+    found.append(find(replay(random_strands(u32(seed)).text), 3))
+  }
+
+  expect found.size >= 30
+  expect found.any(episode => episode.longest.period == 2)
+  expect found.any(episode => episode.side_effects > 0)
+  expect found.any(episode => episode.uses.size > 2 * episode.longest.links.size)
 }

@@ -22,11 +22,37 @@ pub type Source = quantifier(id: Str, pattern: Str?) | theory(name: Str)
 
 pub data Malformed { tag: Text }
 
+// A line is its tag, a space, and its fields.
+pub spec fn tag_of(line: Str) -> [u8] { line.trim().cut(' ').0 }
+
+pub spec fn fields_of(line: Str) -> [[u8]] { (line.trim().cut(' ').1 else "").word_list() }
+
+pub spec fn is_declaration(line: Str) -> Bool {
+  tag = tag_of(line)
+  tag == "[mk-app]"
+    or tag == "[mk-proof]"
+    or tag == "[mk-quant]"
+    or tag == "[mk-lambda]"
+    or tag == "[mk-var]"
+}
+
 pub fn parse(line: Str) -> Record {
-  if line.is_blank() { return :irrelevant }
+  claim if succeeds {
+    (result is :expression(_, _, _)) == is_declaration(line)
+      and (result is :begin_use(_, _)) == (tag_of(line) == "[instance]")
+      and (result is :end_use) == (tag_of(line) == "[end-of-instance]")
+      and (result is :open_branch(_)) == (tag_of(line) == "[push]")
+      and (result is :retreat(_, _)) == (tag_of(line) == "[pop]")
+  }
+
+  claim if succeeds and result is :expression(id, _, _) { fields_of(line).get(0) == id }
+  claim if succeeds and result is :retreat(count, _) {
+    fields_of(line).get(0) is some(word) and parsed_int(word) == count
+  }
 
   (tag, rest) = line.trim().cut(' ')
-  parse_fields(tag, rest else "") else fail Malformed { tag }
+  record = parse_fields(tag, rest else "") else fail Malformed { tag }
+  if record is :unknown and line.is_blank() { :irrelevant } else { record }
 }
 
 // Whether a known tag stands anywhere but at the start. A quoted name could have one by chance.

@@ -1,4 +1,6 @@
 // Replays a log, one line at a time, to rebuild the prover's branches and its uses of rules.
+part search_rules
+
 import ./branches { Branches, Literal }
 import ./doubts { Doubt, Tally }
 import ./expressions { ExpressionId, Expressions, Origin, UseId }
@@ -73,6 +75,35 @@ pub type Search {
 pub fn Search.new() -> Search { Search {} }
 
 pub fn Search.read_line(edit self, line: Str) {
+  spec tag = records.tag_of(line)
+  spec first_field = records.fields_of(line).get(0) else []
+
+  // An [instance] line adds exactly one use. No other line adds any, and none changes one.
+  claim if succeeds and tag == "[instance]" {
+    adds_use(old self, self, old @line_count + 1)
+  } else {
+    keeps_uses(old self, self)
+  }
+
+  // A declaration makes a new expression, and no other line changes what an identifier stands for.
+  claim if succeeds and records.is_declaration(line) {
+    declares(old @expressions, @expressions, first_field)
+  } else {
+    keeps_names(old @expressions, @expressions)
+  }
+
+  // A [push] enters a new branch, and a [pop] leaves as many as it says. No other line does either.
+  claim if succeeds and tag == "[push]" {
+    @branches.path == old @branches.path + [old @branches.all.size]
+  } else if succeeds and tag == "[pop]" {
+    parsed_int(first_field) is some(count) and leaves(old @branches, @branches, count)
+  } else {
+    @branches.path == old @branches.path
+  }
+
+  // A line is refused exactly when its fields are wrong, or it doesn't fit the lines before it.
+  claim succeeds == (records.parse(line) returns record and (old self).fits(record))
+
   @line_count += 1
   record = records.parse(line) catch e {
     fail Damage { line: @line_count, problem: :malformed(e.tag) }
@@ -83,6 +114,28 @@ pub fn Search.read_line(edit self, line: Str) {
 }
 
 fn Search.apply(edit self, record: Record) {
+  claim if succeeds and record is :begin_use(_, _) {
+    adds_use(old self, self, old @line_count)
+  } else {
+    keeps_uses(old self, self)
+  }
+
+  claim if succeeds and record is :expression(id, _, _) {
+    declares(old @expressions, @expressions, id)
+  } else {
+    keeps_names(old @expressions, @expressions)
+  }
+
+  claim if succeeds and record is :open_branch(_) {
+    @branches.path == old @branches.path + [old @branches.all.size]
+  } else if succeeds and record is :retreat(count, _) {
+    leaves(old @branches, @branches, count)
+  } else {
+    @branches.path == old @branches.path
+  }
+
+  claim succeeds == (old self).fits(record)
+
   match record {
     :expression(id, symbol, arguments) => {
       term = @terms.intern(symbol, arguments.map(argument => @term_of(argument)))

@@ -1,0 +1,69 @@
+// The terms that the claims about a replay are written in.
+part of search
+
+spec fn Search.is_live(self, use: UseId) -> Bool {
+  use < @uses.size and @branches.path.has(@branches.charges[use])
+}
+
+// The use is charged to the branch that was being explored, and no discarded use feeds it.
+spec fn adds_use(before: Search, after: Search, line: Int) -> Bool {
+  after.uses.size == before.uses.size + 1
+    and before.uses.is_prefix_of(after.uses)
+    and after.branches.charges == before.branches.charges + [before.branches.current()]
+    and after.uses[before.uses.size].line == line
+    and every trigger in after.uses[before.uses.size].triggers {
+      if trigger.producer is some(producer) { before.is_live(producer) }
+    }
+}
+
+spec fn keeps_uses(before: Search, after: Search) -> Bool {
+  after.uses == before.uses and after.branches.charges == before.branches.charges
+}
+
+// The identifier stands for a new expression with no ancestry, and all the others are as they were.
+spec fn declares(before: Expressions, after: Expressions, id: [u8]) -> Bool {
+  after.all.size == before.all.size + 1
+    and before.all.is_prefix_of(after.all)
+    and after.all[before.all.size].origin is none
+    and every name: Text {
+      if name == id {
+        after.find(name) == before.all.size
+      } else {
+        after.find(name) == before.find(name)
+      }
+    }
+}
+
+spec fn keeps_names(before: Expressions, after: Expressions) -> Bool {
+  after.all.size == before.all.size and every name: Text { after.find(name) == before.find(name) }
+}
+
+spec fn leaves(before: Branches, after: Branches, count: Int) -> Bool {
+  after.path.is_prefix_of(before.path) and after.path.size == before.path.size - count
+}
+
+spec fn Search.knows(self, id: Str) -> Bool { @expressions.find(id) is not none }
+
+spec fn Search.knows_all(self, ids: [Str]) -> Bool {
+  every id in ids { @knows(id) }
+}
+
+spec fn Search.fits(self, record: Record) -> Bool {
+  match record {
+    :expression(_, _, ids) | :conflict(ids) | :mention(ids) => @knows_all(ids)
+    :meaning(id, _) | :produced(id) | :guess(id, _) => @knows(id)
+    :matched(found) => @knows_all(found.bindings)
+      and @knows_all(found.triggers)
+      and match found.source {
+        :quantifier(id, some(pattern)) => @knows(id) and @knows(pattern)
+        :quantifier(id, none) => @knows(id)
+        :theory(_) => true
+      }
+    :begin_use(fingerprint, some(fact)) => @matches.has(fingerprint) and @knows(fact)
+    :begin_use(fingerprint, none) => @matches.has(fingerprint)
+    :end_use => not @unended.is_empty()
+    :open_branch(level) => level == @branches.level() or level == 0
+    :retreat(count, level) => level == @branches.level() and count <= level
+    :irrelevant | :unknown => true
+  }
+}

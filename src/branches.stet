@@ -48,6 +48,10 @@ pub fn Branches.level(self) -> Size { @all[@current()].level }
 
 pub fn Branches.is_discarded(self, id: BranchId) -> Bool { @all[id].discarded_at is not none }
 
+pub spec fn Branches.is_live(self, use: Size) -> Bool {
+  use < @charges.size and @path.has(@charges[use])
+}
+
 pub fn Branches.open(edit self, level: Size, line: Int) {
   claim @path == old @path + [old @all.size]
   claim @all == old @all + [Branch { parent: (old self).current(), line, level }]

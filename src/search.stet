@@ -5,6 +5,7 @@ import ./branches { Branches, Literal }
 import ./doubts { Doubt, Tally }
 import ./expressions { ExpressionId, Expressions, Origin, UseId }
 import ./records { Record }
+import ./repeats { Repeats, Work }
 import ./terms { TermId, Terms }
 
 // A position in `Search.rules`.
@@ -21,16 +22,6 @@ pub data Use {
 }
 
 pub fn Use.is_repeat(self) -> Bool { @repeat_of is not none }
-
-// Two uses do the same work if their formulas and values read the same, whatever their identifiers.
-// A theory has no quantifier, so its formula is the fact that its step adds, if the log names that.
-data Work { rule: RuleId, formula: TermId?, values: List<TermId> }
-
-// A step that names nothing can't be known to be the same as another.
-fn Work.is_known(self) -> Bool { @formula is not none or not @values.is_empty() }
-
-// Of the uses that did some work, `lasting` is the one that will be the last to be discarded.
-data Done { first: UseId, lasting: UseId }
 
 // Identifiers are looked up when the match is logged, since they can be reused before it's used.
 data Match { work: Work, triggers: List<ExpressionId> }
@@ -64,13 +55,14 @@ pub type Search {
   pub readonly line_count: Int = 0,
   expressions: Expressions = Expressions.new(),
   matches: Map<Text, Match> = Map(),
-  done: Map<Work, Done> = Map(),
+  repeats: Repeats = Repeats.new(),
   open_uses: List<Origin> = [],  // A theory's step can happen in the middle of another use.
   unended: List<UseId> = [],     // The uses that still await their [end-of-instance].
   doubts: Map<Doubt, Tally> = Map(),
 }
   // Every use has its one charge.
   claim @uses.size == @branches.charges.size
+  claim @repeats.tracks(@branches)
 
 pub fn Search.new() -> Search { Search {} }
 
@@ -213,6 +205,13 @@ fn Search.begin_use(edit self, fingerprint: Str, fact: TermId?) {
     @branches.charges == old @branches.charges + [old @branches.current()]
   }
 
+  // The work that the use is judged by is its match's.
+  claim if succeeds {
+    (old @matches).get(fingerprint) is some(known)
+      and @repeats.works
+        == old @repeats.works + [Work { ..known.work, formula: known.work.formula else fact }]
+  }
+
   found = @matches.get(fingerprint) else fail Problem.unmatched(fingerprint)
   triggers = found.triggers.map(id => Trigger {
     term: @expressions.all[id].term,
@@ -220,13 +219,7 @@ fn Search.begin_use(edit self, fingerprint: Str, fact: TermId?) {
   })
 
   use = @uses.size
-  work = Work { ..found.work, formula: found.work.formula else fact }
-  edit done = @done.get_or_insert(work, Done { first: use, lasting: use })
-  is_repeat = work.is_known()
-    and done.lasting != use
-    and @branches.is_discarded(@branches.charges[done.lasting])
-  if is_repeat { done.lasting = use }
-  repeat_of = if is_repeat { some(done.first) } else { none }
+  repeat_of = @repeats.note(Work { ..found.work, formula: found.work.formula else fact }, @branches)
 
   @open_uses.push(if found.work.formula is none { :theory(use) } else { :rule(use) })
   @uses.push(Use { rule: found.work.rule, line: @line_count, triggers, repeat_of })

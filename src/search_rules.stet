@@ -1,23 +1,29 @@
 // The terms that the claims about a replay are written in.
 part of search
 
-spec fn Search.is_live(self, use: UseId) -> Bool {
-  use < @uses.size and @branches.path.has(@branches.charges[use])
-}
-
-// The use is charged to the branch that was being explored, and no discarded use feeds it.
+// The use is charged to the branch that was being explored, no discarded use feeds it, and it's
+// called a repeat only as the uses before it allow.
 spec fn adds_use(before: Search, after: Search, line: Int) -> Bool {
   after.uses.size == before.uses.size + 1
     and before.uses.is_prefix_of(after.uses)
     and after.branches.charges == before.branches.charges + [before.branches.current()]
     and after.uses[before.uses.size].line == line
     and every trigger in after.uses[before.uses.size].triggers {
-      if trigger.producer is some(producer) { before.is_live(producer) }
+      if trigger.producer is some(producer) { before.branches.is_live(producer) }
     }
+    and after.repeats.works.size == before.repeats.works.size + 1
+    and before.repeats.works.is_prefix_of(after.repeats.works)
+    and before.repeats.is_verdict(
+      after.uses[before.uses.size].repeat_of,
+      after.repeats.works[before.uses.size],
+      before.branches,
+    )
 }
 
 spec fn keeps_uses(before: Search, after: Search) -> Bool {
-  after.uses == before.uses and after.branches.charges == before.branches.charges
+  after.uses == before.uses
+    and after.branches.charges == before.branches.charges
+    and after.repeats.works == before.repeats.works
 }
 
 // The identifier stands for a new expression with no ancestry, and all the others are as they were.

@@ -6,6 +6,23 @@ import ./terms { TermId }
 // A use, seen through one of its triggers.
 pub data Link { use: UseId, rule: RuleId, producer: UseId?, term: TermId, head: Int, size: Int }
 
+// The link says of its use just what the search does.
+pub spec fn is_true_to(link: Link, search: Search) -> Bool {
+  link.use < search.uses.size
+    and link.rule == search.uses[link.use].rule
+    and (any trigger in search.uses[link.use].triggers {
+      trigger.term == link.term and trigger.producer == link.producer
+    })
+    and link.head == search.terms.head(link.term)
+    and link.size == search.terms.size(link.term)
+}
+
+pub spec fn are_true_to(lineage_links: [Link?], search: Search) -> Bool {
+  lineage_links.size == search.uses.size and every use, each in lineage_links {
+    if each is some(link) { link.use == use and is_true_to(link, search) }
+  }
+}
+
 // A use with several triggers has too many lines of ancestors to try them all. Each of these picks
 // one trigger to follow, and prefers any that a rule produced to those that were given.
 pub type Lineage =
@@ -42,6 +59,9 @@ fn followed_trigger(search: Search, use: Use, lineage: Lineage, known: [Int]) ->
 
 // Each use's link in this lineage, or none for a use that has no triggers.
 pub fn links(search: Search, lineage: Lineage) -> List<Link?> {
+  claim are_true_to(result, search)
+  claim every id, use in search.uses { (result[id] is none) == use.triggers.is_empty() }
+
   known = generations(search)
   List.filled_by(search.uses.size, id => {
     use = search.uses[id]

@@ -15,11 +15,18 @@ pub data Episode {
 
 pub fn Episode.cost(self) -> Int { @uses.size + @side_effects }
 
+spec fn is_in_search(chain: Runaway, search: Search, rounds: Rounds) -> Bool {
+  chain.links.size >= rounds * chain.period
+    and every link in chain.links { ancestry.is_true_to(link, search) }
+}
+
 // A run, with the position of the lineage that it was found in.
 data Found { lineage: Size, run: Run }
 
 // Returns the episodes in the order that they began.
 pub fn find(search: Search, rounds: Rounds) -> List<Episode> {
+  claim every episode in result { is_in_search(episode.longest, search, rounds) }
+
   lineages = Lineage.all.map(lineage => ancestry.links(search, lineage))
   var groups = graph.UnionFind.new(), found = List<Found>()
   for lineage, links in lineages {

@@ -17,10 +17,29 @@ pub type Terms {
   nodes: Set<Node> = Set(),  // A node's position is its TermId.
   measures: List<Measure> = [],
 }
+  claim @nodes.size == @measures.size
+  claim every node in @nodes.keys() { 0 <= node.symbol < @symbols.size }
+
+  // A term's size counts its own symbol and all those of its arguments, up to the limit.
+  claim every term, node in @nodes.keys() { is_measured(node, @measures[..term], @measures[term]) }
+
+spec fn is_measured(node: Node, earlier: [Measure], found: Measure) -> Bool {
+  if not every argument in node.arguments { Int(argument) < earlier.size } { return false }
+
+  symbols = 1 + node.arguments.sum(argument => earlier[Int(argument)].size)
+  if symbols <= max_counted_size { found.size == symbols } else { found.size > max_counted_size }
+}
 
 pub fn Terms.new() -> Terms { Terms {} }
 
 pub fn Terms.intern(edit self, symbol: Str, take arguments: List<TermId>) -> TermId {
+  claim @symbol(result) == symbol and @nodes.key_at(Int(result)).arguments == old arguments
+
+  // The terms that were already there stay as they were.
+  claim (old @symbols).keys().is_prefix_of(@symbols.keys())
+  claim (old @nodes).keys().is_prefix_of(@nodes.keys())
+  claim (old @measures).is_prefix_of(@measures)
+
   @symbols.add(symbol)
   node = Node { symbol: @symbols.position(symbol) else panic("it was just added"), arguments }
   if @nodes.position(node) is some(known) { return TermId.at(@measures, known) }
@@ -31,6 +50,13 @@ pub fn Terms.intern(edit self, symbol: Str, take arguments: List<TermId>) -> Ter
 }
 
 fn measure(arguments: [Measure]) -> Measure {
+  spec total = 1 + arguments.sum(argument => argument.size)
+  claim if total <= max_counted_size {
+    result.size == total
+  } else {
+    result.size > max_counted_size
+  }
+
   var symbols: i128 = 1, depth = 1
   for argument in arguments {
     symbols += argument.size
@@ -50,6 +76,15 @@ pub fn Terms.size(self, term: TermId) -> Int { @measures[term].size }
 pub fn Terms.head(self, term: TermId) -> Int { @nodes.key_at(Int(term)).symbol }
 
 pub fn Terms.symbol(self, term: TermId) -> Str { @symbols.key_at(@head(term)) }
+
+pub proof fn heads_tell_symbols_apart(terms: Terms, first: TermId, second: TermId) {
+  require Int(first) < terms.nodes.size, Int(second) < terms.nodes.size
+  claim (terms.head(first) == terms.head(second)) == (terms.symbol(first) == terms.symbol(second))
+
+  prove every i, symbol in terms.symbols.keys() { terms.symbols.position(symbol) == i }
+  prove terms.symbols.keys()[terms.head(first)] == terms.symbol(first)
+  prove terms.symbols.keys()[terms.head(second)] == terms.symbol(second)
+}
 
 // Writes the term as SMT-LIB does, and cuts it short if it wouldn't fit on a line.
 pub fn Terms.show(self, term: TermId) -> Text {

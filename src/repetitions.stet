@@ -13,6 +13,41 @@ pub data Node { parent: Size?, kind: Int, size: Int }
 // Each is larger than the one a period before it, and no longer path that ends there does that.
 pub data Run { last: Size, period: Size, length: Size }
 
+// The `length` nodes that end with `last`, oldest first, or as many of them as there are.
+pub spec fn path_to(last: Size, length: Int, nodes: [Node]) -> [Size] {
+  decreases length
+
+  if length <= 1 or last >= nodes.size { return [last] }
+  parent = nodes[last].parent else return [last]
+  path_to(parent, length - 1, nodes) + [last]
+}
+
+pub spec fn is_path(ids: [Size], nodes: [Node]) -> Bool {
+  (every id in ids { id < nodes.size })
+    and every i in 1..ids.size { nodes[ids[i]].parent == ids[i - 1] }
+}
+
+proof fn path_is_found(ids: [Size], nodes: [Node]) {
+  require ids.size >= 1, is_path(ids, nodes)
+  claim path_to(ids[ids.size - 1], ids.size, nodes) == ids
+
+  if ids.size > 1 { path_is_found(ids[..ids.size - 1], nodes) }
+}
+
+pub spec fn Run.is_in(self, nodes: [Node], rounds: Rounds) -> Bool {
+  ids = path_to(@last, @length, nodes)
+  @period >= 1
+    and ids.size == @length
+    and @length >= rounds * @period
+    and ids.last() == @last
+    and is_path(ids, nodes)
+    and every i in @period..@length {
+      now = nodes[ids[i]]
+      before = nodes[ids[i - @period]]
+      now.kind == before.kind and now.size > before.size
+    }
+}
+
 // How many nodes at the end of the path repeat with this period, and how many of those also grow.
 data Pattern { period: Size, repeating: Size, growing: Size }
 
@@ -20,38 +55,106 @@ data Pattern { period: Size, repeating: Size, growing: Size }
 // number. The path begins with a frame that has no node, so a frame's position is that number.
 data Frame { kind: Int, size: Int, hash: u64, power: u64, patterns: List<Pattern> }
 
+// The pattern is as it says, at the end of the path's first `depth` nodes.
+spec fn Pattern.holds(self, path: [Frame], depth: Int) -> Bool {
+  1 <= @period <= @growing <= depth < path.size
+    and every i in depth - @growing + @period + 1..=depth {
+      path[i].kind == path[i - @period].kind and path[i].size > path[i - @period].size
+    }
+}
+
+spec fn patterns_hold(path: [Frame]) -> Bool {
+  every depth, frame in path {
+    every pattern in frame.patterns { pattern.holds(path, depth) }
+  }
+}
+
 const hash_base: u64 = 0x9e37_79b9_7f4a_7c15
 
 pub fn find(nodes: [Node], rounds: Rounds) -> List<Run> {
-  var children = List.filled(nodes.size, List<Size>()), depths = List<Size>()
-  var waiting = List<Size>()
-  for id, node in nodes {
-    if node.parent is some(parent) {
-      children[parent].push(id)
-      depths.push(depths[parent] + 1)  // A parent comes before its children.
-    } else {
-      waiting.push(id)
-      depths.push(1)
-    }
-  }
+  claim every run in result { run.is_in(nodes, rounds) }
 
-  periods = periods_to_try(depths.max() else 0)
+  forest = Forest.of(nodes)
+  periods = periods_to_try(forest.depths.max() else 0)
+  var waiting = copy forest.roots, runs = List<Run>()
   var path: List<Frame> = [Frame { kind: 0, size: 0, hash: 0, power: 1, patterns: [] }]
-  var runs = List<Run>()
+  spec var ids = List<Size>()  // The path's nodes.
   while waiting.pop() is some(id) {
-    depth = depths[id]
+    invariant mirrors(path, ids, nodes) and patterns_hold(path)
+    invariant forest.can_resume(waiting, ids, nodes)
+    invariant every run in runs { run.is_in(nodes, rounds) }
+
+    depth = forest.depths[id]
     path.truncate(depth)
     descend(edit path, nodes[id], periods[depth])
+    spec ids = ids[..depth - 1] + [id]
     for pattern in path[depth].patterns {
+      invariant every run in runs { run.is_in(nodes, rounds) }
+
       if pattern.growing / pattern.period >= rounds {
+        proof path_is_found(ids[depth - pattern.growing..], nodes)
         runs.push(Run { last: id, period: pattern.period, length: pattern.growing })
       }
     }
 
-    waiting.extend(children[id])
+    waiting.extend(forest.children[id])
   }
 
   runs
+}
+
+// The path has a frame for each of these nodes, which go down from a root.
+spec fn mirrors(path: [Frame], ids: [Size], nodes: [Node]) -> Bool {
+  path.size == ids.size + 1 and is_path(ids, nodes) and every i, id in ids {
+    path[i + 1].kind == nodes[id].kind and path[i + 1].size == nodes[id].size
+  }
+}
+
+// Each waiting node hangs from the path, and the deepest are taken first.
+spec fn Forest.can_resume(self, waiting: [Size], ids: [Size], nodes: [Node]) -> Bool {
+  (every id in waiting {
+    id < nodes.size
+      and id < @depths.size
+      and 1 <= @depths[id] <= ids.size + 1
+      and (@depths[id] == 1 or nodes[id].parent == ids[@depths[id] - 2])
+  })
+    and every i, id in waiting {
+      every j in 0..i { @depths[waiting[j]] <= @depths[id] }
+    }
+}
+
+data Forest { roots: List<Size>, children: List<List<Size>>, depths: List<Size> }
+
+spec fn Forest.describes(self, nodes: [Node]) -> Bool {
+  @depths.size == nodes.size
+    and @children.size >= nodes.size
+    and (every root in @roots { root < nodes.size and @depths[root] == 1 })
+    and every parent, children in @children {
+      every child in children {
+        parent < child < nodes.size
+          and nodes[child].parent == parent
+          and @depths[child] == @depths[parent] + 1
+      }
+    }
+}
+
+fn Forest.of(nodes: [Node]) -> Forest {
+  claim result.describes(nodes)
+
+  var forest = Forest { roots: [], children: List.filled(nodes.size, List<Size>()), depths: [] }
+  for id, node in nodes {
+    invariant forest.describes(nodes[..id]) and forest.children.size == nodes.size
+
+    if node.parent is some(parent) {
+      forest.children[parent].push(id)
+      forest.depths.push(forest.depths[parent] + 1)  // A parent comes before its children.
+    } else {
+      forest.roots.push(id)
+      forest.depths.push(1)
+    }
+  }
+
+  forest
 }
 
 // For each depth, its divisors that fit into it at least twice, smallest first.
@@ -65,6 +168,11 @@ fn periods_to_try(max_depth: Size) -> List<List<u32>> {
 }
 
 fn descend(edit path: List<Frame>, node: Node, periods: [u32]) {
+  proved require patterns_hold(path)
+  claim patterns_hold(path)
+  claim path.size == old path.size + 1 and (old path).is_prefix_of(path)
+  claim path[old path.size].kind == node.kind and path[old path.size].size == node.size
+
   depth = path.size
   path.push(Frame {
     kind: node.kind,
@@ -76,6 +184,8 @@ fn descend(edit path: List<Frame>, node: Node, periods: [u32]) {
 
   var patterns = path[depth - 1].patterns.filter_map(pattern => continued(path, pattern))
   for period in periods {
+    invariant every pattern in patterns { pattern.holds(path, depth) }
+
     // This skips a pattern that's known, or that's just a shorter one written several times.
     if patterns.any(known => period % known.period == 0 and known.repeating >= period) { continue }
     if new_pattern(path, period) is some(pattern) { patterns.push(pattern) }
@@ -85,6 +195,10 @@ fn descend(edit path: List<Frame>, node: Node, periods: [u32]) {
 }
 
 fn continued(path: [Frame], pattern: Pattern) -> Pattern? {
+  claim if pattern.holds(path, path.size - 2) and result is some(next) {
+    next.holds(path, path.size - 1)
+  }
+
   now = path[path.size - 1]
   before = path[path.size - 1 - pattern.period]
   if now.kind != before.kind { return none }
@@ -98,6 +212,9 @@ fn continued(path: [Frame], pattern: Pattern) -> Pattern? {
 
 // The hashes only rule patterns out quickly. The kinds themselves decide.
 fn new_pattern(path: [Frame], period: Size) -> Pattern? {
+  require 1 <= period < path.size
+  claim if result is some(pattern) { pattern.holds(path, path.size - 1) }
+
   end = path.size - 1
   if round_hash(path, end, period) != round_hash(path, end - period, period) { return none }
 

@@ -1,10 +1,12 @@
 // Gathers runaway chains into episodes. Chains that share a use are one episode, and so are
 // chains of the same rules that go back to the same first one.
+part episode_proofs
+
 import graph
 import ./ancestry { Lineage, Link }
 import ./expressions { UseId }
 import ./repetitions { Node, Run }
-import ./runaway { Rounds, Runaway }
+import ./runaway { Chain, Rounds, Runaway, is_on_runaway_chain }
 import ./search { RuleId, Search, Use }
 
 pub data Episode {
@@ -15,23 +17,32 @@ pub data Episode {
 
 pub fn Episode.cost(self) -> Int { @uses.size + @side_effects }
 
-spec fn is_in_search(chain: Runaway, search: Search, rounds: Rounds) -> Bool {
-  chain.links.size >= rounds * chain.period
-    and every link in chain.links { ancestry.is_true_to(link, search) }
-}
-
 // A run, with the position of the lineage that it was found in.
 data Found { lineage: Size, run: Run }
 
 // Returns the episodes in the order that they began.
 pub fn find(search: Search, rounds: Rounds) -> List<Episode> {
-  claim every episode in result { is_in_search(episode.longest, search, rounds) }
+  // The chain that's shown is one that the search has, and so is a chain through each counted use.
+  claim every episode in result {
+    Chain { links: episode.longest.links, period: episode.longest.period }.is_runaway(
+      search, rounds,
+    )
+  }
+
+  claim every episode in result {
+    every use in episode.uses { is_on_runaway_chain(use, search, rounds) }
+  }
 
   lineages = Lineage.all.map(lineage => ancestry.links(search, lineage))
   var groups = graph.UnionFind.new(), found = List<Found>()
+  var is_runaway = List.filled(search.uses.size, false)
   for lineage, links in lineages {
-    runs = repetitions.find(nodes_of(links), rounds)
-    join_runs(edit groups, links, runs)
+    invariant are_on_chains(is_runaway, search, rounds)
+
+    nodes = nodes_of(links)
+    runs = repetitions.find(nodes, rounds)
+    proof runs_are_runaway(runs, nodes, links, search, rounds)
+    join_runs(edit groups, edit is_runaway, links, runs, proof_only(nodes))
     for run in runs { found.push(Found { lineage, run }) }
   }
 
@@ -51,32 +62,62 @@ pub fn find(search: Search, rounds: Rounds) -> List<Episode> {
     episodes.push(Episode { longest: confirm(lineages[best.lineage], best.run, rounds) })
   }
 
-  var blame = List<Size?>()
-  for id, use in search.uses {
-    own: Size? = positions.get(groups.find(id))
-    inherited = inherited_blame(use, blame)
-    if own is some(at) {
-      episodes[at].uses.push(id)
-    } else if inherited is some(at) {
-      episodes[at].side_effects += 1
+  var owners = List<Size?>()
+  for id in 0..search.uses.size {
+    invariant every use, owner in owners {
+      if owner is not none { is_runaway[use] }
     }
 
-    blame.push([own, inherited].filter_map(episode => episode).max())
+    owners.push(if is_runaway[id] { positions[groups.find(id)] } else { none })
   }
 
+  count_uses(edit episodes, search, owners)
   episodes
 }
 
-// A use that descends from several episodes is counted once, for the one that began last.
-fn inherited_blame(use: Use, blame: [Size?]) -> Size? {
-  use.triggers.filter_map(trigger => blame[try trigger.producer]).max()
+// `owners` has the episode of each use that's on a runaway chain.
+fn count_uses(edit episodes: List<Episode>, search: Search, owners: [Size?]) {
+  claim episodes.size == old episodes.size
+  claim every at, episode in episodes {
+    episode.longest == (old episodes)[at].longest and every use in episode.uses {
+      (old episodes)[at].uses.has(use) or use < owners.size and owners[use] == at
+    }
+  }
+
+  latest = latest_sources(search, owners)
+  for id, owner in owners {
+    if owner is some(at) {
+      episodes[at].uses.push(id)
+    } else if latest[id] is some(at) {
+      episodes[at].side_effects += 1
+    }
+  }
+}
+
+// For each use, the episode that began last of those that it's in or descends from.
+fn latest_sources(search: Search, owners: [Size?]) -> List<Size?> {
+  var latest = List<Size?>()
+  for id, use in search.uses {
+    var sources = use.triggers.filter_map(trigger => latest[try trigger.producer])
+    if owners[id] is some(own) { sources.push(own) }
+    latest.push(sources.max())
+  }
+
+  latest
 }
 
 // Two uses are of one kind if they apply the same rule to the same function symbol. A use with no
 // triggers is a root and has a kind that only such roots have, so it's never part of a run.
 fn nodes_of(links: [Link?]) -> List<Node> {
+  claim stand_for(result, links)
+
   var kinds = Map<(RuleId, Int), ()>(), nodes = List<Node>()
-  for each in links {
+  for at, each in links {
+    invariant nodes.size == at and stand_for(nodes, links[..at])
+    invariant every use, earlier in links[..at] {
+      if earlier is some(link) { kinds.position((link.rule, link.head)) == nodes[use].kind }
+    }
+
     nodes.push(match each {
       some(link) => Node {
         parent: link.producer,
@@ -91,14 +132,35 @@ fn nodes_of(links: [Link?]) -> List<Node> {
 }
 
 // Runs overlap heavily, so this remembers how far back from each use the joining has been done.
-fn join_runs(edit groups: graph.UnionFind, links: [Link?], runs: [Run]) {
+fn join_runs(
+  edit groups: graph.UnionFind,
+  edit is_joined: List<Bool>,
+  links: [Link?],
+  runs: [Run],
+  nodes: ProofOnly<List<Node>>,
+) {
+  proved require stand_for(nodes, links)
+  claim is_joined.size == old is_joined.size
+  claim every use, is_set in is_joined {
+    if is_set {
+      (old is_joined)[use]
+        or any run in runs { repetitions.path_to(run.last, run.length, nodes).has(use) }
+    }
+  }
+
   var joined = List.filled(links.size, 1)
   for run in runs {
     var use = run.last, length = run.length
+    is_joined[use] = true
     while joined[use] < length {
+      invariant repetitions.path_to(use, length, nodes)
+        .is_prefix_of(repetitions.path_to(run.last, run.length, nodes))
+      invariant every each in joined { each >= 1 }
+
       joined[use] = length
       producer = links[use]?.producer else panic("a run lies along one path")
       _ = groups.union(use, producer)
+      is_joined[producer] = true
       use = producer
       length -= 1
     }

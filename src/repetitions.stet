@@ -16,6 +16,7 @@ pub data Run { last: Size, period: Size, length: Size }
 // The `length` nodes that end with `last`, oldest first, or as many of them as there are.
 pub spec fn path_to(last: Size, length: Int, nodes: [Node]) -> [Size] {
   decreases length
+  claim result.last() == last
 
   if length <= 1 or last >= nodes.size { return [last] }
   parent = nodes[last].parent else return [last]

@@ -1,6 +1,8 @@
 // What it means for a chain to be runaway. Whatever finds a chain, only this module can call it
 // one.
 import ./ancestry { Link }
+import ./expressions { UseId }
+import ./search { Search }
 
 // Two rounds would be a single step of growth, which doesn't show that the growth repeats.
 pub type Rounds = Int where it >= 3, "must be at least 3"
@@ -25,6 +27,26 @@ spec fn repeats(links: [Link], period: Size) -> Bool {
 // Each expression is larger than the one in its place a round earlier.
 spec fn grows(links: [Link], period: Size) -> Bool {
   every i in period..links.size { links[i].size > links[i - period].size }
+}
+
+pub spec data Chain { links: List<Link>, period: Size }
+
+// The search has this chain, and it's runaway for at least this many rounds.
+pub spec fn Chain.is_runaway(self, search: Search, rounds: Rounds) -> Bool {
+  @period >= 1
+    and @links.size >= rounds * @period
+    and is_fed(@links)
+    and repeats(@links, @period)
+    and grows(@links, @period)
+    and every link in @links { ancestry.is_true_to(link, search) }
+}
+
+pub spec fn is_on_runaway_chain(use: UseId, search: Search, rounds: Rounds) -> Bool {
+  opaque
+
+  any chain: Chain {
+    chain.is_runaway(search, rounds) and any link in chain.links { link.use == use }
+  }
 }
 
 pub fn Runaway.of(take links: List<Link>, period: Size, rounds: Rounds) -> Runaway? {

@@ -1,4 +1,4 @@
-// Why every use that an episode counts is on a runaway chain.
+// Why every use that an episode counts is on a runaway chain, and why its side effects are right.
 part of episodes
 
 spec fn are_on_chains(is_runaway: [Bool], search: Search, rounds: Rounds) -> Bool {
@@ -63,5 +63,24 @@ proof fn run_is_runaway(run: Run, nodes: [Node], links: [Link?], search: Search,
   prove chain.is_runaway(search, rounds)
   prove every i, use in uses { is_on_runaway_chain(use, search, rounds) } by {
     prove chain.links[i].use == use
+  }
+}
+
+// `members` lists each episode's uses, and `owners` says the same from each use's side.
+spec fn are_owned(members: [[Int]], owners: [Size?]) -> Bool {
+  (every at, uses in members {
+    every use in uses { 0 <= use < owners.size and owners[use] == at }
+  })
+    and every use, owner in owners {
+      if owner is some(at) { at < members.size and members[at].has(use) }
+    }
+}
+
+spec fn are_latest(latest: [Size?], members: [[Int]], search: Search) -> Bool {
+  every use, found in latest {
+    (if found is some(at) { at < members.size and stems_from(use, members[at], search) })
+      and every at, uses in members {
+        if stems_from(use, uses, search) { found is some(last) and at <= last }
+      }
   }
 }

@@ -17,21 +17,50 @@ pub data Episode {
 
 pub fn Episode.cost(self) -> Int { @uses.size + @side_effects }
 
+spec fn stems_from(use: Int, sources: [Int], search: Search) -> Bool {
+  decreases use
+
+  sources.has(use)
+    or 0 <= use < search.uses.size and any trigger in search.uses[use].triggers {
+      trigger.producer is some(producer)
+        and producer < use
+        and stems_from(producer, sources, search)
+    }
+}
+
+// The use is in no episode, and this is the last of the episodes that it descends from.
+spec fn is_side_effect(use: Int, at: Int, members: [[Int]], search: Search) -> Bool {
+  0 <= at < members.size
+    and (every uses in members { not uses.has(use) })
+    and stems_from(use, members[at], search)
+    and every later in at + 1..members.size { not stems_from(use, members[later], search) }
+}
+
+// Each use is counted at most once, and the side effects are exactly those that they should be.
+spec fn are_counted(episodes: [Episode], search: Search) -> Bool {
+  members = episodes.map(episode => episode.uses)
+  every at, episode in episodes {
+    (every i in 1..episode.uses.size { episode.uses[i - 1] < episode.uses[i] })
+      and (every other in 0..at {
+        every use in episode.uses { not episodes[other].uses.has(use) }
+      })
+      and episode.side_effects
+        == range_list(0, search.uses.size).count(use => is_side_effect(use, at, members, search))
+  }
+}
+
 // A run, with the position of the lineage that it was found in.
 data Found { lineage: Size, run: Run }
 
 // Returns the episodes in the order that they began.
 pub fn find(search: Search, rounds: Rounds) -> List<Episode> {
   // The chain that's shown is one that the search has, and so is a chain through each counted use.
-  claim every episode in result {
-    Chain { links: episode.longest.links, period: episode.longest.period }.is_runaway(
-      search, rounds,
-    )
-  }
-
+  claim every episode in result { episode.longest.is_in(search, rounds) }
   claim every episode in result {
     every use in episode.uses { is_on_runaway_chain(use, search, rounds) }
   }
+
+  claim are_counted(result, search)
 
   lineages = Lineage.all.map(lineage => ancestry.links(search, lineage))
   var groups = graph.UnionFind.new(), found = List<Found>()
@@ -57,6 +86,11 @@ pub fn find(search: Search, rounds: Rounds) -> List<Episode> {
 
   var episodes = List<Episode>(), positions = Map<UseId, Size>()
   for group in longest.keys().sorted() {
+    invariant every episode in episodes { episode.uses.is_empty() and episode.side_effects == 0 }
+
+    // The proof is found without this, but only after a long search.
+    invariant every episode in episodes { episode.longest.is_in(search, rounds) }
+
     best = longest[group]
     positions[group] = episodes.size
     episodes.push(Episode { longest: confirm(lineages[best.lineage], best.run, rounds) })
@@ -77,27 +111,46 @@ pub fn find(search: Search, rounds: Rounds) -> List<Episode> {
 
 // `owners` has the episode of each use that's on a runaway chain.
 fn count_uses(edit episodes: List<Episode>, search: Search, owners: [Size?]) {
-  claim episodes.size == old episodes.size
-  claim every at, episode in episodes {
-    episode.longest == (old episodes)[at].longest and every use in episode.uses {
-      (old episodes)[at].uses.has(use) or use < owners.size and owners[use] == at
+  proved require owners.size == search.uses.size
+  proved require every episode in episodes { episode.uses.is_empty() and episode.side_effects == 0 }
+  claim are_counted(episodes, search) and are_owned(episodes.map(episode => episode.uses), owners)
+  claim episodes.map(episode => episode.longest) == (old episodes).map(episode => episode.longest)
+
+  for id, owner in owners {
+    invariant are_owned(episodes.map(episode => episode.uses), owners[..id])
+    invariant every episode in episodes {
+      episode.side_effects == 0
+        and every i in 1..episode.uses.size { episode.uses[i - 1] < episode.uses[i] }
     }
+
+    if owner is some(at) { episodes[at].uses.push(id) }
   }
 
-  latest = latest_sources(search, owners)
-  for id, owner in owners {
-    if owner is some(at) {
-      episodes[at].uses.push(id)
-    } else if latest[id] is some(at) {
-      episodes[at].side_effects += 1
+  spec members = episodes.map(episode => episode.uses)
+  for id, latest in latest_sources(search, owners, proof_only(members)) {
+    invariant episodes.map(episode => episode.uses) == members
+    invariant every at, episode in episodes {
+      episode.side_effects
+        == range_list(0, id).count(use => is_side_effect(use, at, members, search))
     }
+
+    if owners[id] is none and latest is some(at) { episodes[at].side_effects += 1 }
   }
 }
 
 // For each use, the episode that began last of those that it's in or descends from.
-fn latest_sources(search: Search, owners: [Size?]) -> List<Size?> {
+fn latest_sources(
+  search: Search,
+  owners: [Size?],
+  members: ProofOnly<List<List<UseId>>>,
+) -> List<Size?> {
+  proved require are_owned(members, owners)
+  claim result.size == search.uses.size and are_latest(result, members, search)
+
   var latest = List<Size?>()
   for id, use in search.uses {
+    invariant latest.size == id and are_latest(latest, members, search)
+
     var sources = use.triggers.filter_map(trigger => latest[try trigger.producer])
     if owners[id] is some(own) { sources.push(own) }
     latest.push(sources.max())
@@ -193,6 +246,9 @@ fn join_offshoots(edit groups: graph.UnionFind, search: Search, found: [Found]) 
 }
 
 fn confirm(links: [Link?], run: Run, rounds: Rounds) -> Runaway {
+  claim result.links.size >= rounds * result.period
+  claim every link in result.links { links.has(link) }
+
   chain = ancestry.chain(links, run.last, run.length).filter_map(use => links[use])
   Runaway.of(chain, run.period, rounds) else panic("a run meets the definition of runaway")
 }

@@ -41,6 +41,10 @@ pub spec fn Chain.is_runaway(self, search: Search, rounds: Rounds) -> Bool {
     and every link in @links { ancestry.is_true_to(link, search) }
 }
 
+pub spec fn Runaway.is_in(self, search: Search, rounds: Rounds) -> Bool {
+  Chain { links: @links, period: @period }.is_runaway(search, rounds)
+}
+
 pub spec fn is_on_runaway_chain(use: UseId, search: Search, rounds: Rounds) -> Bool {
   opaque
 

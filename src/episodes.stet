@@ -128,7 +128,6 @@ fn count_uses(edit episodes: List<Episode>, search: Search, owners: [Size?]) {
 
   spec members = episodes.map(episode => episode.uses)
   for id, latest in latest_sources(search, owners, proof_only(members)) {
-    invariant episodes.map(episode => episode.uses) == members
     invariant every at, episode in episodes {
       episode.side_effects
         == range_list(0, id).count(use => is_side_effect(use, at, members, search))
@@ -166,7 +165,6 @@ fn nodes_of(links: [Link?]) -> List<Node> {
 
   var kinds = Map<(RuleId, Int), ()>(), nodes = List<Node>()
   for at, each in links {
-    invariant nodes.size == at and stand_for(nodes, links[..at])
     invariant every use, earlier in links[..at] {
       if earlier is some(link) { kinds.position((link.rule, link.head)) == nodes[use].kind }
     }

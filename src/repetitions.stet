@@ -90,8 +90,6 @@ pub fn find(nodes: [Node], rounds: Rounds) -> List<Run> {
     descend(edit path, nodes[id], periods[depth])
     spec ids = ids[..depth - 1] + [id]
     for pattern in path[depth].patterns {
-      invariant every run in runs { run.is_in(nodes, rounds) }
-
       if pattern.growing / pattern.period >= rounds {
         proof path_is_found(ids[depth - pattern.growing..], nodes)
         runs.push(Run { last: id, period: pattern.period, length: pattern.growing })
@@ -144,8 +142,6 @@ fn Forest.of(nodes: [Node]) -> Forest {
 
   var forest = Forest { roots: [], children: List.filled(nodes.size, List<Size>()), depths: [] }
   for id, node in nodes {
-    invariant forest.describes(nodes[..id]) and forest.children.size == nodes.size
-
     if node.parent is some(parent) {
       forest.children[parent].push(id)
       forest.depths.push(forest.depths[parent] + 1)  // A parent comes before its children.
@@ -185,8 +181,6 @@ fn descend(edit path: List<Frame>, node: Node, periods: [u32]) {
 
   var patterns = path[depth - 1].patterns.filter_map(pattern => continued(path, pattern))
   for period in periods {
-    invariant every pattern in patterns { pattern.holds(path, depth) }
-
     // This skips a pattern that's known, or that's just a shorter one written several times.
     if patterns.any(known => period % known.period == 0 and known.repeating >= period) { continue }
     if new_pattern(path, period) is some(pattern) { patterns.push(pattern) }

@@ -80,10 +80,6 @@ pub fn Terms.symbol(self, term: TermId) -> Str { @symbols.key_at(@head(term)) }
 pub proof fn heads_tell_symbols_apart(terms: Terms, first: TermId, second: TermId) {
   require Int(first) < terms.nodes.size, Int(second) < terms.nodes.size
   claim (terms.head(first) == terms.head(second)) == (terms.symbol(first) == terms.symbol(second))
-
-  prove every i, symbol in terms.symbols.keys() { terms.symbols.position(symbol) == i }
-  prove terms.symbols.keys()[terms.head(first)] == terms.symbol(first)
-  prove terms.symbols.keys()[terms.head(second)] == terms.symbol(second)
 }
 
 // Writes the term as SMT-LIB does, and cuts it short if it wouldn't fit on a line.

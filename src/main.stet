@@ -43,7 +43,12 @@ fn read_search(trace: cli.FileOrDash) -> Search {
       break
     }
 
-    replayed.read_line(line.utf8_lossy())
+    // A valid line, as nearly all are, needn't be copied.
+    if line.utf8() is some(text) {
+      replayed.read_line(text)
+    } else {
+      replayed.read_line(line.utf8_lossy())
+    }
   }
 
   if not replayed.has_expressions() {

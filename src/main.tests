@@ -123,6 +123,14 @@ fn report_on(trace: [u8]) -> CommandResult {
 
 fn tag_of(line: Str) -> Str { line.cut(' ').0 }
 
+test "a name that isn't UTF-8 is still read" with scenarios {
+  with_tool(() => {
+    (before, some(after)) = every_kind.cut_text("größer") else panic("it's the rule's name")
+    outcome = report_on(concat([before, [0xf6], after]))
+    expect outcome.stderr == "" and outcome.stdout.contains("Loop 1: \u{fffd}\n")
+  })
+}
+
 test "a trace that's cut at any byte is reported on as far as its last whole line" with scenarios {
   set_time_limit(120s)
   line_break = each("\n", "\r\n")

@@ -57,8 +57,10 @@ pub fn parse(line: Str) -> Record {
 
 // Whether a known tag stands anywhere but at the start. A quoted name could have one by chance.
 pub fn has_second_tag(line: Str) -> Bool {
+  if not line.bytes[min(1, line.size)..].has('[') { return false }  // Nearly every line ends here.
+
   (_, some(rest)) = line.cut(']') else return false
-  rest.has('[') and rest.split('[').any(part => {
+  rest.split('[').any(part => {
     (name, some(_)) = part.cut(']') else return false
     parse_fields("[{name}]", "") is not some(:unknown)
   })
@@ -81,8 +83,8 @@ fn parse_fields(tag: Str, fields: Str) -> Record? {
     "[inst-discovered]" => parse_discovery(fields)
     "[instance]" => parse_instance(fields)
     "[attach-enode]" => {
-      [id, generation] = fields.words().list() else return none
-      _ = try as_count(generation)
+      (id, generation) = cut_word(fields)
+      _ = try as_count(try generation)
       :produced(try as_id(id))
     }
     "[end-of-instance]" => if fields.is_empty() { :end_use } else { none }
@@ -112,6 +114,12 @@ fn as_id(word: Str) -> Str? {
 fn as_ids(words: [Str]) -> List<Str>? {
   ids = words.filter_map(word => as_id(word))
   if ids.size == words.size { ids } else { none }
+}
+
+// The first word and the rest. The commonest lines use this, since a list of words is slower.
+fn cut_word(text: Str) -> (Str, Str?) {
+  (word, rest) = text.trim().cut(' ')
+  (word, rest?.trim_start())
 }
 
 fn without_parentheses(word: Str) -> Str { word.trim_prefix("(").trim_suffix(")") }
@@ -176,10 +184,14 @@ fn parse_instance(fields: Str) -> Record? {
   (head, tail) = fields.cut(';')
   if tail is some(generation) { _ = try as_count(generation.trim()) }
 
-  match head.words().list() {
-    [fingerprint] => :begin_use(fingerprint, none)
-    [fingerprint, fact] => :begin_use(fingerprint, try as_id(fact))
-    else => none
+  match cut_word(head) {
+    ("", _) => none
+    (fingerprint, none) => :begin_use(fingerprint, none)
+    (fingerprint, some(fact)) => if fact.has(' ') {
+      none
+    } else {
+      :begin_use(fingerprint, try as_id(fact))
+    }
   }
 }
 

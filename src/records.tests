@@ -62,6 +62,8 @@ test "a known record with the wrong fields is malformed" {
     "[instance] 0x5d 12 ; 3",
     "[instance] 0x5d #12 #13",
     "[instance] 0x5d ;",
+    "[instance] 0x5d 12 #13",
+    "[instance] ; 3",
     "[attach-enode] #7",
     "[attach-enode] #7 #8",
     "[end-of-instance] #7",

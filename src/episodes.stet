@@ -17,6 +17,7 @@ pub data Episode {
 
 pub fn Episode.cost(self) -> Int { @uses.size + @side_effects }
 
+// The use is one of the sources, or descends from one.
 spec fn stems_from(use: Int, sources: [Int], search: Search) -> Bool {
   decreases use
 

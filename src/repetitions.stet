@@ -5,6 +5,8 @@
 // continues a pattern or drops it. It only looks for a new pattern of p nodes when the path's
 // length is a multiple of p. That happens between the end of the pattern's second round and the
 // end of its third, so it's known by the time that it matters.
+part repetition_proofs
+
 import ./runaway { Rounds }
 
 pub data Node { parent: Size?, kind: Int, size: Int }
@@ -28,13 +30,6 @@ pub spec fn is_path(ids: [Size], nodes: [Node]) -> Bool {
     and every i in 1..ids.size { nodes[ids[i]].parent == ids[i - 1] }
 }
 
-proof fn path_is_found(ids: [Size], nodes: [Node]) {
-  require ids.size >= 1, is_path(ids, nodes)
-  claim path_to(ids[ids.size - 1], ids.size, nodes) == ids
-
-  if ids.size > 1 { path_is_found(ids[..ids.size - 1], nodes) }
-}
-
 pub spec fn Run.is_in(self, nodes: [Node], rounds: Rounds) -> Bool {
   ids = path_to(@last, @length, nodes)
   @period >= 1
@@ -55,20 +50,6 @@ data Pattern { period: Size, repeating: Size, growing: Size }
 // `hash` covers the kinds from the root to here, and `power` is hash_base to the power of their
 // number. The path begins with a frame that has no node, so a frame's position is that number.
 data Frame { kind: Int, size: Int, hash: u64, power: u64, patterns: List<Pattern> }
-
-// The pattern is as it says, at the end of the path's first `depth` nodes.
-spec fn Pattern.holds(self, path: [Frame], depth: Int) -> Bool {
-  1 <= @period <= @growing <= depth < path.size
-    and every i in depth - @growing + @period + 1..=depth {
-      path[i].kind == path[i - @period].kind and path[i].size > path[i - @period].size
-    }
-}
-
-spec fn patterns_hold(path: [Frame]) -> Bool {
-  every depth, frame in path {
-    every pattern in frame.patterns { pattern.holds(path, depth) }
-  }
-}
 
 const hash_base: u64 = 0x9e37_79b9_7f4a_7c15
 
@@ -102,40 +83,7 @@ pub fn find(nodes: [Node], rounds: Rounds) -> List<Run> {
   runs
 }
 
-// The path has a frame for each of these nodes, which go down from a root.
-spec fn mirrors(path: [Frame], ids: [Size], nodes: [Node]) -> Bool {
-  path.size == ids.size + 1 and is_path(ids, nodes) and every i, id in ids {
-    path[i + 1].kind == nodes[id].kind and path[i + 1].size == nodes[id].size
-  }
-}
-
-// Each waiting node hangs from the path, and the deepest are taken first.
-spec fn Forest.can_resume(self, waiting: [Size], ids: [Size], nodes: [Node]) -> Bool {
-  (every id in waiting {
-    id < nodes.size
-      and id < @depths.size
-      and 1 <= @depths[id] <= ids.size + 1
-      and (@depths[id] == 1 or nodes[id].parent == ids[@depths[id] - 2])
-  })
-    and every i, id in waiting {
-      every j in 0..i { @depths[waiting[j]] <= @depths[id] }
-    }
-}
-
 data Forest { roots: List<Size>, children: List<List<Size>>, depths: List<Size> }
-
-spec fn Forest.describes(self, nodes: [Node]) -> Bool {
-  @depths.size == nodes.size
-    and @children.size >= nodes.size
-    and (every root in @roots { root < nodes.size and @depths[root] == 1 })
-    and every parent, children in @children {
-      every child in children {
-        parent < child < nodes.size
-          and nodes[child].parent == parent
-          and @depths[child] == @depths[parent] + 1
-      }
-    }
-}
 
 fn Forest.of(nodes: [Node]) -> Forest {
   claim result.describes(nodes)

@@ -95,6 +95,7 @@ pub fn Search.read_line(edit self, line: Str) {
 
   // A line is refused exactly when its fields are wrong, or it doesn't fit the lines before it.
   claim succeeds == (records.parse(line) returns record and (old self).fits(record))
+  claim if succeeds and records.parse(line) returns record { remembers(old self, self, record) }
 
   @line_count += 1
   record = records.parse(line) catch e {
@@ -127,6 +128,7 @@ fn Search.apply(edit self, record: Record) {
   }
 
   claim succeeds == (old self).fits(record)
+  claim if succeeds { remembers(old self, self, record) }
 
   match record {
     :expression(id, symbol, arguments) => {

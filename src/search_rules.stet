@@ -73,3 +73,18 @@ spec fn Search.fits(self, record: Record) -> Bool {
     :irrelevant | :unknown => true
   }
 }
+
+// What `fits` looks at is kept up to date: the uses that are unended, the fingerprints and the
+// levels.
+spec fn remembers(before: Search, after: Search, record: Record) -> Bool {
+  begun = if record is :begin_use(_, _) { 1 } else if record is :end_use { -1 } else { 0 }
+  after.unended.size == before.unended.size + begun
+    and (every fingerprint: Text {
+      after.matches.has(fingerprint)
+        == (before.matches.has(fingerprint)
+          or record is :matched(found) and found.fingerprint == fingerprint)
+    })
+    and (if record is :open_branch(level) { after.branches.level() == level + 1 })
+    and after.branches.all.size >= before.branches.all.size
+    and every id, branch in before.branches.all { after.branches.all[id].level == branch.level }
+}

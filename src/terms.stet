@@ -21,13 +21,15 @@ pub type Terms {
   claim every node in @nodes.keys() { 0 <= node.symbol < @symbols.size }
 
   // A term's size counts its own symbol and all those of its arguments, up to the limit.
-  claim every term, node in @nodes.keys() { is_measured(node, @measures[..term], @measures[term]) }
+  claim every term, node in @nodes.keys() {
+    is_measured(node, @measures[..term], @measures[term].size)
+  }
 
-spec fn is_measured(node: Node, earlier: [Measure], found: Measure) -> Bool {
+spec fn is_measured(node: Node, earlier: [Measure], size: Int) -> Bool {
   if not every argument in node.arguments { Int(argument) < earlier.size } { return false }
 
   symbols = 1 + node.arguments.sum(argument => earlier[Int(argument)].size)
-  if symbols <= max_counted_size { found.size == symbols } else { found.size > max_counted_size }
+  if symbols <= max_counted_size { size == symbols } else { size > max_counted_size }
 }
 
 pub fn Terms.new() -> Terms { Terms {} }
@@ -70,7 +72,11 @@ fn measure(arguments: [Measure]) -> Measure {
 }
 
 // How many symbols the term has when it's written out in full.
-pub fn Terms.size(self, term: TermId) -> Int { @measures[term].size }
+pub fn Terms.size(self, term: TermId) -> Int {
+  claim is_measured(@nodes.keys()[Int(term)], @measures[..Int(term)], result)
+
+  @measures[term].size
+}
 
 // A number that two terms share exactly when they have the same outermost symbol.
 pub fn Terms.head(self, term: TermId) -> Int { @nodes.key_at(Int(term)).symbol }

@@ -4,6 +4,10 @@
 - **Which prover's log?** SPEC.md names none. The program reads the trace that Z3 writes with
   `trace=true`, since most verifiers use Z3. No Z3 was at hand, so the reader follows the format as
   remembered, and has only met logs written for the tests. Try it on a real one first.
+  The checks for damage rest on the same memory.
+- **What does rule 6 ask where damage can't be sure?** A trace has no checksum, so some damage
+  leaves another valid trace (see README.md). Where damage is only likely, the program warns and
+  keeps its usual exit code, so a script that ignores standard error won't notice.
 - **Is a counter a growing expression?** In `f(1)`, `f(2)`, `f(3)` the expressions stay the same
   size, so that chain isn't called runaway, though it can also make a proof time out.
 - **How often is "repeats"?** Five rounds, unless the user chooses another number from three up.
@@ -30,7 +34,7 @@
 - An `[end-of-instance]` is refused if every use has had one.
 - These are reported on as they stand, with one warning for each kind and the usual exit code: a use
   that's never ended, a guess with no `[push]` of its own, a `[push]` in a branch that has had a
-  conflict, a `[new-match]` whose trigger was never attached, and a line that has a second tag in it.
+  conflict, a `[new-match]` whose trigger was never attached, and a line with a second tag in it.
 - Quantifiers with the same name are one rule. A theory's steps are uses of a rule such as
   `theory:arith`.
 - Two of a theory's steps are the same work if their bindings, their triggers and the fact on their

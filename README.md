@@ -39,7 +39,9 @@ how many rounds make a chain runaway (5), and `--top N` how many loops and rows 
 `ancestry` shows the longest chain that led to the use on a line. A trace of `-` is standard input.
 
 The exit code is 1 if `report` finds a runaway episode, 2 if the input or the command line is
-refused, and otherwise 0. A million uses, in a trace of 150 MB, take about 5 seconds and 1 GB.
+refused, and otherwise 0. A trace that's cut off or looks damaged can also get warnings on standard
+error, which don't change the code. A million uses, in a trace of 150 MB, take about 5 seconds and
+1 GB.
 
 ## Reading the report
 - A **use** is one `[instance]` in the trace, and is known by its line. It **feeds** another if it
@@ -53,20 +55,43 @@ refused, and otherwise 0. A million uses, in a trace of 150 MB, take about 5 sec
   formula was applied to the same values before, and every such use has been discarded.
 
 ## What's proved, checked and tested
-Proved:
-- Every use is charged to exactly one branch, the one being explored when it begins, and the
-  branches' counts add up to the number of uses.
-- Retreating by some number of levels discards just that many innermost branches.
-- Declaring an identifier makes a new expression with no ancestry, and changes no other expression.
-- Looking up who produced an expression never gives a use from a discarded branch.
+Proved, for each line that's replayed:
+- An `[instance]` line adds exactly one use, charged to the branch that's being explored. No other
+  line adds a use, changes one or moves a charge, and the branches' counts add up to the uses.
+- A declaration makes its identifier a new expression with no ancestry, and changes no other
+  expression. No other line points an identifier at another expression.
+- A `[push]` enters a new branch, a `[pop]` discards just as many innermost branches as it says, and
+  no other line does either. A new use is never fed by a discarded one.
+- A use is a repeat exactly when the same work was done before and all of that has been discarded,
+  except that a theory's step that names nothing is never one.
+- A line whose fields can be read is refused exactly when it has an undeclared identifier, an
+  unknown fingerprint or the wrong level, retreats too far, or ends a use that never began.
+
+Those proofs read a line's tag, a declaration's identifier and a retreat's count from its text. The
+rest is only tested: splitting the trace into lines, picking out the other fields, deciding which
+use produced an expression, and working out a match's formula and values.
+
+Proved, for the episodes that are found in the replayed search:
+- Every use that's counted as runaway is on a runaway chain of enough rounds, whose rules,
+  producers, symbols and sizes are those of the search's own uses and triggers.
+- No use is counted twice. An episode's side effects are exactly the uses that are in no episode,
+  descend from it, and descend from no later one.
+- A size is one more than the sizes of the expression's arguments, up to 10^18.
+
+Those would hold if nothing were ever found. That the chains are found, how they're grouped into
+episodes, and that those are in the order that they began, are only tested.
 
 Checked on every run: the chain that's shown for an episode has passed a check that's proved to
-accept exactly the runaway chains. It's also proved to refuse a chain whose expressions never grow,
-or whose uses don't feed one another, however many uses there are.
+accept exactly the runaway chains, and the program would crash rather than show another. What the
+check is given is proved to be the search's own. It's also proved to refuse a chain whose
+expressions never grow, or whose uses don't feed one another, however many uses there are.
 
-Only tested: reading the trace, measuring expressions, crediting them to uses, noticing repeats,
-finding the chains, grouping them into episodes, and all the output. Ancestry, repeats and the search
-for patterns are compared with plain models on generated input.
+Only tested, besides: the warnings, the exit codes and all the output.
+- The replay, the search for patterns, and the episodes are each compared with a plain model on
+  generated input. Which trigger each of the three ways follows has only fixed examples.
+- examples/every_kind.log is cut at every byte. In it and in examples/tree.log, each line in turn is
+  lost, doubled, halved, garbled and joined to the next. That's refused, warned of or leaves the
+  report as it was, except for the damage that's listed below.
 
 ## What it can miss
 - It hasn't met a trace from a real Z3 yet (see NOTES.md).
@@ -77,3 +102,7 @@ for patterns are compared with plain models on generated input.
   other round isn't reported, and nor is a counter such as `(f 1)`, `(f 2)`, `(f 3)`.
 - A rule that only supplies an equality between existing expressions isn't seen to feed the match
   that needed it, since `[eq-expl]` lines aren't followed.
+- Damage that leaves a trace which a prover could have written gets no warning. That includes a lost
+  `[conflict]`, `[attach-meaning]` or guess, a doubled `[push] 0`, an identifier that's changed to
+  another declared one, and a lost declaration or match whose name had been used before. So does a
+  lost `[pop]`, unless a later `[push]` or `[pop]` gives it away.

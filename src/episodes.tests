@@ -88,6 +88,19 @@ test "a large trigger that never changes doesn't hide a loop" {
   expect outline(log) == [(1, 5, 5, 0)]
 }
 
+test "a counter that's larger than the growing trigger doesn't hide a loop" {
+  var log = Log.new()
+  for n in 0..30 {
+    log.use(
+      "A",
+      [nested("f", n), "count {"heap ".repeat(40)}{n}"],
+      [nested("f", n + 1), "count {"heap ".repeat(40)}{n + 1}"],
+    )
+  }
+
+  expect outline(log) == [(1, 30, 30, 0)]
+}
+
 test "helpers that differ each round don't hide a loop" {
   var one_rule = Log.new(), two_rules = Log.new()
   for n in 0..7 {

@@ -179,6 +179,79 @@ test "every reported chain is one that the log contains" (steps: List<Step>) {
   expect counted.size + side_effects <= replayed.uses.size
 }
 
+// Where a trigger comes from that's the same size in every round.
+type Decoy =
+  | given
+  | made_once  // One use made it before the loop began.
+  | carried    // The loop's last use made it.
+  | helped     // A helper made it from the loop's last product.
+  | foreign    // It's the latest product of another chain, which is longer than the loop.
+
+type Position = Int where 0 <= it < 3
+
+// One of a loop's rules. Its growing trigger stands at this position among two decoys.
+data Stage { position: Position, decoys: [Decoy; 2], padding: Choice }
+
+// Two loops of the same rules take turns. Returns the lines of their uses.
+fn Log.plant_loops(edit self, stages: [Stage], rounds: Size) -> List<Int> {
+  var lines = List<Int>()
+  for n in 0..3 { @use("foreign", ["tick {n}"], ["tick {n + 1}"]) }
+
+  var tick = 3, made = Set<Text>()
+  for step in 0..rounds * stages.size {
+    stage = stages[step % stages.size]
+    for seed in 0..2 {
+      own = growing_term(stages, step, seed)
+      var triggers = List<Text>()
+      for at, decoy in stage.decoys {
+        term = decoy_term(stages, step, seed, at)
+        match decoy {
+          :given => @given([term])
+          :made_once => if made.add(term) { @use("once", ["tick {tick}"], [term]) }
+          :carried => {}
+          :helped => @use("helper{step}", [own], [term])
+          :foreign => {
+            @use("foreign", ["tick {tick}"], ["tick {tick + 1}", term])
+            tick += 1
+          }
+        }
+
+        triggers.push(term)
+      }
+
+      triggers.insert(stage.position, own)
+      var products: List<Text> = [growing_term(stages, step + 1, seed)]
+      for at, decoy in stages[(step + 1) % stages.size].decoys {
+        if decoy is :carried { products.push(decoy_term(stages, step + 1, seed, at)) }
+      }
+
+      @use("R{step % stages.size}", triggers, products)
+      lines.push(@text.count("\n") - products.size - 1)
+    }
+  }
+
+  lines
+}
+
+fn growing_term(stages: [Stage], step: Size, seed: Int) -> Text {
+  "f {"g ".repeat(step / stages.size)}{seed}-{step % stages.size}"
+}
+
+fn decoy_term(stages: [Stage], step: Size, seed: Int, at: Int) -> Text {
+  stage = stages[step % stages.size]
+  count = if stage.decoys[at] is :given | :made_once { step % stages.size } else { step }
+  "f {"pad ".repeat(3 * stage.padding + seed)}{seed}-{at}-{count}"
+}
+
+test "triggers that don't grow never hide any of a loop's uses" (first: Stage, rest: List<Stage>) {
+  var log = Log.new()
+  lines = log.plant_loops([first] + rest.first_items(3), 3)
+
+  replayed = replay(log.text)
+  runaway = find(replayed, 3).flat_map(episode => episode.uses.map(use => replayed.uses[use].line))
+  expect runaway.sorted() == lines
+}
+
 // The rest of this file compares the episodes with a plain reading of README.md and NOTES.md. It
 // shares only the choice of each use's trigger with the code.
 data PlainEpisode { uses: List<UseId>, longest: Int, side_effects: Int = 0 }

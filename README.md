@@ -88,16 +88,19 @@ expressions never grow, or whose uses don't feed one another, however many uses 
 
 Only tested, besides: the warnings, the exit codes and all the output.
 - The replay, the search for patterns, and the episodes are each compared with a plain model on
-  generated input. Which trigger each of the three ways follows has only fixed examples.
+  generated input. Loops of up to four rules are also planted among triggers that don't grow, and
+  all their uses have to be found.
 - examples/every_kind.log is cut at every byte. In it and in examples/tree.log, each line in turn is
   lost, doubled, halved, garbled and joined to the next. That's refused, warned of or leaves the
   report as it was, except for the damage that's listed below.
 
 ## What it can miss
 - It hasn't met a trace from a real Z3 yet (see NOTES.md).
-- Where a use has several triggers, chains are followed in three ways: through the trigger with the
-  longest ancestry, one that the same rule produced, and the largest. A loop that's on none of those
-  is missed. Along each of them, a pattern of any length is found.
+- Where a use has several triggers, chains are followed in four ways: through the trigger with the
+  longest ancestry, one that the same rule produced, the largest, and one that grows from round to
+  round. A loop that's on none of those is missed. That can happen if several of a use's triggers
+  grow, or if its last round isn't among its 64 latest ancestors. Along each of the four, a pattern
+  of any length is found.
 - Growth is judged from one round of the shortest pattern to the next. A chain that only grows every
   other round isn't reported, and nor is a counter such as `(f 1)`, `(f 2)`, `(f 3)`.
 - A rule that only supplies an equality between existing expressions isn't seen to feed the match

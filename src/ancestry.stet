@@ -24,11 +24,15 @@ pub spec fn are_true_to(lineage_links: [Link?], search: Search) -> Bool {
 }
 
 // A use with several triggers has too many lines of ancestors to try them all. Each of these picks
-// one trigger to follow, and prefers any that a rule produced to those that were given.
+// one trigger to follow. The first three prefer any that a rule produced to those that were given.
 pub type Lineage =
   | longest   // The one with the most uses behind it.
   | own_rule  // One that the same rule produced, however much else happened in between.
   | largest   // The one with the most symbols.
+  | growing   // One that grows between this round and the last, or the next.
+
+// How many of a use's latest ancestors are searched for its last round.
+const max_lookback = 64
 
 // For each use, how many uses are in the longest chain that ends with it.
 fn generations(search: Search) -> List<Int> {
@@ -44,7 +48,59 @@ fn generation(trigger: Trigger, known: [Int]) -> Int {
   if trigger.producer is some(producer) { known[producer] } else { 0 }
 }
 
-fn followed_trigger(search: Search, use: Use, lineage: Lineage, known: [Int]) -> Trigger? {
+// The latest ancestor that applied the same rule to the same function symbols.
+fn last_round(search: Search, use: Use) -> UseId? {
+  var waiting = Heap<UseId>(), latest = search.uses.size
+  add_producers(edit waiting, use)
+  for _ in 0..max_lookback {
+    while waiting.peek() == latest { waiting.pop((a, b) => a > b) }
+    latest = try waiting.pop((a, b) => a > b)
+    if are_alike(search, search.uses[latest], use) { return latest }
+    add_producers(edit waiting, search.uses[latest])
+  }
+
+  none
+}
+
+fn add_producers(edit waiting: Heap<UseId>, use: Use) {
+  for trigger in use.triggers {
+    if trigger.producer is some(producer) { waiting.push(producer, (a, b) => a > b) }
+  }
+}
+
+fn are_alike(search: Search, first: Use, second: Use) -> Bool {
+  first.rule == second.rule
+    and first.triggers.map(trigger => search.terms.head(trigger.term))
+      == second.triggers.map(trigger => search.terms.head(trigger.term))
+}
+
+// The triggers, each as its use and its term, that grow from one round to the next. A use with one
+// trigger leaves no choice, so it's skipped.
+fn growing_triggers(search: Search) -> Set<(UseId, TermId)> {
+  var found = Set<(UseId, TermId)>()
+  for id, use in search.uses {
+    if use.triggers.size < 2 { continue }
+    earlier = last_round(search, use) else continue
+    for at, now in use.triggers {
+      before = search.uses[earlier].triggers[at]
+      if search.terms.size(now.term) > search.terms.size(before.term) {
+        found.add((earlier, before.term))
+        found.add((id, now.term))
+      }
+    }
+  }
+
+  found
+}
+
+fn followed_trigger(
+  search: Search,
+  id: UseId,
+  lineage: Lineage,
+  known: [Int],
+  growing: Set<(UseId, TermId)>,
+) -> Trigger? {
+  use = search.uses[id]
   use.triggers.max_by(trigger => {
     behind = generation(trigger, known)
     size = search.terms.size(trigger.term)
@@ -53,6 +109,7 @@ fn followed_trigger(search: Search, use: Use, lineage: Lineage, known: [Int]) ->
       :longest => (true, behind, size)
       :own_rule => (is_own, behind, size)
       :largest => (behind > 0, size, behind)
+      :growing => (growing.has((id, trigger.term)), behind, size)
     }
   })
 }
@@ -63,9 +120,10 @@ pub fn links(search: Search, lineage: Lineage) -> List<Link?> {
   claim every id, use in search.uses { (result[id] is none) == use.triggers.is_empty() }
 
   known = generations(search)
+  growing = if lineage is :growing { growing_triggers(search) } else { Set<(UseId, TermId)>() }
   List.filled_by(search.uses.size, id => {
     use = search.uses[id]
-    followed_trigger(search, use, lineage, known).map(trigger => Link {
+    followed_trigger(search, id, lineage, known, growing).map(trigger => Link {
       use: id,
       rule: use.rule,
       producer: trigger.producer,

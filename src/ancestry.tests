@@ -13,3 +13,14 @@ test "each lineage follows its own trigger" {
   expect chain(links(found, :own_rule), 3, 9) == [0, 3]
   expect chain(links(found, :largest), 3, 9) == [1, 3]
 }
+
+test "the growing lineage looks a limited way back for a use's last round" {
+  detour = each(max_lookback - 1, max_lookback)
+  var log = Log.new()
+  log.use("A", ["f a", "count 0"], ["f g a"])
+  for n in 0..detour { log.use("B", ["count {n}"], ["count {n + 1}"]) }
+  log.use("A", ["f g a", "count {detour}"], [])
+
+  last = links(replay(log.text), :growing)[detour + 1]
+  expect last?.producer == if detour < max_lookback { 0 } else { detour }
+}

@@ -85,7 +85,7 @@ test "a large trigger that never changes doesn't hide a loop" {
     log.use("A", [nested("valid", 50), nested("f", n)], [nested("f", n + 1)])
   }
 
-  expect outline(log) == [(1, 5, 5, 0)]
+  expect outline(log) == [(1, 6, 6, 0)]
 }
 
 test "a counter that's larger than the growing trigger doesn't hide a loop" {

@@ -88,6 +88,22 @@ test "a use can be ended once, even after a helper solver has interrupted it" {
   }
 }
 
+test "a use goes on producing once a helper solver has returned to its branch" {
+  found = replay(
+    start + """
+      [instance] 0x1
+      [push] 0
+      [pop] 1 1
+      [attach-enode] #2 1
+      [end-of-instance]
+      [new-match] 0x2 #3 #2 #1 ; #2
+      [instance] 0x2
+      """
+  )
+
+  expect found.producers() == [[none], [0]]
+}
+
 test "a helper solver's scopes nest inside the branch that called it" {
   found = replay("[push] 0\n[push] 1\n[push] 0\n[pop] 1 1\n[push] 2\n[pop] 3 3")
   expect found.branches.all.map(branch => branch.parent) == [none, 0, 1, 2, 2]

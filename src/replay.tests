@@ -236,6 +236,14 @@ test "the replay agrees with the model on long traces" (seed: u32) {
   expect_agreement(long_model(seed))
 }
 
+// This doesn't ask the model, which could share a mistake with the replay.
+test "helper solvers that come and go between the lines change no use's ancestry" (seed: u32) {
+  lines = long_model(seed).lines
+  plain = replay(lines.join("\n"))
+  visited = replay(lines.join("\n[push] 0\n[push] 1\n[pop] 2 2\n"))
+  for id, use in plain.uses { expect visited.uses[id].triggers == use.triggers }
+}
+
 test "the long traces have rules and theories that are fed or not, and repeated or not" {
   var kinds = Set<(Bool, Bool, Bool)>()
   for seed in 0..20 {

@@ -39,8 +39,9 @@
   `theory:arith`.
 - Two of a theory's steps are the same work if their bindings, their triggers and the fact on their
   `[instance]` lines read the same. A step that names none of those is never a repeat.
-- A use produces the expressions that `[attach-enode]` lines add while it's open. The first origin
-  stands until its branch is discarded, except that a theory gives way to any other origin.
+- A use produces the expressions that `[attach-enode]` lines add in its own branch while it's open,
+  even after a helper solver has run. The first origin stands until its branch is discarded, except
+  that a theory gives way to any other origin.
 - An expression that comes back after a retreat without being declared again has lost its ancestry.
 - Every `[push]` opens a branch, including a scope that the prover's caller asked for. A `[push] 0`
   inside a branch is another solver starting, and its search hangs below that branch.

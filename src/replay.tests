@@ -37,7 +37,6 @@ data Model {
   scopes: List<Scope> = [Scope { branch: 0, level: 0 }],
   branch_count: Int = 1,
   open: List<Arrival> = [],
-  unended: Int = 0,
   works: List<List<Text>> = [],
   uses: List<Seen> = [],
 }
@@ -84,9 +83,8 @@ fn Model.take_step(edit self, step: Step) {
     }
     :begin(fingerprint, fact) => @begin(fingerprint, fact)
     :attach(id) => @attach(id)
-    :end => if @unended > 0 {
+    :end => if not @open.is_empty() {
       @lines.push("[end-of-instance]")
-      @unended -= 1
       _ = @open.pop()
     }
     :guess => @enter(@scope().level)
@@ -138,7 +136,6 @@ fn Model.begin(edit self, fingerprint: Few, fact: Few?) {
 
   branch = @scope().branch
   @open.push(Arrival { branch, use: @uses.size, is_theory: found.is_theory })
-  @unended += 1
   @works.push(work)
   @uses.push(Seen {
     rule: found.rule,
@@ -151,7 +148,9 @@ fn Model.begin(edit self, fingerprint: Few, fact: Few?) {
 
 fn Model.attach(edit self, id: Few) {
   @lines.push("[attach-enode] #{id} 0")
-  arrival = @open.last() else Arrival { branch: @scope().branch, use: none, is_theory: false }
+  var arrival = Arrival { branch: @scope().branch, use: none, is_theory: false }
+  if @open.last() is some(open) and open.branch == arrival.branch { arrival = open }
+
   edit expression = @expressions[@names[id]]
   if expression.arrival is some(first) and (not first.is_theory or arrival.is_theory) { return }
   expression.arrival = arrival
@@ -161,14 +160,12 @@ fn Model.enter(edit self, level: Int) {
   @lines.push("[push] {level}")
   @scopes.push(Scope { branch: @branch_count, level: level + 1 })
   @branch_count += 1
-  @open.clear()
 }
 
 // The model forgets at once where a discarded expression came from, which the replay puts off.
 fn Model.retreat(edit self, count: Int) {
   @lines.push("[pop] {count} {@scope().level}")
   @scopes.truncate(@scopes.size - count)
-  @open.clear()
   for at in 0..@expressions.size {
     if @expressions[at].arrival is some(arrival) and not @is_live(arrival.branch) {
       @expressions[at].arrival = none

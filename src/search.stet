@@ -26,6 +26,9 @@ pub fn Use.is_repeat(self) -> Bool { @repeat_of is not none }
 // Identifiers are looked up when the match is logged, since they can be reused before it's used.
 data Match { work: Work, triggers: List<ExpressionId> }
 
+// A use that still awaits its [end-of-instance].
+data OpenUse { id: UseId, is_theory: Bool }
+
 pub type Problem =
   | malformed(tag: Text)
   | undeclared(id: Text)
@@ -56,8 +59,7 @@ pub type Search {
   expressions: Expressions = Expressions.new(),
   matches: Map<Text, Match> = Map(),
   repeats: Repeats = Repeats.new(),
-  open_uses: List<Origin> = [],  // A theory's step can happen in the middle of another use.
-  unended: List<UseId> = [],     // The uses that still await their [end-of-instance].
+  unended: List<OpenUse> = [],  // A theory's step can happen in the middle of another use.
   doubts: Map<Doubt, Tally> = Map(),
 }
   // Every use has its one charge.
@@ -138,10 +140,7 @@ fn Search.apply(edit self, record: Record) {
     :meaning(id, value) => @expressions.set_term(@find(id), @terms.intern(value, []))
     :matched(found) => @add_match(found)
     :begin_use(fingerprint, fact) => @begin_use(fingerprint, fact.map(id => @term_of(id)))
-    :produced(id) => {
-      origin = @open_uses.last() else :given(@branches.current())
-      @expressions.introduce(@find(id), origin, @branches)
-    }
+    :produced(id) => @expressions.introduce(@find(id), @current_origin(), @branches)
     :end_use => @end_use()
     :open_branch(level) => @open_branch(level)
     :guess(id, is_negated) => @note_guess(Literal { atom: @term_of(id), is_negated })
@@ -223,17 +222,21 @@ fn Search.begin_use(edit self, fingerprint: Str, fact: TermId?) {
   use = @uses.size
   repeat_of = @repeats.note(Work { ..found.work, formula: found.work.formula else fact }, @branches)
 
-  @open_uses.push(if found.work.formula is none { :theory(use) } else { :rule(use) })
   @uses.push(Use { rule: found.work.rule, line: @line_count, triggers, repeat_of })
-  @unended.push(use)
+  @unended.push(OpenUse { id: use, is_theory: found.work.formula is none })
   @branches.charge_use()
 }
 
-// A use that was interrupted is no longer open, but it may still be ended, as it is when a helper
-// solver runs in the middle of it.
-fn Search.end_use(edit self) {
-  _ = @unended.pop() else fail Problem.nothing_to_end
-  _ = @open_uses.pop()
+fn Search.end_use(edit self) { _ = @unended.pop() else fail Problem.nothing_to_end }
+
+// A use only produces in its own branch, so it waits while a helper solver runs.
+fn Search.current_origin(self) -> Origin {
+  branch = @branches.current()
+  if @unended.last() is some(open) and @branches.charges[open.id] == branch {
+    if open.is_theory { :theory(open.id) } else { :rule(open.id) }
+  } else {
+    :given(branch)
+  }
 }
 
 // A helper solver writes to the same log and counts its own scopes from 0. Its search hangs below
@@ -246,7 +249,6 @@ fn Search.open_branch(edit self, level: Size) {
   parent = @branches.current()
   if parent != 0 and @branches.all[parent].has_conflict { @note_doubt(:missing_retreat) }
 
-  @open_uses.clear()  // A use that was interrupted may have no line to end it.
   @branches.open(level + 1, @line_count)
 }
 
@@ -264,7 +266,6 @@ fn Search.retreat(edit self, count: Size, level: Size) {
   if level != @branches.level() { fail Problem.wrong_level(level, @branches.level()) }
   if count > level { fail Problem.too_far(count, level) }
 
-  @open_uses.clear()
   @branches.retreat(count, @line_count)
 }
 
@@ -281,7 +282,7 @@ pub fn Search.has_expressions(self) -> Bool { not @expressions.all.is_empty() }
 pub fn Search.warnings(self) -> List<Text> {
   var warnings = @doubts.map((doubt, tally) => doubt.warning(tally))
   if @unended.first() is some(first) {
-    tally = Tally { count: @unended.size, first_line: @uses[first].line }
+    tally = Tally { count: @unended.size, first_line: @uses[first.id].line }
     warnings.push(Doubt.unended_use.warning(tally))
   }
 

@@ -80,7 +80,7 @@ test "a use that's never ended produces nothing in another branch" {
 
 test "a use can be ended once, even after a helper solver has interrupted it" {
   interrupted = start + "[instance] 0x1\n[push] 0\n[pop] 1 1\n"
-  expect replay(interrupted).unended == [0]
+  expect replay(interrupted).unended.map(open => open.id) == [0]
   expect replay(interrupted + "[end-of-instance]").unended == []
   expect replay(interrupted + "[end-of-instance]\n[end-of-instance]") fails Damage {
     line: 9,

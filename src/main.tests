@@ -237,3 +237,16 @@ test "a trace that has lost every line of a kind that chains need isn't healthy"
     expect report_on(spaced(tree.lines().filter(line => tag_of(line) != tag))).stderr != ""
   })
 }
+
+test "a line that no prover could have written doesn't hide a loop in silence" with scenarios {
+  (line, damaged, message) = each(
+    ("#9 f #8", "#9 f #", "found 1 name with a broken identifier in it, starting at line 19"),
+    ("#9 f #8", "#9 f\u{0}\u{0}8", "found 1 line with a zero byte, starting at line 19"),
+    ("#8 ; #9", "#8 ;", "found 1 match with no triggers, starting at line 28"),
+    ("[instance] 0xb ; 2", "[instance] 0", "found 1 rule use with no match, starting at line 30"),
+    ("arith# ; #7", "ari", "line 22: this [inst-discovered] record has the wrong fields"),
+  )
+  with_tool(() => {
+    expect report_on(every_kind.replace(line, damaged)).stderr == "lost: {message}\n"
+  })
+}

@@ -222,6 +222,31 @@ test "a damaged line is refused, warned of or harmless" with scenarios {
   })
 }
 
+// What's left is a constant's declaration, which a prover could have written.
+test "a line that's cut or zeroed at any byte is refused, warned of or harmless" with scenarios {
+  set_time_limit(120s)
+  with_tool(() => {
+    lines = every_kind.lines()
+    healthy = report_on(spaced(lines))
+    var missed = List<Text>()
+    for at, line in lines {
+      for size in 1..line.size {
+        kept = line.bytes[..size]
+        for damaged in [concat([kept]), concat([kept, [0], line.bytes[size + 1..]])] {
+          outcome =
+            report_on(concat([spaced(lines[..at]), "\n", damaged, "\n", spaced(lines[at + 1..])]))
+          expect outcome.exit_code <= 2
+          if outcome.stderr == "" and outcome != healthy {
+            missed.push_unique(damaged.utf8_lossy().trim())
+          }
+        }
+      }
+    }
+
+    expect missed == ["[mk-app] #8 f", "[mk-app] #9 f", "[mk-app] #11 f"]
+  })
+}
+
 test "a trace that has lost every line of a kind that chains need isn't healthy" with scenarios {
   tag = each(
     "[mk-app]",

@@ -34,7 +34,9 @@
 - An `[end-of-instance]` is refused if every use has had one.
 - These are reported on as they stand, with one warning for each kind and the usual exit code: a use
   that's never ended, a guess with no `[push]` of its own, a `[push]` in a branch that has had a
-  conflict, a `[new-match]` whose trigger was never attached, and a line with a second tag in it.
+  conflict, a quantifier's match with no triggers, a `[new-match]` whose trigger was never attached,
+  a second use of a theory's match or of one whose last use still stands, a name with ` #` in it,
+  and a line with a second tag or a zero byte in it.
 - Quantifiers with the same name are one rule. A theory's steps are uses of a rule such as
   `theory:arith`.
 - Two of a theory's steps are the same work if their bindings, their triggers and the fact on their

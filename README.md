@@ -90,9 +90,10 @@ Only tested, besides: the warnings, the exit codes and all the output.
 - The replay, the search for patterns, and the episodes are each compared with a plain model on
   generated input. Loops of up to four rules are also planted among triggers that don't grow, and
   all their uses have to be found.
-- examples/every_kind.log is cut at every byte. In it and in examples/tree.log, each line in turn is
-  lost, doubled, halved, garbled and joined to the next. That's refused, warned of or leaves the
-  report as it was, except for the damage that's listed below.
+- examples/every_kind.log is cut at every byte, and each of its lines is cut or zeroed at every
+  byte. In it and in examples/tree.log, each line in turn is lost, doubled, halved, garbled and
+  joined to the next. That's refused, warned of or leaves the report as it was, except for the
+  damage that's listed below.
 
 ## What it can miss
 - It hasn't met a trace from a real Z3 yet (see NOTES.md).
@@ -107,5 +108,7 @@ Only tested, besides: the warnings, the exit codes and all the output.
   that needed it, since `[eq-expl]` lines aren't followed.
 - Damage that leaves a trace which a prover could have written gets no warning. That includes a lost
   `[conflict]`, `[attach-meaning]` or guess, a doubled `[push] 0`, an identifier that's changed to
-  another declared one, and a lost declaration or match whose name had been used before. So does a
-  lost `[pop]`, unless a later `[push]` or `[pop]` gives it away.
+  another declared one, a changed name, a declaration that loses its last arguments or whose
+  argument no longer looks like one, a lost declaration whose identifier had been used before, and a
+  lost match whose fingerprint an unused or discarded one had. So does a lost `[pop]`, unless a
+  later `[push]` or `[pop]` gives it away. Such damage can hide a loop.

@@ -3,6 +3,10 @@
 pub type Doubt =
   | unknown_line
   | joined_line         // It has another record's tag in it, as if a line break had been lost.
+  | zero_byte           // A crash can leave a file with zeros in place of some of its text.
+  | broken_name         // A later word of a name begins with #, as a damaged argument would.
+  | no_triggers         // A quantifier was matched to nothing.
+  | spent_match         // A use names a match that another has used up, as if its own were lost.
   | stray_guess         // It's in the root, or in a branch that already has its guess.
   | unattached_trigger  // A pattern matched an expression that never entered the search.
   | missing_retreat     // A branch is opened below one that has had a conflict.
@@ -15,6 +19,10 @@ pub fn Doubt.warning(self, tally: Tally) -> Text {
   finding: Text = match self {
     :unknown_line => "skipped {count.with_noun("unknown line")}"
     :joined_line => "found {count.with_noun("line")} with more than one tag"
+    :zero_byte => "found {count.with_noun("line")} with a zero byte"
+    :broken_name => "found {count.with_noun("name")} with a broken identifier in it"
+    :no_triggers => "found {count.with_noun("match", "matches")} with no triggers"
+    :spent_match => "found {count.with_noun("rule use")} with no match"
     :stray_guess => "found {count.with_noun("guess", "guesses")} with no [push]"
     :unattached_trigger => "found {count.with_noun("trigger")} with no [attach-enode]"
     :missing_retreat =>

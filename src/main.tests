@@ -82,6 +82,7 @@ test "ancestry shows the uses that led to one, and where each trigger came from"
   log.guess("p")
   log.given(["c"])
   log.use("B", ["f a", "c"], ["g f a"])
+  warning = "found 1 match with no triggers, starting at line 3"
 
   with_tool(() => {
     expect run_command("ancestry - 23", input: log.text) == CommandResult {
@@ -92,10 +93,11 @@ test "ancestry shows the uses that led to one, and where each trigger came from"
                                -  c
 
         """,
+      stderr: "lost: {warning}\n",
     }
 
     expect run_command("ancestry - 24", input: log.text)
-      == refusal("line 24 isn't an [instance] line, so it isn't a rule use")
+      == refusal("{warning}\nlost: line 24 isn't an [instance] line, so it isn't a rule use")
   })
 }
 

@@ -166,7 +166,10 @@ fn parse_discovery(fields: Str) -> Record? {
   words = head.words().list()
   [method, fingerprint, name, ..] = words else return none
   source: Source = match method {
-    "theory-solving" => :theory(name.cut('#').0)
+    "theory-solving" => {
+      (theory, some(_axiom)) = name.cut('#') else return none
+      :theory(theory)
+    }
     "MBQI" => :quantifier(try as_id(name), none)
     else => return none
   }

@@ -24,7 +24,7 @@ pub data Use {
 pub fn Use.is_repeat(self) -> Bool { @repeat_of is not none }
 
 // Identifiers are looked up when the match is logged, since they can be reused before it's used.
-data Match { work: Work, triggers: List<ExpressionId> }
+data Match { work: Work, triggers: List<ExpressionId>, last_use: UseId? = none }
 
 // A use that still awaits its [end-of-instance].
 data OpenUse { id: UseId, is_theory: Bool }
@@ -106,6 +106,7 @@ pub fn Search.read_line(edit self, line: Str) {
 
   @apply(record) catch problem { fail Damage { line: @line_count, problem } }
   if record is not :unknown and records.has_second_tag(line) { @note_doubt(:joined_line) }
+  if line.bytes.has(0) { @note_doubt(:zero_byte) }
 }
 
 fn Search.apply(edit self, record: Record) {
@@ -136,6 +137,7 @@ fn Search.apply(edit self, record: Record) {
     :expression(id, symbol, arguments) => {
       term = @terms.intern(symbol, arguments.map(argument => @term_of(argument)))
       @expressions.declare(id, term)
+      if symbol.contains(" #") { @note_doubt(:broken_name) }
     }
     :meaning(id, value) => @expressions.set_term(@find(id), @terms.intern(value, []))
     :matched(found) => @add_match(found)
@@ -187,6 +189,7 @@ fn Search.add_match(edit self, found: records.Match) {
   }
 
   triggers = found.triggers.map(id => @find(id))
+  if found.source is :quantifier(_, _) and triggers.is_empty() { @note_doubt(:no_triggers) }
   if found.source is :quantifier(_, some(_)) {
     for id in triggers {
       if @expressions.all[id].origin is none { @note_doubt(:unattached_trigger) }
@@ -213,18 +216,25 @@ fn Search.begin_use(edit self, fingerprint: Str, fact: TermId?) {
         == old @repeats.works + [Work { ..known.work, formula: known.work.formula else fact }]
   }
 
-  found = @matches.get(fingerprint) else fail Problem.unmatched(fingerprint)
+  edit found = @matches.get(fingerprint) else fail Problem.unmatched(fingerprint)
   triggers = found.triggers.map(id => Trigger {
     term: @expressions.all[id].term,
     producer: @expressions.producer(id, @branches),
   })
 
   use = @uses.size
+  is_theory = found.work.formula is none
+  last_use = replace(edit found.last_use, use)
   repeat_of = @repeats.note(Work { ..found.work, formula: found.work.formula else fact }, @branches)
 
   @uses.push(Use { rule: found.work.rule, line: @line_count, triggers, repeat_of })
-  @unended.push(OpenUse { id: use, is_theory: found.work.formula is none })
+  @unended.push(OpenUse { id: use, is_theory })
   @branches.charge_use()
+
+  // A quantifier's match can be used again after a retreat, but a theory logs one for every step.
+  if last_use is some(earlier) and (is_theory or not @is_discarded(earlier)) {
+    @note_doubt(:spent_match)
+  }
 }
 
 fn Search.end_use(edit self) { _ = @unended.pop() else fail Problem.nothing_to_end }

@@ -168,6 +168,16 @@ test "a line that only makes sense if another was lost gets a warning" {
   expect replay(healthy + lines).warnings() == ["found {warning}"]
 }
 
+test "a quantifier's match can be used again once its use is discarded" {
+  healthy = start.replace("[mk-quant]", "[attach-enode] #2 0\n[mk-quant]")
+  use = "[instance] 0x1\n[end-of-instance]\n"
+  expect replay(healthy + "[push] 0\n{use}[pop] 1 1\n{use}").warnings() == []
+}
+
+test "a name can begin with #, as those of Dafny's constructors do" {
+  expect replay("[mk-app] #1 #_module.List.Nil\n[mk-app] #2 x#0 #1").warnings() == []
+}
+
 fn repeats(text: Str) -> List<Bool> { replay(text).uses.map(use => use.is_repeat()) }
 
 test "work is repeated if it reads the same as discarded work, whatever its identifiers" {

@@ -218,6 +218,14 @@ test "a theory's step is only repeated if the log shows that it's the same step"
   expect repeats(start + "[push] 0\n{step}\n[pop] 1 1\n{step}") == [false, false]
 }
 
+test "a theory's step with another axiom, or other bindings, is new work" {
+  (first, second) = each(("array#1 #1", "array#2 #1"), ("arith# #1 ; #2", "arith# ; #1 #2"))
+  step = "[inst-discovered] theory-solving 0"
+  expect repeats(
+    start + "[push] 0\n{step} {first}\n[instance] 0\n[pop] 1 1\n{step} {second}\n[instance] 0"
+  ) == [false, false]
+}
+
 type Word = a | b | c
 type Step = guess | retreat(u8) | use(trigger: Word, product: Word)
 

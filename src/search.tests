@@ -226,6 +226,30 @@ test "a theory's step with another axiom, or other bindings, is new work" {
   ) == [false, false]
 }
 
+data TheoryStep { theory: Bool, axiom: Bool?, bindings: Ids, triggers: Ids, fact: Bool? }
+type Ids = List<Bool> where it.size <= 2
+
+fn TheoryStep.text(self) -> Text {
+  bindings = @bindings.map(written_id).join("")
+  triggers = @triggers.map(written_id).join("")
+  axiom = @axiom.map(which => if which { "1" } else { "2" }) else ""
+  "[inst-discovered] theory-solving 0 {@theory}#{axiom}{bindings} ;{triggers}\n"
+    + "[instance] 0{@fact.map(written_id) else ""}\n[end-of-instance]\n"
+}
+
+fn written_id(which: Bool) -> Text {
+  if which { " #1" } else { " #2" }
+}
+
+// No identifier is reused here, so the lines themselves say whether the work is the same.
+test "a theory's step only repeats one whose lines are the same" (steps: List<TheoryStep>) {
+  texts = steps.map(step => step.text())
+  found = replay(start + texts.map(text => "[push] 0\n{text}[pop] 1 1\n").join(""))
+  for id, use in found.uses {
+    if use.repeat_of is some(first) { expect texts[first] == texts[id] }
+  }
+}
+
 type Word = a | b | c
 type Step = guess | retreat(u8) | use(trigger: Word, product: Word)
 

@@ -39,8 +39,9 @@
   and a line with a second tag or a zero byte in it.
 - Quantifiers with the same name are one rule. A theory's steps are uses of a rule such as
   `theory:arith`.
-- Two of a theory's steps are the same work if their bindings, their triggers and the fact on their
-  `[instance]` lines read the same. A step that names none of those is never a repeat.
+- Two of a theory's steps are the same work if they have the same axiom number, and their bindings,
+  their triggers and the fact on their `[instance]` lines read the same. A step that names none of
+  those three is never a repeat.
 - A use produces the expressions that `[attach-enode]` lines add in its own branch while it's open,
   even after a helper solver has run. The first origin stands until its branch is discarded, except
   that a theory gives way to any other origin.

@@ -18,7 +18,7 @@ pub type Record =
 // A rule that's ready to be used. A later line names its fingerprint if it is.
 pub data Match { fingerprint: Str, source: Source, bindings: List<Str>, triggers: List<Str> }
 
-pub type Source = quantifier(id: Str, pattern: Str?) | theory(name: Str)
+pub type Source = quantifier(id: Str, pattern: Str?) | theory(name: Str, axiom: Size?)
 
 pub data Malformed { tag: Text }
 
@@ -167,8 +167,8 @@ fn parse_discovery(fields: Str) -> Record? {
   [method, fingerprint, name, ..] = words else return none
   source: Source = match method {
     "theory-solving" => {
-      (theory, some(_axiom)) = name.cut('#') else return none
-      :theory(theory)
+      (theory, some(axiom)) = name.cut('#') else return none
+      :theory(theory, if axiom.is_empty() { none } else { try as_count(axiom) })
     }
     "MBQI" => :quantifier(try as_id(name), none)
     else => return none

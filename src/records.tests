@@ -33,7 +33,7 @@ test "a match lists its bindings and its triggers" {
 
   expect parse("[inst-discovered] theory-solving 0 arith# ; #3") == :matched(Match {
     fingerprint: "0",
-    source: :theory("arith"),
+    source: :theory("arith", none),
     bindings: [],
     triggers: ["#3"],
   })

@@ -4,12 +4,22 @@ import ./expressions { UseId }
 import ./search { RuleId }
 import ./terms { TermId }
 
-// Two uses do the same work if their formulas and values read the same, whatever their identifiers.
-// A theory has no quantifier, so its formula is the fact that its step adds, if the log names that.
-pub data Work { rule: RuleId, formula: TermId?, values: List<TermId> }
+// Two uses do the same work if their formulas and bindings read the same, whatever their
+// identifiers. A theory has no quantifier, so its formula is the fact that its step adds, if the
+// log names that.
+pub data Work {
+  rule: RuleId,
+  formula: TermId?,
+  bindings: List<TermId>,
+  // These two only tell a theory's steps apart.
+  axiom: Size? = none,
+  triggers: List<TermId> = [],
+}
 
 // A step that names nothing can't be known to be the same as another.
-fn Work.is_known(self) -> Bool { @formula is not none or not @values.is_empty() }
+fn Work.is_known(self) -> Bool {
+  @formula is not none or not @bindings.is_empty() or not @triggers.is_empty()
+}
 
 // Of the uses that did some work, `lasting` is the one that will be the last to be discarded.
 data Done { first: UseId, lasting: UseId }
@@ -45,7 +55,7 @@ pub spec fn Repeats.is_verdict(self, repeat_of: UseId?, work: Work, branches: Br
     if earlier == work { not branches.is_live(use) }
   }
 
-  is_named = work.formula is not none or work.values.size > 0
+  is_named = work.formula is not none or work.bindings.size > 0 or work.triggers.size > 0
   if is_named and is_discarded and @works.has(work) {
     repeat_of is some(first)
       and first < @works.size

@@ -108,7 +108,7 @@ fn Model.add_match(edit self, fingerprint: Few, source: Source, bindings: [Few],
       id = quantifier_id(which)
       (@rule_names[id], values + [@text(id)])
     }
-    :theory(name) => ("theory:{name}", values + triggers.map(id => @text(id)))
+    :theory(name) => ("theory:{name}", values + triggers.map(id => "trigger {@text(id)}"))
   }
 
   @pending[fingerprint] = Pending {

@@ -178,13 +178,15 @@ fn Search.add_match(edit self, found: records.Match) {
     :quantifier(id, pattern) => {
       formula = @term_of(id)
       if pattern is some(pattern_id) { _ = @find(pattern_id) }
-      Work { rule: @rule_named(copy @terms.symbol(formula)), formula, values: bindings }
+      Work { rule: @rule_named(copy @terms.symbol(formula)), formula, bindings }
     }
     // A theory often binds nothing, and then only its triggers say what it worked on.
-    :theory(name) => Work {
+    :theory(name, axiom) => Work {
       rule: @rule_named("theory:{name}"),
       formula: none,
-      values: bindings + found.triggers.map(id => @term_of(id)),
+      bindings,
+      axiom,
+      triggers: found.triggers.map(id => @term_of(id)),
     }
   }
 

@@ -63,7 +63,7 @@ spec fn Search.fits(self, record: Record) -> Bool {
       and match found.source {
         :quantifier(id, some(pattern)) => @knows(id) and @knows(pattern)
         :quantifier(id, none) => @knows(id)
-        :theory(_) => true
+        :theory(_, _) => true
       }
     :begin_use(fingerprint, some(fact)) => @matches.has(fingerprint) and @knows(fact)
     :begin_use(fingerprint, none) => @matches.has(fingerprint)

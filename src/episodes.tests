@@ -101,6 +101,17 @@ test "a counter that's larger than the growing trigger doesn't hide a loop" {
   expect outline(log) == [(1, 30, 30, 0)]
 }
 
+test "an argument of more than 10^18 symbols doesn't hide a loop" {
+  var text = "[mk-app] #1 heap\n[mk-app] #2 a\n[mk-quant] #3 A 1 #2\n"
+  text.add("[mk-app] #1 store #1 #1\n".repeat(64) + "[mk-app] #4 f #1 #2\n[attach-enode] #4 0\n")
+  for _ in 0..30 {
+    text.add("[new-match] 0x1 #3 #2 #2 ; #4\n[mk-app] #2 g #2\n[mk-app] #4 f #1 #2\n")
+    text.add("[instance] 0x1\n[attach-enode] #4 1\n[end-of-instance]\n")
+  }
+
+  expect find(replay(text), 5).map(episode => episode.uses.size) == [30]
+}
+
 test "helpers that differ each round don't hide a loop" {
   var one_rule = Log.new(), two_rules = Log.new()
   for n in 0..7 {

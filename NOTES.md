@@ -49,5 +49,6 @@
 - Every `[push]` opens a branch, including a scope that the prover's caller asked for. A `[push] 0`
   inside a branch is another solver starting, and its search hangs below that branch.
 - A use that descends from several episodes is a side effect of the one that began last.
-- Sizes count a shared argument each time that it's written. Past 10^18 symbols, deeper is larger.
+- Sizes count a shared argument each time that it's written. Past 10^18 symbols, only one of an
+  expression's arguments is counted in full, and each other for at most 10^18 plus its depth.
 - Expressions are shown up to 72 bytes.

@@ -104,6 +104,8 @@ Only tested, besides: the warnings, the exit codes and all the output.
   of any length is found.
 - Growth is judged from one round of the shortest pattern to the next. A chain that only grows every
   other round isn't reported, and nor is a counter such as `(f 1)`, `(f 2)`, `(f 3)`.
+- Where an expression has two arguments of more than 10^18 symbols, growth in the smaller is only
+  seen if it gets deeper.
 - A rule that only supplies an equality between existing expressions isn't seen to feed the match
   that needed it, since `[eq-expl]` lines aren't followed.
 - Damage that leaves a trace which a prover could have written gets no warning. That includes a lost

@@ -4,7 +4,7 @@ import ./search { RuleId, Search, Trigger, Use }
 import ./terms { TermId }
 
 // A use, seen through one of its triggers.
-pub data Link { use: UseId, rule: RuleId, producer: UseId?, term: TermId, head: Int, size: Int }
+pub data Link { use: UseId, rule: RuleId, producer: UseId?, term: TermId, head: Int, size: i128 }
 
 // The link says of its use just what the search does.
 pub spec fn is_true_to(link: Link, search: Search) -> Bool {

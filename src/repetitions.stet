@@ -9,7 +9,7 @@ part repetition_proofs
 
 import ./runaway { Rounds }
 
-pub data Node { parent: Size?, kind: Int, size: Int }
+pub data Node { parent: Size?, kind: Int, size: i128 }
 
 // The `length` nodes that end with `last` repeat their kinds every `period` nodes, and no sooner.
 // Each is larger than the one a period before it, and no longer path that ends there does that.
@@ -49,7 +49,7 @@ data Pattern { period: Size, repeating: Size, growing: Size }
 
 // `hash` covers the kinds from the root to here, and `power` is hash_base to the power of their
 // number. The path begins with a frame that has no node, so a frame's position is that number.
-data Frame { kind: Int, size: Int, hash: u64, power: u64, patterns: List<Pattern> }
+data Frame { kind: Int, size: i128, hash: u64, power: u64, patterns: List<Pattern> }
 
 const hash_base: u64 = 0x9e37_79b9_7f4a_7c15
 

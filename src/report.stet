@@ -77,7 +77,7 @@ fn chain_table(search: Search, chain: Runaway) -> Text {
       rows.push([
         "{round}",
         "{search.uses[link.use].line}",
-        if link.size > terms.max_counted_size { ">10^18" } else { link.size.with_commas() },
+        if link.size > terms.max_counted_size { ">10^18" } else { Int(link.size).with_commas() },
         search.rule_name(link.rule),
         search.terms.show(link.term),
       ])

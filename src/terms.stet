@@ -3,14 +3,16 @@
 
 pub type TermId = index of Terms.measures
 
-// A term that doubles each round passes any count within a few dozen rounds. Above this many
-// symbols, a term's size is this number plus its depth, so that deeper still means larger.
+// A term that doubles each round passes any count within a few dozen rounds. So only one of a
+// term's arguments is counted in full, and each of the others for at most this number plus its
+// depth.
 pub const max_counted_size = 1_000_000_000_000_000_000
 
 const max_shown_bytes = 72
 
 data Node { symbol: Int, arguments: List<TermId> }
-data Measure { size: Int, depth: Int }
+data Measure { size: Symbols, depth: Size }
+type Symbols = i128 where it >= 1
 
 pub type Terms {
   symbols: Set<Text> = Set(),
@@ -25,7 +27,7 @@ pub type Terms {
     is_measured(node, @measures[..term], @measures[term].size)
   }
 
-spec fn is_measured(node: Node, earlier: [Measure], size: Int) -> Bool {
+spec fn is_measured(node: Node, earlier: [Measure], size: i128) -> Bool {
   if not every argument in node.arguments { Int(argument) < earlier.size } { return false }
 
   symbols = 1 + node.arguments.sum(argument => earlier[Int(argument)].size)
@@ -59,20 +61,24 @@ fn measure(arguments: [Measure]) -> Measure {
     result.size > max_counted_size
   }
 
-  var symbols: i128 = 1, depth = 1
-  for argument in arguments {
-    symbols += argument.size
+  var symbols: i128 = 1, most_left_out: i128 = 0, depth = 1
+  for at, argument in arguments {
+    // The count is exact until an argument passes the limit.
+    invariant most_left_out >= 0 and symbols <= 1 + arguments[..at].sum(each => each.size)
+    invariant symbols > max_counted_size
+      or (most_left_out == 0 and symbols == 1 + arguments[..at].sum(each => each.size))
+
+    counted = min(argument.size, max_counted_size + argument.depth)
+    symbols += counted
+    most_left_out = max(most_left_out, argument.size - counted)
     depth = max(depth, argument.depth + 1)
   }
 
-  Measure {
-    size: if symbols <= max_counted_size { Int(symbols) } else { max_counted_size + depth },
-    depth,
-  }
+  Measure { size: symbols + most_left_out, depth }
 }
 
 // How many symbols the term has when it's written out in full.
-pub fn Terms.size(self, term: TermId) -> Int {
+pub fn Terms.size(self, term: TermId) -> i128 {
   claim is_measured(@nodes.keys()[Int(term)], @measures[..Int(term)], result)
 
   @measures[term].size

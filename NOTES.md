@@ -4,12 +4,29 @@
 - **Which prover's log?** SPEC.md names none. The program reads the trace that Z3 writes with
   `trace=true`, since most verifiers use Z3. No Z3 was at hand, so the reader follows the format as
   remembered, and has only met logs written for the tests. Try it on a real one first.
-  The checks for damage rest on the same memory.
+  The checks for damage rest on the same memory. For one, a helper solver that ends without
+  popping its scopes gets the whole trace refused at the main solver's next `[push]` or `[pop]`.
 - **What does rule 6 ask where damage can't be sure?** A trace has no checksum, so some damage
   leaves another valid trace (see README.md). Where damage is only likely, the program warns and
   keeps its usual exit code, so a script that ignores standard error won't notice.
 - **Is a counter a growing expression?** In `f(1)`, `f(2)`, `f(3)` the expressions stay the same
   size, so that chain isn't called runaway, though it can also make a proof time out.
+- **Should quantifiers with the same name be one rule?** They are, since a nested quantifier is
+  declared anew for each outer use. But five different ones that are all called `k!1`, each used
+  once and feeding the next, are reported as a loop. Telling them apart by their text would end
+  that, and would miss loops through nested quantifiers.
+- **Is a chain that grows every other round runaway?** It isn't reported. That takes two steps with
+  the same rule name and symbol, of which one only rearranges. Reporting it would also join loops
+  that pause for a round, and show them with a pattern twice as long.
+- **Must every loop be found?** "No runaway episodes" means that none was found (README.md lists
+  what's missed). Two rules that fed each other for 30 rounds are missed if one also has a larger,
+  growing trigger from a different helper rule each round. Trying every trigger would take time
+  that's exponential in the pattern's length.
+- **Should a rule that only supplies an equality be named in a loop?** It's counted as a side
+  effect or not at all, though removing it may be what ends the loop.
+- **Are exact sizes needed past 10^18 symbols?** Where two arguments are that large, a chain can be
+  missed, or reported though it only gets deeper. Exact sizes would take gigabytes for a long
+  chain that doubles.
 - **How often is "repeats"?** Five rounds, unless the user chooses another number from three up.
 
 ## Rules that must always hold

@@ -41,7 +41,7 @@ how many rounds make a chain runaway (5), and `--top N` how many loops and rows 
 The exit code is 1 if `report` finds a runaway episode, 2 if the input or the command line is
 refused, and otherwise 0. A trace that's cut off or looks damaged can also get warnings on standard
 error, which don't change the code. A million uses, in a trace of 150 MB, take about 5 seconds and
-1 GB.
+1.2 GB.
 
 ## Reading the report
 - A **use** is one `[instance]` in the trace, and is known by its line. It **feeds** another if it
@@ -69,14 +69,16 @@ Proved, for each line that's replayed:
 
 Those proofs read a line's tag, a declaration's identifier and a retreat's count from its text. The
 rest is only tested: splitting the trace into lines, picking out the other fields, deciding which
-use produced an expression, and working out a match's formula and values.
+use produced an expression, and working out a match's formula and values, which say what work is
+the same.
 
 Proved, for the episodes that are found in the replayed search:
 - Every use that's counted as runaway is on a runaway chain of enough rounds, whose rules,
   producers, symbols and sizes are those of the search's own uses and triggers.
 - No use is counted twice. An episode's side effects are exactly the uses that are in no episode,
   descend from it, and descend from no later one.
-- A size is one more than the sizes of the expression's arguments, up to 10^18.
+- A size is one more than the sizes of the expression's arguments, up to 10^18. How larger sizes
+  compare is only tested.
 
 Those would hold if nothing were ever found. That the chains are found, how they're grouped into
 episodes, and that those are in the order that they began, are only tested.
@@ -104,8 +106,8 @@ Only tested, besides: the warnings, the exit codes and all the output.
   of any length is found.
 - Growth is judged from one round of the shortest pattern to the next. A chain that only grows every
   other round isn't reported, and nor is a counter such as `(f 1)`, `(f 2)`, `(f 3)`.
-- Where an expression has two arguments of more than 10^18 symbols, growth in the smaller is only
-  seen if it gets deeper.
+- Where an expression has two arguments of more than 10^18 symbols, the smaller is judged by its
+  depth. So its growth can be missed, and it's taken to grow if it only gets deeper.
 - A rule that only supplies an equality between existing expressions isn't seen to feed the match
   that needed it, since `[eq-expl]` lines aren't followed.
 - Damage that leaves a trace which a prover could have written gets no warning. That includes a lost

@@ -20,7 +20,9 @@ generate() {
         made = 11 + n % 10; from = made - 1; arguments = " #" from
         if (n % 10 == 0) print (n ? "[conflict] #1\n[pop] 1 1\n" : "") "[push] 0"
       }
-      print "[new-match] 0x" n " #" rule " #1 #" from " ; #" from
+      second = ""
+      if (shape == "two-triggers") { rule = 2 + n % 2; second = " #" (n < 50 ? 10 : from - 50) }
+      print "[new-match] 0x" n " #" rule " #1 #" from " ; #" from second
       print "[mk-app] #" made " f" arguments
       print "[instance] 0x" n " ; 1\n[attach-enode] #" made " 1\n[end-of-instance]"
     }
@@ -50,6 +52,7 @@ check deep 1 "Found 1 runaway episode behind $uses of $uses "
 check doubling 1 "Found 1 runaway episode behind $uses of $uses "
 check blip 1 "Found 1 runaway episode behind $uses of $uses "
 check long-pattern 1 "Found 1 runaway episode behind $uses of $uses "
+check two-triggers 1 "Found 1 runaway episode behind $uses of $uses "
 check bushy 1 "Found 6 runaway episodes"
 check retreats 1 "$((uses - 10)) discarded $((uses - 10)) repeating"
 check flat 0 "No runaway episodes"

@@ -277,3 +277,26 @@ test "a line that no prover could have written doesn't hide a loop in silence" w
     expect report_on(every_kind.replace(line, damaged)).stderr == "lost: {message}\n"
   })
 }
+
+const traces = embed "../test/traces/"
+
+fn trace_file(name: Str) -> Text {
+  (_, contents) = traces.first_where(((file, _)) => file == name) else panic("there's no such file")
+  contents.utf8_lossy()
+}
+
+// Runs the command on test/traces/NAME.log, whose output should be NAME.out.
+fn expect_output(command: Str, name: Str, exit_code: u8, stderr: Str = "") {
+  with_tool(() => {
+    expect run_command("{command} -", input: trace_file("{name}.log"))
+      == CommandResult { exit_code, stdout: trace_file("{name}.out"), stderr }
+  })
+}
+
+test "a short loop is reported in full, whichever triggers it runs through" with scenarios {
+  expect_output("report", each("larger_trigger", "two_rules", "three_rules"), 1)
+}
+
+test "two triggers that take turns at being the larger aren't a loop" with scenarios {
+  expect_output("report", "swapped_sizes", 0)
+}

@@ -1,0 +1,9 @@
+No runaway episodes: no chain was found to repeat and grow for 5 rounds.
+
+Search
+  1 branch: 1 still open, 0 with a conflict
+  8 rule uses: 0 discarded, 0 repeating discarded work
+
+Most used rules
+  uses  runaway  discarded  repeats  rule
+     8        0          0        0  swap

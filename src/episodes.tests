@@ -263,8 +263,8 @@ test "triggers that don't grow never hide any of a loop's uses" (first: Stage, r
   expect runaway.sorted() == lines
 }
 
-// The rest of this file compares the episodes with a plain reading of README.md and NOTES.md. It
-// shares only the choice of each use's trigger with the code.
+// The rest of this file compares the episodes with a plain reading of README.md and NOTES.md. For
+// patterns of more than three uses, it shares the choice of each use's trigger with the code.
 data PlainEpisode { uses: List<UseId>, longest: Int, side_effects: Int = 0 }
 
 // `back` is a chain, newest use first, and this is how much of it repeats and grows.
@@ -283,9 +283,58 @@ fn growing_length(back: [Link], period: Int) -> Int {
   length
 }
 
-// Tries every period at every use. Growth is judged by the shortest pattern.
+// Growth is judged by the shortest pattern.
+fn is_enough(back: [Link], period: Int, rounds: Int) -> Bool {
+  kinds = back.map(link => (link.rule, link.head))
+  for shorter in 1..min(period, back.size) {
+    if kinds[shorter..] == kinds[..back.size - shorter] { return false }
+  }
+
+  back.size >= rounds * period
+}
+
+// Adds every runaway chain that ends with `back`, by trying each trigger of each use in turn.
+fn add_every_chain(
+  edit chains: Set<List<UseId>>,
+  search: Search,
+  back: [Link],
+  use: UseId,
+  period: Int,
+  rounds: Int,
+) {
+  for trigger in search.uses[use].triggers {
+    longer = back + [
+      Link {
+        use,
+        rule: search.uses[use].rule,
+        producer: trigger.producer,
+        term: trigger.term,
+        head: search.terms.head(trigger.term),
+        size: search.terms.size(trigger.term),
+      },
+    ]
+    if growing_length(longer, period) < longer.size { continue }
+
+    if is_enough(longer, period, rounds) { chains.add(longer.map(link => link.use)) }
+    if trigger.producer is some(producer) {
+      add_every_chain(edit chains, search, longer, producer, period, rounds)
+    }
+  }
+}
+
+// The uses of each runaway chain whose pattern has this many.
+fn every_chain(search: Search, period: Int, rounds: Int) -> List<List<UseId>> {
+  var chains = Set<List<UseId>>()
+  for last in 0..search.uses.size {
+    add_every_chain(edit chains, search, [], last, period, rounds)
+  }
+
+  chains.keys()
+}
+
+// Tries every period at every use.
 fn plain_chains(search: Search, rounds: Int) -> List<List<UseId>> {
-  var chains = List<List<UseId>>()
+  var chains = [1, 2, 3].flat_map(period => every_chain(search, period, rounds))
   for lineage in Lineage.all {
     links = ancestry.links(search, lineage)
     for last in 0..links.size {
@@ -295,17 +344,9 @@ fn plain_chains(search: Search, rounds: Int) -> List<List<UseId>> {
         next = link.producer
       }
 
-      for period in 1..=back.size / rounds {
-        length = growing_length(back, period)
-        kinds = back[..length].map(link => (link.rule, link.head))
-        var has_shorter = false
-        for shorter in 1..period {
-          if kinds[shorter..] == kinds[..length - shorter] { has_shorter = true }
-        }
-
-        if length >= rounds * period and not has_shorter {
-          chains.push(back[..length].map(link => link.use))
-        }
+      for period in 4..=back.size / rounds {
+        chain = back[..growing_length(back, period)]
+        if is_enough(chain, period, rounds) { chains.push(chain.map(link => link.use)) }
       }
     }
   }
@@ -413,8 +454,8 @@ fn random_strands(seed: u32) -> Log {
   log
 }
 
-test "episodes, their uses and their side effects agree with a plain model" (seed: u32) {
-  replayed = replay(random_strands(seed).text)
+fn expect_plain_episodes(log: Log) {
+  replayed = replay(log.text)
   for rounds in 3..=4 {
     expect plain_episodes(replayed, rounds) == find(replayed, rounds).map(episode => PlainEpisode {
       uses: episode.uses,
@@ -422,6 +463,10 @@ test "episodes, their uses and their side effects agree with a plain model" (see
       side_effects: episode.side_effects,
     })
   }
+}
+
+test "episodes, their uses and their side effects agree with a plain model" (seed: u32) {
+  expect_plain_episodes(random_strands(seed))
 }
 
 test "the random strands have many episodes, with side effects and merged chains" {
@@ -434,4 +479,42 @@ test "the random strands have many episodes, with side effects and merged chains
   expect found.any(episode => episode.longest.period == 2)
   expect found.any(episode => episode.side_effects > 0)
   expect found.any(episode => episode.uses.size > 2 * episode.longest.links.size)
+}
+
+// Each use has two to four triggers, mostly from the use before it. Rules and symbols mostly follow
+// a pattern, and sizes drift upward, so that only some of the ways through are runaway.
+fn random_tangle(seed: u32) -> Log {
+  var rng = random.new(seed), log = Log.new(), products: List<List<Text>> = [["f a", "h a"]]
+  pattern = List.filled_by(1 + rng.below(3), _ => (rng.below(3), rng.below(2)))
+  noise = 2 + rng.below(8)
+  for n in 0..16 {
+    triggers = List.filled_by(2 + rng.below(3), _ => {
+      made = products[max(n - [0, 0, 0, 0, 1, 2, n][rng.below(7)], 0)]
+      made[rng.below(made.size)]
+    })
+
+    products.push(List.filled_by(3, at => {
+      symbol = if rng.below(4) == 0 { rng.below(2) } else { pattern[n % pattern.size].1 }
+      "{["f", "h"][symbol]} {"g ".repeat(n / 2 + rng.below(noise))}{n}-{at}"
+    }))
+
+    log.use(
+      "R{pattern[n % pattern.size].0}",
+      triggers.map(each => each[..]),
+      products[n + 1].map(each => each[..]),
+    )
+  }
+
+  log
+}
+
+test "a short pattern's uses are all counted, whichever triggers it runs through" (seed: u32) {
+  expect_plain_episodes(random_tangle(seed))
+}
+
+test "the random tangles often have a loop of each short pattern, and often don't" {
+  tangles = List.filled_by(100, seed => replay(random_tangle(u32(seed)).text))
+  for period in 1..=3 {
+    expect 10 <= tangles.count(tangle => not every_chain(tangle, period, 3).is_empty()) <= 90
+  }
 }

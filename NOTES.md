@@ -18,10 +18,6 @@
 - **Is a chain that grows every other round runaway?** It isn't reported. That takes two steps with
   the same rule name and symbol, of which one only rearranges. Reporting it would also join loops
   that pause for a round, and show them with a pattern twice as long.
-- **Must every loop be found?** "No runaway episodes" means that none was found (README.md lists
-  what's missed). Two rules that fed each other for 30 rounds are missed if one also has a larger,
-  growing trigger from a different helper rule each round. Trying every trigger would take time
-  that's exponential in the pattern's length.
 - **Should a rule that only supplies an equality be named in a loop?** It's counted as a side
   effect or not at all, though removing it may be what ends the loop.
 - **Are exact sizes needed past 10^18 symbols?** Where two arguments are that large, a chain can be
@@ -39,6 +35,8 @@
 5. Work is called repeated only if the same work was done before, and all of that was discarded.
 6. A log that was cut off by a timeout is still reported on, and a damaged one is never passed off
    as healthy.
+7. If a runaway chain has a pattern of up to three uses, every use on it is counted as runaway,
+   whichever triggers it runs through.
 
 ## Other rules that a user would notice
 - A last line with no line break is taken to be cut off. It's left out, with a warning.

@@ -41,7 +41,9 @@ how many rounds make a chain runaway (5), and `--top N` how many loops and rows 
 The exit code is 1 if `report` finds a runaway episode, 2 if the input or the command line is
 refused, and otherwise 0. A trace that's cut off or looks damaged can also get warnings on standard
 error, which don't change the code. A million uses, in a trace of 150 MB, take about 5 seconds and
-1.2 GB.
+1.2 GB. With two triggers each they take about 8 seconds and 1.8 GB, and 10,000 uses with ten take
+a second. Where uses with k triggers each feed one another, time grows as k^4 and memory as k^3: a
+thousand with thirty take 6 seconds and 0.5 GB, and with a hundred they can take many minutes.
 
 ## Reading the report
 - A **use** is one `[instance]` in the trace, and is known by its line. It **feeds** another if it
@@ -90,8 +92,9 @@ expressions never grow, or whose uses don't feed one another, however many uses 
 
 Only tested, besides: the warnings, the exit codes and all the output.
 - The replay, the search for patterns, and the episodes are each compared with a plain model on
-  generated input. Loops of up to four rules are also planted among triggers that don't grow, and
-  all their uses have to be found.
+  generated input. For patterns of up to three uses, the model tries every trigger of every use.
+  Loops of up to four rules are also planted among triggers that don't grow, and all their uses have
+  to be found.
 - examples/every_kind.log is cut at every byte, and each of its lines is cut or zeroed at every
   byte. In it and in examples/tree.log, each line in turn is lost, doubled, halved, garbled and
   joined to the next. That's refused, warned of or leaves the report as it was, except for the
@@ -99,7 +102,8 @@ Only tested, besides: the warnings, the exit codes and all the output.
 
 ## What it can miss
 - It hasn't met a trace from a real Z3 yet (see NOTES.md).
-- Where a use has several triggers, chains are followed in four ways: through the trigger with the
+- Every runaway chain whose pattern has one, two or three uses is found. For a longer pattern, where
+  a use has several triggers, chains are only followed in four ways: through the trigger with the
   longest ancestry, one that the same rule produced, the largest, and one that grows from round to
   round. A loop that's on none of those is missed. That can happen if several of a use's triggers
   grow, or if its last round isn't among its 64 latest ancestors. Along each of the four, a pattern

@@ -6,6 +6,17 @@ import ./terms { TermId }
 // A use, seen through one of its triggers.
 pub data Link { use: UseId, rule: RuleId, producer: UseId?, term: TermId, head: Int, size: i128 }
 
+pub fn link_of(search: Search, use: UseId, trigger: Trigger) -> Link {
+  Link {
+    use,
+    rule: search.uses[use].rule,
+    producer: trigger.producer,
+    term: trigger.term,
+    head: search.terms.head(trigger.term),
+    size: search.terms.size(trigger.term),
+  }
+}
+
 // The link says of its use just what the search does.
 pub spec fn is_true_to(link: Link, search: Search) -> Bool {
   link.use < search.uses.size
@@ -23,8 +34,9 @@ pub spec fn are_true_to(lineage_links: [Link?], search: Search) -> Bool {
   }
 }
 
-// A use with several triggers has too many lines of ancestors to try them all. Each of these picks
-// one trigger to follow. The first three prefer any that a rule produced to those that were given.
+// A use with several triggers has too many lines of ancestors to try them all for a long pattern.
+// Each of these picks one trigger to follow. The first three prefer any that a rule produced to
+// those that were given.
 pub type Lineage =
   | longest   // The one with the most uses behind it.
   | own_rule  // One that the same rule produced, however much else happened in between.
@@ -122,15 +134,8 @@ pub fn links(search: Search, lineage: Lineage) -> List<Link?> {
   known = generations(search)
   growing = if lineage is :growing { growing_triggers(search) } else { Set<(UseId, TermId)>() }
   List.filled_by(search.uses.size, id => {
-    use = search.uses[id]
-    followed_trigger(search, id, lineage, known, growing).map(trigger => Link {
-      use: id,
-      rule: use.rule,
-      producer: trigger.producer,
-      term: trigger.term,
-      head: search.terms.head(trigger.term),
-      size: search.terms.size(trigger.term),
-    })
+    followed_trigger(search, id, lineage, known, growing)
+      .map(trigger => link_of(search, id, trigger))
   })
 }
 

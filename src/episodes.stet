@@ -8,6 +8,7 @@ import ./expressions { UseId }
 import ./repetitions { Node, Run }
 import ./runaway { Chain, Rounds, Runaway, is_on_runaway_chain }
 import ./search { RuleId, Search, Use }
+import ./short_loops { Links, Loops }
 
 pub data Episode {
   longest: Runaway,
@@ -50,8 +51,8 @@ spec fn are_counted(episodes: [Episode], search: Search) -> Bool {
   }
 }
 
-// A run, with the position of the lineage that it was found in.
-data Found { lineage: Size, run: Run }
+// A run, with the position of the lineage that it was found in, or none if it's from short_loops.
+data Found { lineage: Size?, run: Run }
 
 // Returns the episodes in the order that they began.
 pub fn find(search: Search, rounds: Rounds) -> List<Episode> {
@@ -76,6 +77,14 @@ pub fn find(search: Search, rounds: Rounds) -> List<Episode> {
     for run in runs { found.push(Found { lineage, run }) }
   }
 
+  // The lineages find patterns of any length, but can miss some. This misses no short one.
+  all_links = Links.of(search)
+  short = [1, 2, 3].map(period => Loops.find(all_links, period))
+  for loops in short {
+    join_feeds(edit groups, edit is_runaway, loops.feeds(all_links, rounds))
+    for run in loops.runs(all_links, rounds) { found.push(Found { lineage: none, run }) }
+  }
+
   join_offshoots(edit groups, search, found)
 
   // A group is known by its first use.
@@ -94,7 +103,15 @@ pub fn find(search: Search, rounds: Rounds) -> List<Episode> {
 
     best = longest[group]
     positions[group] = episodes.size
-    episodes.push(Episode { longest: confirm(lineages[best.lineage], best.run, rounds) })
+    chain = match best.lineage {
+      some(at) => links_along(lineages[at], best.run)
+      none => short[best.run.period - 1].chain(all_links, best.run.last)
+    }
+
+    episodes.push(Episode {
+      longest: Runaway.of(chain, best.run.period, rounds)
+        else panic("a run meets the definition of runaway"),
+    })
   }
 
   var owners = List<Size?>()
@@ -219,6 +236,14 @@ fn join_runs(
   }
 }
 
+fn join_feeds(edit groups: graph.UnionFind, edit is_joined: List<Bool>, feeds: [(UseId, UseId)]) {
+  for (producer, use) in feeds {
+    _ = groups.union(use, producer)
+    is_joined[producer] = true
+    is_joined[use] = true
+  }
+}
+
 // Rules that can feed each other in several orders make a tree, with a short chain in every corner.
 // That's one explosion, which would otherwise be reported as thousands of episodes.
 fn join_offshoots(edit groups: graph.UnionFind, search: Search, found: [Found]) {
@@ -244,10 +269,8 @@ fn join_offshoots(edit groups: graph.UnionFind, search: Search, found: [Found]) 
   }
 }
 
-fn confirm(links: [Link?], run: Run, rounds: Rounds) -> Runaway {
-  claim result.links.size >= rounds * result.period
-  claim every link in result.links { links.has(link) }
+fn links_along(links: [Link?], run: Run) -> List<Link> {
+  claim every link in result { links.has(link) }
 
-  chain = ancestry.chain(links, run.last, run.length).filter_map(use => links[use])
-  Runaway.of(chain, run.period, rounds) else panic("a run meets the definition of runaway")
+  ancestry.chain(links, run.last, run.length).filter_map(use => links[use])
 }

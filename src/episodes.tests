@@ -123,8 +123,8 @@ test "helpers that differ each round don't hide a loop" {
     two_rules.use("B", [nested("h", n)], [nested("f", n + 1)])
   }
 
-  expect outline(one_rule) == [(1, 6, 6, 5)]
-  expect outline(two_rules) == [(2, 6, 13, 6)]
+  expect outline(one_rule) == [(1, 7, 7, 6)]
+  expect outline(two_rules) == [(2, 7, 14, 6)]
 }
 
 test "one rule that alternates between two triggers has a pattern of two uses" {

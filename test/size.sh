@@ -29,9 +29,30 @@ generate() {
   }' > trace
 }
 
+# Writes a log in which three rules take turns, and each use is triggered by all that the last one
+# produced. Those differ in size, so every way through them has to be tried.
+generate_wide() {
+  awk -v width="$1" -v uses="$uses" 'BEGIN {
+    print "[mk-app] #1 a\n[mk-quant] #2 A 1 #1\n[mk-quant] #3 B 1 #1\n[mk-quant] #4 C 1 #1"
+    for (n = -1; n < uses; n++) {
+      if (n >= 0) print "[new-match] 0x" n " #" 2 + n % 3 " #1 #1 ;" made "\n[instance] 0x" n " ; 1"
+      made = ""
+      for (at = 0; at < width; at++) {
+        print "[mk-app] #1 g #1\n[mk-app] #" 10 + at " f #1"
+        print "[attach-enode] #" 10 + at " 1"
+        made = made " #" 10 + at
+      }
+      if (n >= 0) print "[end-of-instance]"
+    }
+  }' > trace
+}
+
 check() {
   shape=$1 expected_code=$2 expected_text=$3
-  generate "$shape"
+  case $shape in
+    wide-*) generate_wide "${shape#wide-}" ;;
+    *) generate "$shape" ;;
+  esac
   start=$(date +%s)
   code=0
   "$PROGRAM" report trace > out || code=$?
@@ -44,7 +65,7 @@ check() {
   charged=$("$PROGRAM" branches trace | awk 'NR > 1 { total += $4 } END { print total }')
   [ "$charged" = "$uses" ] || { echo "$shape: $charged of $uses uses are charged"; exit 1; }
 
-  "$PROGRAM" ancestry trace $(($(wc -l < trace) - 2)) > out
+  "$PROGRAM" ancestry trace "$(awk '/^.instance/ { last = NR } END { print last }' trace)" > out
   echo "$shape: three commands on $uses uses took $(($(date +%s) - start)) s"
 }
 
@@ -56,3 +77,7 @@ check two-triggers 1 "Found 1 runaway episode behind $uses of $uses "
 check bushy 1 "Found 6 runaway episodes"
 check retreats 1 "$((uses - 10)) discarded $((uses - 10)) repeating"
 check flat 0 "No runaway episodes"
+check wide-2 1 "Found 1 runaway episode behind $uses of $uses "
+
+uses=10000
+check wide-10 1 "Found 1 runaway episode behind $uses of $uses "

@@ -81,7 +81,9 @@ pub fn find(search: Search, rounds: Rounds) -> List<Episode> {
   all_links = Links.of(search)
   short = [1, 2, 3].map(period => Loops.find(all_links, period))
   for loops in short {
-    join_feeds(edit groups, edit is_runaway, loops.feeds(all_links, rounds))
+    invariant are_on_chains(is_runaway, search, rounds)
+
+    join_feeds(edit groups, edit is_runaway, loops.feeds(all_links, rounds, proof_only(search)))
     for run in loops.runs(all_links, rounds) { found.push(Found { lineage: none, run }) }
   }
 
@@ -237,6 +239,11 @@ fn join_runs(
 }
 
 fn join_feeds(edit groups: graph.UnionFind, edit is_joined: List<Bool>, feeds: [(UseId, UseId)]) {
+  claim is_joined.size == old is_joined.size
+  claim every use, is_set in is_joined {
+    is_set == ((old is_joined)[use] or any feed in feeds { feed.0 == use or feed.1 == use })
+  }
+
   for (producer, use) in feeds {
     _ = groups.union(use, producer)
     is_joined[producer] = true

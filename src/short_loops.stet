@@ -3,10 +3,12 @@
 // Whether a link can be added to a chain depends only on the chain's last round. So all the chains
 // that end with the same round are taken together: one pass works out how long they can be, and a
 // pass back, how much further they can go. With k triggers each, a use ends up to k^3 rounds.
+part short_loop_proofs
+
 import ./ancestry { Link }
 import ./expressions { UseId }
 import ./repetitions { Run }
-import ./runaway { Rounds }
+import ./runaway { Chain, Rounds, is_on_runaway_chain }
 import ./search { Search }
 
 pub type Period = Int where 1 <= it <= 3
@@ -16,25 +18,50 @@ type LinkId = u32
 
 // Every use's links, in the order of the log. Those of use n are from starts[n] to starts[n + 1].
 pub type Links { all: List<Link>, starts: List<LinkId> }
+  claim every start in @starts { start <= @all.size }
+  claim every id, link in @all {
+    every use, start in @starts { (id < start) == (link.use < use) }
+  }
+
+pub spec fn Links.are_true_to(self, search: Search) -> Bool {
+  every link in @all { ancestry.is_true_to(link, search) }
+}
 
 pub fn Links.of(search: Search) -> Links {
+  claim result.are_true_to(search)
+
   var all = List<Link>(), starts: List<LinkId> = [0]
-  for id, use in search.uses {
-    // A match often lists an expression several times, or several that a chain can't tell apart.
-    var own = use.triggers.map(trigger => ancestry.link_of(search, id, trigger))
-    own.sort_by(link => traits(link))
-    own.dedup_by(link => traits(link))
-    all.extend(own)
+  for id in 0..search.uses.size {
+    invariant starts.size == id + 1 and every start in starts { start <= all.size }
+    invariant every link in all { link.use < id and ancestry.is_true_to(link, search) }
+    invariant every at, link in all {
+      every earlier, start in starts { (at < start) == (link.use < earlier) }
+    }
+
+    all.extend(distinct_links(search, id))
     starts.push(LinkId(all.size))
   }
 
   Links { all, starts }
 }
 
+// A match often lists an expression several times, or several that a chain can't tell apart.
+fn distinct_links(search: Search, use: UseId) -> List<Link> {
+  claim every link in result { link.use == use and ancestry.is_true_to(link, search) }
+
+  var links = search.uses[use].triggers.map(trigger => ancestry.link_of(search, use, trigger))
+  links.sort_by(link => traits(link))
+  links.dedup_by(link => traits(link))
+  links
+}
+
 fn traits(link: Link) -> (Int, Int, i128) { (link.producer else -1, link.head, link.size) }
 
 // The range of links that can come just before this one in a chain.
 fn Links.before(self, link: LinkId) -> (LinkId, LinkId) {
+  claim result.1 <= @all.size
+  claim every id: LinkId { (result.0 <= id < result.1) == @leads_to(id, link) }
+
   producer = @all[link].producer else return (0, 0)
   (@starts[producer], @starts[producer + 1])
 }
@@ -64,13 +91,37 @@ fn Round.back(self, link: LinkId, period: Period) -> Round {
 // The rounds that end with this link, in order. Growth is judged by the shortest pattern, so those
 // that just repeat one step are left out.
 fn Links.rounds_to(self, newest: LinkId, period: Period) -> List<Round> {
+  proved require newest < @all.size
+  claim every round in result { round.newest == newest and @is_round(round, period) }
+  claim every i, round in result {
+    every j in 0..i { result[j] < round }
+  }
+
   if period == 1 { return [Round { newest, middle: newest, oldest: newest }] }
 
   var rounds = List<Round>()
   (first, end) = @before(newest)
   for middle in first..end {
+    invariant every round in rounds {
+      round.newest == newest and round.middle < middle and @is_round(round, period)
+    }
+
+    invariant every i, round in rounds {
+      every j in 0..i { rounds[j] < round }
+    }
+
     (from, to) = if period == 3 { @before(middle) } else { (middle, middle + 1) }
     for oldest in from..to {
+      invariant every round in rounds {
+        round.newest == newest
+          and round < Round { newest, middle, oldest }
+          and @is_round(round, period)
+      }
+
+      invariant every i, round in rounds {
+        every j in 0..i { rounds[j] < round }
+      }
+
       if @are_alike(newest, middle) and @are_alike(newest, oldest) { continue }
       rounds.push(Round { newest, middle, oldest })
     }
@@ -88,13 +139,30 @@ pub type Loops {
   tails: List<Tail> = [],    // Sorted by round. A round that no link can come before has none.
   starts: List<Size> = [0],  // Those that end with link n are from starts[n] to starts[n + 1].
 }
+  claim every i, tail in @tails {
+    every j in 0..i { @tails[j].round < tail.round }
+  }
+  claim every start in @starts { start <= @tails.size }
+  claim every at, tail in @tails {
+    every link, start in @starts { (at < start) == (tail.round.newest < link) }
+  }
 
 pub fn Loops.find(links: Links, period: Period) -> Loops {
+  claim result.is_sound(links)
+
   var loops = Loops { period }
   for newest in 0..LinkId(links.all.size) {
-    for round in links.rounds_to(newest, period) {
-      (_, length) = loops.best_before(links, round) else continue
-      loops.tails.push(Tail { round, length: length + 1 })
+    invariant loops.period == period and loops.is_sound(links) and loops.starts.size == newest + 1
+    invariant every tail in loops.tails { tail.round.newest < newest }
+
+    rounds = links.rounds_to(newest, period)
+    for at, round in rounds {
+      invariant loops.period == period and loops.is_sound(links) and loops.starts.size == newest + 1
+      invariant every tail in loops.tails {
+        tail.round.newest <= newest and every later in rounds[at..] { tail.round < later }
+      }
+
+      loops.add(links, round)
     }
 
     loops.starts.push(loops.tails.size)
@@ -103,9 +171,28 @@ pub fn Loops.find(links: Links, period: Period) -> Loops {
   loops
 }
 
+fn Loops.add(edit self, links: Links, round: Round) {
+  proved require @is_sound(links) and links.is_round(round, @period)
+  proved require @starts.size == round.newest + 1 and every tail in @tails { tail.round < round }
+  claim @is_sound(links) and @period == old @period and @starts == old @starts
+  claim every tail in @tails { tail.round <= round }
+
+  (link, length) = @best_before(links, round) else return
+  proof round_is_reached(links, round.back(link, @period), @period)
+  proof step_is_reached(links, round.back(link, @period), round, length, @period)
+  @tails.push(Tail { round, length: length + 1 })
+}
+
 // The link that comes just before the round in its longest chain, and that chain's length without
 // the round's newest link.
 fn Loops.best_before(self, links: Links, round: Round) -> (LinkId, u32)? {
+  claim if @is_sound(links) and links.is_round(round, @period) and result is some((link, length)) {
+    links.can_precede(link, round)
+      and (length == @period or any tail in @tails {
+        tail.round == round.back(link, @period) and tail.length == length
+      })
+  }
+
   (from, to) = links.before(round.oldest)
   if from == to or links.all[from].rule != links.all[round.newest].rule { return none }
 
@@ -115,7 +202,15 @@ fn Loops.best_before(self, links: Links, round: Round) -> (LinkId, u32)? {
 
   var length = u32(@period)
   (first, end) = @tails_before(links, round)
-  for tail in @tails[first..end] {
+  for at in first..end {
+    invariant if @is_sound(links) and links.is_round(round, @period) {
+      links.can_precede(link, round)
+        and (length == @period or any tail in @tails {
+          tail.round == round.back(link, @period) and tail.length == length
+        })
+    }
+
+    tail = @tails[at]
     if tail.length > length and links.outgrows(round.newest, tail.round.oldest) {
       link = tail.round.oldest
       length = tail.length
@@ -127,31 +222,78 @@ fn Loops.best_before(self, links: Links, round: Round) -> (LinkId, u32)? {
 
 // The range of tails whose rounds end one link before this one does.
 fn Loops.tails_before(self, links: Links, round: Round) -> (Size, Size) {
+  claim result.1 <= @tails.size
+  claim if @is_sound(links) and links.is_round(round, @period) {
+    every at, tail in @tails {
+      (result.0 <= at < result.1)
+        == (links.leads_to(tail.round.oldest, round.oldest)
+          and tail.round == round.back(tail.round.oldest, @period))
+    }
+  }
+
   (from, to) = links.before(round.oldest)
   (@position(round.back(from, @period)), @position(round.back(to, @period)))
 }
 
 // How many tails have an earlier round than this.
 fn Loops.position(self, round: Round) -> Size {
+  claim result <= @tails.size
+  claim every at, tail in @tails { (at < result) == (tail.round < round) }
+
   start = @starts[round.newest]
   end = @starts.get(round.newest + 1) else @tails.size
   start + @tails[start..end].partition_point(tail => tail.round < round)
 }
 
 // For each link, whether a runaway chain goes from its producer to its use.
-fn Loops.runaway_links(self, links: Links, rounds: Rounds) -> List<Bool> {
-  var is_runaway = List.filled(links.all.size, false), ahead = List.filled(@tails.size, u32(0))
-  for at, tail in reverse @tails {
-    if (Int(tail.length) + ahead[at]) / @period < rounds { continue }
+fn Loops.runaway_links(
+  self,
+  links: Links,
+  rounds: Rounds,
+  search: ProofOnly<Search>,
+) -> List<Bool> {
+  proved require @is_sound(links) and links.are_true_to(search)
+  claim every link: LinkId {
+    if link < result.size and result[link] { links.joins_runaways(link, search, rounds) }
+  }
 
-    for link in [tail.round.newest, tail.round.middle, tail.round.oldest] {
-      is_runaway[link] = true
+  var is_runaway = List.filled(links.all.size, false), ahead = List.filled(@tails.size, u32(0))
+  prove every tail in @tails { links.goes_on(tail.round, 0, @period, search, rounds) } by {
+    round_goes_on(links, tail.round, @period, search, rounds)
+  }
+
+  for at, tail in reverse @tails {
+    invariant every link: LinkId {
+      if link < is_runaway.size and is_runaway[link] { links.joins_runaways(link, search, rounds) }
     }
+
+    invariant ahead.size == @tails.size
+      and every i, each in @tails { links.goes_on(each.round, ahead[i], @period, search, rounds) }
+
+    further = ahead[at]
+    if (Int(tail.length) + further) / @period < rounds { continue }
+
+    proof round_is_runaway(links, tail, further, @period, search, rounds)
+    is_runaway[tail.round.newest] = true
+    is_runaway[tail.round.middle] = true
+    is_runaway[tail.round.oldest] = true
 
     (first, end) = @tails_before(links, tail.round)
     for earlier in first..end {
+      invariant ahead.size == @tails.size
+        and every i, each in @tails { links.goes_on(each.round, ahead[i], @period, search, rounds) }
+
       if links.outgrows(tail.round.newest, @tails[earlier].round.oldest) {
-        ahead[earlier] = max(ahead[earlier], ahead[at] + 1)
+        proof step_goes_on(
+          links,
+          @tails[earlier].round,
+          tail.round,
+          further,
+          @period,
+          search,
+          rounds,
+        )
+        ahead[earlier] = max(ahead[earlier], further + 1)
       }
     }
   }
@@ -160,10 +302,21 @@ fn Loops.runaway_links(self, links: Links, rounds: Rounds) -> List<Bool> {
 }
 
 // The pairs of uses of which the first feeds the second on a runaway chain.
-pub fn Loops.feeds(self, links: Links, rounds: Rounds) -> List<(UseId, UseId)> {
+pub fn Loops.feeds(
+  self,
+  links: Links,
+  rounds: Rounds,
+  search: ProofOnly<Search>,
+) -> List<(UseId, UseId)> {
+  proved require @is_sound(links) and links.are_true_to(search)
+  claim every feed in result {
+    is_on_runaway_chain(feed.0, search, rounds) and is_on_runaway_chain(feed.1, search, rounds)
+  }
+
   var feeds = List<(UseId, UseId)>()
-  for id, is_runaway in @runaway_links(links, rounds) {
-    if is_runaway and links.all[id].producer is some(producer) {
+  is_runaway = @runaway_links(links, rounds, search)
+  for id in 0..LinkId(links.all.size) {
+    if is_runaway[id] and links.all[id].producer is some(producer) {
       feeds.push((producer, links.all[id].use))
     }
   }
@@ -190,6 +343,8 @@ pub fn Loops.runs(self, links: Links, rounds: Rounds) -> List<Run> {
 
 // The longest chain that ends with this use, oldest first.
 pub fn Loops.chain(self, links: Links, last: UseId) -> List<Link> {
+  claim every link in result { links.all.has(link) }
+
   var round = (@longest_tail(links, last) else panic("the use ends a chain")).round
   var chain = [round.newest, round.middle, round.oldest][..@period].map(link => links.all[link])
   while @best_before(links, round) is some((link, _)) {

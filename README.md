@@ -77,13 +77,16 @@ the same.
 Proved, for the episodes that are found in the replayed search:
 - Every use that's counted as runaway is on a runaway chain of enough rounds, whose rules,
   producers, symbols and sizes are those of the search's own uses and triggers.
+- Every use on a runaway chain whose pattern has one, two or three uses is counted as runaway,
+  whichever triggers the chain runs through.
 - No use is counted twice. An episode's side effects are exactly the uses that are in no episode,
   descend from it, and descend from no later one.
 - A size is one more than the sizes of the expression's arguments, up to 10^18. How larger sizes
   compare is only tested.
 
-Those would hold if nothing were ever found. That the chains are found, how they're grouped into
-episodes, and that those are in the order that they began, are only tested.
+That longer patterns are found is only tested. So is that a chain isn't counted when it only grows
+by a multiple of its shortest pattern, how chains are grouped into episodes, that those are in the
+order that they began, and that the chain that's shown is the longest.
 
 Checked on every run: the chain that's shown for an episode has passed a check that's proved to
 accept exactly the runaway chains, and the program would crash rather than show another. What the

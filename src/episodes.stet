@@ -51,6 +51,17 @@ spec fn are_counted(episodes: [Episode], search: Search) -> Bool {
   }
 }
 
+// Each use on a runaway chain whose pattern has up to three uses is in an episode.
+spec fn count_short_chains(episodes: [Episode], search: Search, rounds: Rounds) -> Bool {
+  every chain: Chain {
+    if chain.is_runaway(search, rounds) and chain.is_short() {
+      every link in chain.links {
+        any episode in episodes { episode.uses.has(link.use) }
+      }
+    }
+  }
+}
+
 // A run, with the position of the lineage that it was found in, or none if it's from short_loops.
 data Found { lineage: Size?, run: Run }
 
@@ -62,6 +73,7 @@ pub fn find(search: Search, rounds: Rounds) -> List<Episode> {
     every use in episode.uses { is_on_runaway_chain(use, search, rounds) }
   }
 
+  claim count_short_chains(result, search, rounds)
   claim are_counted(result, search)
 
   lineages = Lineage.all.map(lineage => ancestry.links(search, lineage))
@@ -80,8 +92,9 @@ pub fn find(search: Search, rounds: Rounds) -> List<Episode> {
   // The lineages find patterns of any length, but can miss some. This misses no short one.
   all_links = Links.of(search)
   short = [1, 2, 3].map(period => Loops.find(all_links, period))
-  for loops in short {
+  for at, loops in short {
     invariant are_on_chains(is_runaway, search, rounds)
+    invariant has_short_chains(is_runaway, at, search, rounds)
 
     join_feeds(edit groups, edit is_runaway, loops.feeds(all_links, rounds, proof_only(search)))
     for run in loops.runs(all_links, rounds) { found.push(Found { lineage: none, run }) }
@@ -118,14 +131,13 @@ pub fn find(search: Search, rounds: Rounds) -> List<Episode> {
 
   var owners = List<Size?>()
   for id in 0..search.uses.size {
-    invariant every use, owner in owners {
-      if owner is not none { is_runaway[use] }
-    }
+    invariant every use, owner in owners { (owner is not none) == is_runaway[use] }
 
     owners.push(if is_runaway[id] { positions[groups.find(id)] } else { none })
   }
 
   count_uses(edit episodes, search, owners)
+  proof short_chains_are_owned(episodes, owners, is_runaway, search, rounds)
   episodes
 }
 

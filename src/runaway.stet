@@ -18,7 +18,7 @@ spec fn is_fed(links: [Link]) -> Bool {
 }
 
 // Each round applies the same rules, in the same order, to the same function symbols.
-spec fn repeats(links: [Link], period: Size) -> Bool {
+pub spec fn repeats(links: [Link], period: Size) -> Bool {
   every i in period..links.size {
     links[i].rule == links[i - period].rule and links[i].head == links[i - period].head
   }
@@ -39,6 +39,11 @@ pub spec fn Chain.is_runaway(self, search: Search, rounds: Rounds) -> Bool {
     and repeats(@links, @period)
     and grows(@links, @period)
     and every link in @links { ancestry.is_true_to(link, search) }
+}
+
+// The pattern has up to three uses, and isn't just a shorter one written several times.
+pub spec fn Chain.is_short(self) -> Bool {
+  @period <= 3 and every shorter in 1..@period { not repeats(@links, shorter) }
 }
 
 pub spec fn Runaway.is_in(self, search: Search, rounds: Rounds) -> Bool {

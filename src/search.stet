@@ -66,6 +66,13 @@ pub type Search {
   claim @uses.size == @branches.charges.size
   claim @repeats.tracks(@branches)
 
+  // A use is only fed by earlier ones.
+  claim every id, use in @uses {
+    every trigger in use.triggers {
+      if trigger.producer is some(producer) { producer < id }
+    }
+  }
+
 pub fn Search.new() -> Search { Search {} }
 
 pub fn Search.read_line(edit self, line: Str) {

@@ -3,7 +3,7 @@
 // Whether a link can be added to a chain depends only on the chain's last round. So all the chains
 // that end with the same round are taken together: one pass works out how long they can be, and a
 // pass back, how much further they can go. With k triggers each, a use ends up to k^3 rounds.
-part short_loop_proofs
+part short_loop_proofs, short_loop_coverage
 
 import ./ancestry { Link }
 import ./expressions { UseId }
@@ -17,10 +17,15 @@ pub type Period = Int where 1 <= it <= 3
 type LinkId = u32
 
 // Every use's links, in the order of the log. Those of use n are from starts[n] to starts[n + 1].
-pub type Links { all: List<Link>, starts: List<LinkId> }
+pub type Links { pub readonly all: List<Link>, starts: List<LinkId> }
   claim every start in @starts { start <= @all.size }
   claim every id, link in @all {
     every use, start in @starts { (id < start) == (link.use < use) }
+  }
+  claim every link in @all {
+    link.use + 1 < @starts.size and (link.producer else -1) < link.use and every other in @all {
+      if other.use == link.use { other.rule == link.rule }
+    }
   }
 
 pub spec fn Links.are_true_to(self, search: Search) -> Bool {
@@ -28,11 +33,12 @@ pub spec fn Links.are_true_to(self, search: Search) -> Bool {
 }
 
 pub fn Links.of(search: Search) -> Links {
-  claim result.are_true_to(search)
+  claim result.are_true_to(search) and result.cover(search)
 
   var all = List<Link>(), starts: List<LinkId> = [0]
   for id in 0..search.uses.size {
     invariant starts.size == id + 1 and every start in starts { start <= all.size }
+    invariant every use in 0..id { covers(all, use, search) }
     invariant every link in all { link.use < id and ancestry.is_true_to(link, search) }
     invariant every at, link in all {
       every earlier, start in starts { (at < start) == (link.use < earlier) }
@@ -48,9 +54,11 @@ pub fn Links.of(search: Search) -> Links {
 // A match often lists an expression several times, or several that a chain can't tell apart.
 fn distinct_links(search: Search, use: UseId) -> List<Link> {
   claim every link in result { link.use == use and ancestry.is_true_to(link, search) }
+  claim covers(result, use, search)
 
   var links = search.uses[use].triggers.map(trigger => ancestry.link_of(search, use, trigger))
   links.sort_by(link => traits(link))
+  proof dedup_keeps_traits(links)
   links.dedup_by(link => traits(link))
   links
 }
@@ -92,6 +100,10 @@ fn Round.back(self, link: LinkId, period: Period) -> Round {
 // that just repeat one step are left out.
 fn Links.rounds_to(self, newest: LinkId, period: Period) -> List<Round> {
   proved require newest < @all.size
+  claim every round: Round {
+    if round.newest == newest and @is_varied(round, period) { result.has(round) }
+  }
+
   claim every round in result { round.newest == newest and @is_round(round, period) }
   claim every i, round in result {
     every j in 0..i { result[j] < round }
@@ -102,6 +114,12 @@ fn Links.rounds_to(self, newest: LinkId, period: Period) -> List<Round> {
   var rounds = List<Round>()
   (first, end) = @before(newest)
   for middle in first..end {
+    invariant every round: Round {
+      if round.newest == newest and round.middle < middle and @is_varied(round, period) {
+        rounds.has(round)
+      }
+    }
+
     invariant every round in rounds {
       round.newest == newest and round.middle < middle and @is_round(round, period)
     }
@@ -112,6 +130,14 @@ fn Links.rounds_to(self, newest: LinkId, period: Period) -> List<Round> {
 
     (from, to) = if period == 3 { @before(middle) } else { (middle, middle + 1) }
     for oldest in from..to {
+      invariant every round: Round {
+        if round.newest == newest
+            and round < Round { newest, middle, oldest }
+            and @is_varied(round, period) {
+          rounds.has(round)
+        }
+      }
+
       invariant every round in rounds {
         round.newest == newest
           and round < Round { newest, middle, oldest }
@@ -135,7 +161,7 @@ data Tail { round: Round, length: u32 }
 
 // The chains whose pattern has `period` uses.
 pub type Loops {
-  period: Period,
+  pub readonly period: Period,
   tails: List<Tail> = [],    // Sorted by round. A round that no link can come before has none.
   starts: List<Size> = [0],  // Those that end with link n are from starts[n] to starts[n + 1].
 }
@@ -148,15 +174,20 @@ pub type Loops {
   }
 
 pub fn Loops.find(links: Links, period: Period) -> Loops {
-  claim result.is_sound(links)
+  claim result.period == period
+    and result.is_sound(links)
+    and result.is_complete(links, links.all.size)
 
   var loops = Loops { period }
   for newest in 0..LinkId(links.all.size) {
     invariant loops.period == period and loops.is_sound(links) and loops.starts.size == newest + 1
     invariant every tail in loops.tails { tail.round.newest < newest }
+    invariant loops.is_complete(links, newest)
 
     rounds = links.rounds_to(newest, period)
     for at, round in rounds {
+      invariant loops.is_complete(links, newest)
+        and every done in rounds[..at] { links.is_measured(done, loops.tails, period) }
       invariant loops.period == period and loops.is_sound(links) and loops.starts.size == newest + 1
       invariant every tail in loops.tails {
         tail.round.newest <= newest and every later in rounds[at..] { tail.round < later }
@@ -174,10 +205,21 @@ pub fn Loops.find(links: Links, period: Period) -> Loops {
 fn Loops.add(edit self, links: Links, round: Round) {
   proved require @is_sound(links) and links.is_round(round, @period)
   proved require @starts.size == round.newest + 1 and every tail in @tails { tail.round < round }
+  proved require @is_complete(links, round.newest)
+  claim if links.is_varied(round, @period) { links.is_measured(round, @tails, @period) }
+  claim every other: Round {
+    if links.is_measured(other, old @tails, @period) { links.is_measured(other, @tails, @period) }
+  }
+
   claim @is_sound(links) and @period == old @period and @starts == old @starts
   claim every tail in @tails { tail.round <= round }
 
-  (link, length) = @best_before(links, round) else return
+  (link, length) = @best_before(links, round) else {
+    proof round_is_first(links, round, @tails, @period)
+    return
+  }
+
+  proof if links.is_varied(round, @period) { round_is_measured(self, links, round, length) }
   proof round_is_reached(links, round.back(link, @period), @period)
   proof step_is_reached(links, round.back(link, @period), round, length, @period)
   @tails.push(Tail { round, length: length + 1 })
@@ -186,6 +228,16 @@ fn Loops.add(edit self, links: Links, round: Round) {
 // The link that comes just before the round in its longest chain, and that chain's length without
 // the round's newest link.
 fn Loops.best_before(self, links: Links, round: Round) -> (LinkId, u32)? {
+  claim if result is none {
+    every link: LinkId { not links.can_precede(link, round) }
+  }
+
+  claim if @is_sound(links) and links.is_round(round, @period) and result is some((_, length)) {
+    length >= @period and every tail in @tails {
+      if links.is_step(tail.round, round, @period) { tail.length <= length }
+    }
+  }
+
   claim if @is_sound(links) and links.is_round(round, @period) and result is some((link, length)) {
     links.can_precede(link, round)
       and (length == @period or any tail in @tails {
@@ -203,6 +255,10 @@ fn Loops.best_before(self, links: Links, round: Round) -> (LinkId, u32)? {
   var length = u32(@period)
   (first, end) = @tails_before(links, round)
   for at in first..end {
+    invariant length >= @period and every i in first..at {
+      if links.outgrows(round.newest, @tails[i].round.oldest) { @tails[i].length <= length }
+    }
+
     invariant if @is_sound(links) and links.is_round(round, @period) {
       links.can_precede(link, round)
         and (length == @period or any tail in @tails {
@@ -257,12 +313,15 @@ fn Loops.runaway_links(
     if link < result.size and result[link] { links.joins_runaways(link, search, rounds) }
   }
 
+  claim if @is_complete(links, links.all.size) { links.are_marked(result, @period, rounds) }
+
   var is_runaway = List.filled(links.all.size, false), ahead = List.filled(@tails.size, u32(0))
   prove every tail in @tails { links.goes_on(tail.round, 0, @period, search, rounds) } by {
     round_goes_on(links, tail.round, @period, search, rounds)
   }
 
   for at, tail in reverse @tails {
+    invariant every done in at..@tails.size { @is_spread(done, ahead, is_runaway, links, rounds) }
     invariant every link: LinkId {
       if link < is_runaway.size and is_runaway[link] { links.joins_runaways(link, search, rounds) }
     }
@@ -279,7 +338,20 @@ fn Loops.runaway_links(
     is_runaway[tail.round.oldest] = true
 
     (first, end) = @tails_before(links, tail.round)
+    prove every i in first..end { i < at } by {
+      links_are_in_order(links, @tails[i].round.newest, tail.round.newest)
+    }
+
     for earlier in first..end {
+      invariant ahead.size == @tails.size and ahead[at] == further
+      invariant every done in at + 1..@tails.size {
+        @is_spread(done, ahead, is_runaway, links, rounds)
+      }
+
+      invariant every i in first..earlier {
+        if links.outgrows(tail.round.newest, @tails[i].round.oldest) { ahead[i] > further }
+      }
+
       invariant ahead.size == @tails.size
         and every i, each in @tails { links.goes_on(each.round, ahead[i], @period, search, rounds) }
 
@@ -298,6 +370,10 @@ fn Loops.runaway_links(
     }
   }
 
+  proof if @is_complete(links, links.all.size) {
+    chains_are_marked(self, ahead, is_runaway, links, rounds)
+  }
+
   is_runaway
 }
 
@@ -313,12 +389,22 @@ pub fn Loops.feeds(
     is_on_runaway_chain(feed.0, search, rounds) and is_on_runaway_chain(feed.1, search, rounds)
   }
 
+  claim if @is_complete(links, links.all.size) and links.cover(search) {
+    are_listed(result, @period, search, rounds)
+  }
+
   var feeds = List<(UseId, UseId)>()
   is_runaway = @runaway_links(links, rounds, search)
   for id in 0..LinkId(links.all.size) {
+    invariant links.lists(feeds, is_runaway, id)
+
     if is_runaway[id] and links.all[id].producer is some(producer) {
       feeds.push((producer, links.all[id].use))
     }
+  }
+
+  proof if @is_complete(links, links.all.size) and links.cover(search) {
+    chains_are_listed(links, feeds, is_runaway, @period, search, rounds)
   }
 
   feeds

@@ -1,0 +1,335 @@
+// Why no runaway chain with a short pattern is missed.
+part of short_loops
+
+// Each of the use's triggers has a link that a chain can't tell from its own.
+spec fn covers(links: [Link], use: Int, search: Search) -> Bool {
+  0 <= use < search.uses.size and every trigger in search.uses[use].triggers {
+    any link in links {
+      link.use == use
+        and link.producer == trigger.producer
+        and link.head == search.terms.head(trigger.term)
+        and link.size == search.terms.size(trigger.term)
+    }
+  }
+}
+
+pub spec fn Links.cover(self, search: Search) -> Bool {
+  @all.size < 1 << 32 and every use in 0..search.uses.size { covers(@all, use, search) }
+}
+
+proof fn dedup_keeps_traits(links: [Link]) {
+  spec kept = links.deduped_by(link => traits(link))
+  claim every link in links {
+    any other in kept { traits(other) == traits(link) }
+  }
+
+  if links.size > 0 { dedup_keeps_traits(links[..links.size - 1]) }
+}
+
+// The round doesn't just repeat one step.
+spec fn Links.is_varied(self, round: Round, period: Period) -> Bool {
+  @is_round(round, period)
+    and (period == 1
+      or not @are_alike(round.newest, round.middle)
+      or not @are_alike(round.newest, round.oldest))
+}
+
+// No chain that ends with the round is longer than the round's tail says.
+spec fn Links.is_measured(self, round: Round, tails: [Tail], period: Period) -> Bool {
+  opaque
+
+  every path: Path {
+    if @ends(path.ids, round, period) and path.ids.size > period {
+      any tail in tails { tail.round == round and tail.length >= path.ids.size }
+    }
+  }
+}
+
+// The rounds that end with the first `count` links have been measured.
+pub spec fn Loops.is_complete(self, links: Links, count: Int) -> Bool {
+  every round: Round {
+    if round.newest < count and links.is_varied(round, @period) {
+      links.is_measured(round, @tails, @period)
+    }
+  }
+}
+
+proof fn links_are_in_order(links: Links, first: LinkId, second: LinkId) {
+  require links.leads_to(first, second)
+  claim first < second
+
+  prove first < links.starts[links.all[second].use] <= second
+}
+
+proof fn chain_is_shortened(links: Links, ids: [LinkId], round: Round, period: Period) {
+  require links.ends(ids, round, period), ids.size > period
+
+  spec shorter = ids[..ids.size - 1]
+  spec earlier = last_round(shorter, period)
+  claim links.ends(shorter, earlier, period) and links.is_step(earlier, round, period)
+  claim earlier.newest < round.newest
+  claim links.is_varied(earlier, period) == links.is_varied(round, period)
+
+  prove links.outgrows(ids[ids.size - 1], ids[ids.size - 1 - period])
+  prove links.leads_to(ids[ids.size - 2], ids[ids.size - 1])
+  prove links.leads_to(ids[ids.size - 1 - period], ids[ids.size - period])
+  links_are_in_order(links, earlier.newest, round.newest)
+}
+
+proof fn round_is_first(links: Links, round: Round, tails: [Tail], period: Period) {
+  require every link: LinkId { not links.can_precede(link, round) }
+  claim links.is_measured(round, tails, period)
+
+  prove every path: Path {
+    if links.ends(path.ids, round, period) and path.ids.size > period { false }
+  } by {
+    chain_is_shortened(links, path.ids, round, period)
+  }
+}
+
+proof fn round_is_measured(loops: Loops, links: Links, round: Round, length: u32) {
+  require loops.is_complete(links, round.newest), links.is_varied(round, loops.period)
+  require length >= loops.period
+  require every tail in loops.tails {
+    if links.is_step(tail.round, round, loops.period) { tail.length <= length }
+  }
+
+  claim every path: Path {
+    if links.ends(path.ids, round, loops.period) and path.ids.size > loops.period {
+      path.ids.size <= length + 1
+    }
+  } by {
+    chain_is_shortened(links, path.ids, round, loops.period)
+    shorter = Path { ids: path.ids[..path.ids.size - 1] }
+    prove links.is_measured(last_round(shorter.ids, loops.period), loops.tails, loops.period)
+    prove links.ends(shorter.ids, last_round(shorter.ids, loops.period), loops.period)
+  }
+}
+
+// If the tail is on a runaway chain, its links are marked, and the tails before it have been told.
+spec fn Loops.is_spread(
+  self,
+  at: Int,
+  ahead: [u32],
+  is_marked: [Bool],
+  links: Links,
+  rounds: Rounds,
+) -> Bool {
+  if not (0 <= at < @tails.size and ahead.size == @tails.size) { return false }
+
+  tail = @tails[at]
+  if tail.length + ahead[at] >= rounds * @period {
+    is_marked.get(tail.round.newest) == true
+      and is_marked.get(tail.round.middle) == true
+      and is_marked.get(tail.round.oldest) == true
+      and every i, earlier in @tails {
+        if links.is_step(earlier.round, tail.round, @period) { ahead[i] > ahead[at] }
+      }
+  }
+}
+
+// Each runaway chain's links are marked, except perhaps its first.
+spec fn Links.are_marked(self, is_marked: [Bool], period: Period, rounds: Rounds) -> Bool {
+  opaque
+
+  every path: Path {
+    if @is_steady(path.ids, period)
+        and path.ids.size >= rounds * period
+        and @is_varied(last_round(path.ids, period), period) {
+      every i in 1..path.ids.size { is_marked.get(path.ids[i]) == true }
+    }
+  }
+}
+
+proof fn chain_is_marked(
+  loops: Loops,
+  ahead: [u32],
+  is_marked: [Bool],
+  links: Links,
+  rounds: Rounds,
+  path: Path,
+  further: Int,
+) {
+  decreases path.ids.size
+
+  spec round = last_round(path.ids, loops.period)
+
+  require loops.is_complete(links, links.all.size), ahead.size == loops.tails.size
+  require every at in 0..loops.tails.size { loops.is_spread(at, ahead, is_marked, links, rounds) }
+  require links.ends(path.ids, round, loops.period), links.is_varied(round, loops.period)
+  require path.ids.size > loops.period, path.ids.size + further >= rounds * loops.period
+  require every at, tail in loops.tails {
+    if tail.round == round { ahead[at] >= further }
+  }
+
+  claim every i in 1..path.ids.size { is_marked.get(path.ids[i]) == true }
+
+  prove links.is_measured(round, loops.tails, loops.period)
+  prove any tail in loops.tails { tail.round == round and tail.length >= path.ids.size }
+  some(at) =
+    loops.tails.find_where(tail => tail.round == round and tail.length >= path.ids.size) else return
+  prove loops.is_spread(at, ahead, is_marked, links, rounds)
+  chain_is_shortened(links, path.ids, round, loops.period)
+  shorter = Path { ids: path.ids[..path.ids.size - 1] }
+  if shorter.ids.size > loops.period {
+    chain_is_marked(loops, ahead, is_marked, links, rounds, shorter, further + 1)
+    prove every i in 1..shorter.ids.size { shorter.ids[i] == path.ids[i] }
+  }
+}
+
+proof fn chains_are_marked(
+  loops: Loops,
+  ahead: [u32],
+  is_marked: [Bool],
+  links: Links,
+  rounds: Rounds,
+) {
+  require loops.is_complete(links, links.all.size), ahead.size == loops.tails.size
+  require every at in 0..loops.tails.size { loops.is_spread(at, ahead, is_marked, links, rounds) }
+  claim links.are_marked(is_marked, loops.period, rounds)
+
+  prove every path: Path {
+    if links.is_steady(path.ids, loops.period)
+        and path.ids.size >= rounds * loops.period
+        and links.is_varied(last_round(path.ids, loops.period), loops.period) {
+      every i in 1..path.ids.size { is_marked.get(path.ids[i]) == true }
+    }
+  } by {
+    chain_is_marked(loops, ahead, is_marked, links, rounds, path, 0)
+  }
+}
+
+// The marked links among the first `count` are among the feeds.
+spec fn Links.lists(self, feeds: [(UseId, UseId)], is_marked: [Bool], count: Int) -> Bool {
+  every id, link in @all {
+    if id < count and is_marked.get(id) == true and link.producer is some(producer) {
+      feeds.has((producer, link.use))
+    }
+  }
+}
+
+// Each use on a runaway chain with this period is in one of the feeds.
+pub spec fn are_listed(
+  feeds: [(UseId, UseId)],
+  period: Period,
+  search: Search,
+  rounds: Rounds,
+) -> Bool {
+  every chain: Chain {
+    if chain.is_runaway(search, rounds) and chain.is_short() and chain.period == period {
+      every link in chain.links {
+        any feed in feeds { feed.0 == link.use or feed.1 == link.use }
+      }
+    }
+  }
+}
+
+spec fn is_like(first: Link, second: Link) -> Bool {
+  first.use == second.use
+    and first.rule == second.rule
+    and first.producer == second.producer
+    and first.head == second.head
+    and first.size == second.size
+}
+
+spec fn Links.id_of(self, link: Link) -> LinkId {
+  LinkId.of(@all.find_where(each => is_like(each, link)) else 0) else 0
+}
+
+proof fn link_has_id(links: Links, link: Link, search: Search) {
+  require links.are_true_to(search), links.cover(search), ancestry.is_true_to(link, search)
+  claim links.id_of(link) < links.all.size and is_like(links.all[links.id_of(link)], link)
+
+  prove covers(links.all, link.use, search)
+  prove any each in links.all { is_like(each, link) }
+}
+
+proof fn one_step_repeats(links: Links, ids: [LinkId], period: Period) {
+  decreases ids.size
+  require links.ends(ids, last_round(ids, period), period)
+  require not links.is_varied(last_round(ids, period), period)
+  claim period > 1 and every i in 1..ids.size { links.are_alike(ids[i], ids[i - 1]) }
+
+  prove links.is_round(last_round(ids, period), period)
+
+  if ids.size > period {
+    chain_is_shortened(links, ids, last_round(ids, period), period)
+    one_step_repeats(links, ids[..ids.size - 1], period)
+  }
+}
+
+proof fn chain_is_listed(
+  links: Links,
+  feeds: [(UseId, UseId)],
+  is_marked: [Bool],
+  chain: Chain,
+  period: Period,
+  search: Search,
+  rounds: Rounds,
+) {
+  require links.are_true_to(search), links.cover(search)
+  require links.are_marked(is_marked, period, rounds), links.lists(feeds, is_marked, links.all.size)
+  require chain.is_runaway(search, rounds), chain.is_short(), chain.period == period
+  claim every link in chain.links {
+    any feed in feeds { feed.0 == link.use or feed.1 == link.use }
+  }
+
+  path = Path { ids: chain.links.map(link => links.id_of(link)) }
+  prove every i, link in chain.links {
+    path.ids[i] < links.all.size and is_like(links.all[path.ids[i]], link)
+  } by {
+    link_has_id(links, link, search)
+  }
+
+  prove every i in 1..path.ids.size { links.leads_to(path.ids[i - 1], path.ids[i]) } by {
+    prove chain.links[i].producer == chain.links[i - 1].use
+  }
+
+  prove every i in period..path.ids.size { links.outgrows(path.ids[i], path.ids[i - period]) } by {
+    prove is_like(links.all[path.ids[i]], chain.links[i])
+    prove is_like(links.all[path.ids[i - period]], chain.links[i - period])
+  }
+
+  prove links.is_steady(path.ids, period)
+  if not links.is_varied(last_round(path.ids, period), period) {
+    one_step_repeats(links, path.ids, period)
+    prove every i in 1..path.ids.size {
+      chain.links[i].rule == chain.links[i - 1].rule
+        and chain.links[i].head == chain.links[i - 1].head
+    } by {
+      prove links.are_alike(path.ids[i], path.ids[i - 1])
+    }
+
+    prove runaway.repeats(chain.links, 1)
+  }
+
+  prove links.is_varied(last_round(path.ids, period), period)
+  prove every i in 1..path.ids.size { feeds.has((chain.links[i - 1].use, chain.links[i].use)) } by {
+    prove is_marked.get(path.ids[i]) == true
+  }
+
+  prove feeds.has((chain.links[0].use, chain.links[1].use))
+}
+
+proof fn chains_are_listed(
+  links: Links,
+  feeds: [(UseId, UseId)],
+  is_marked: [Bool],
+  period: Period,
+  search: Search,
+  rounds: Rounds,
+) {
+  require links.are_true_to(search), links.cover(search)
+  require links.are_marked(is_marked, period, rounds), links.lists(feeds, is_marked, links.all.size)
+  claim are_listed(feeds, period, search, rounds)
+
+  prove every chain: Chain {
+    if chain.is_runaway(search, rounds) and chain.is_short() and chain.period == period {
+      every link in chain.links {
+        any feed in feeds { feed.0 == link.use or feed.1 == link.use }
+      }
+    }
+  } by {
+    chain_is_listed(links, feeds, is_marked, chain, period, search, rounds)
+  }
+}

@@ -70,21 +70,7 @@ proof fn chain_is_shortened(links: Links, ids: [LinkId], round: Round, period: P
   claim earlier.newest < round.newest
   claim links.is_varied(earlier, period) == links.is_varied(round, period)
 
-  prove links.outgrows(ids[ids.size - 1], ids[ids.size - 1 - period])
-  prove links.leads_to(ids[ids.size - 2], ids[ids.size - 1])
-  prove links.leads_to(ids[ids.size - 1 - period], ids[ids.size - period])
   links_are_in_order(links, earlier.newest, round.newest)
-}
-
-proof fn round_is_first(links: Links, round: Round, tails: [Tail], period: Period) {
-  require every link: LinkId { not links.can_precede(link, round) }
-  claim links.is_measured(round, tails, period)
-
-  prove every path: Path {
-    if links.ends(path.ids, round, period) and path.ids.size > period { false }
-  } by {
-    chain_is_shortened(links, path.ids, round, period)
-  }
 }
 
 proof fn round_is_measured(loops: Loops, links: Links, round: Round, length: u32) {
@@ -100,9 +86,6 @@ proof fn round_is_measured(loops: Loops, links: Links, round: Round, length: u32
     }
   } by {
     chain_is_shortened(links, path.ids, round, loops.period)
-    shorter = Path { ids: path.ids[..path.ids.size - 1] }
-    prove links.is_measured(last_round(shorter.ids, loops.period), loops.tails, loops.period)
-    prove links.ends(shorter.ids, last_round(shorter.ids, loops.period), loops.period)
   }
 }
 
@@ -164,16 +147,9 @@ proof fn chain_is_marked(
 
   claim every i in 1..path.ids.size { is_marked.get(path.ids[i]) == true }
 
-  prove links.is_measured(round, loops.tails, loops.period)
-  prove any tail in loops.tails { tail.round == round and tail.length >= path.ids.size }
-  some(at) =
-    loops.tails.find_where(tail => tail.round == round and tail.length >= path.ids.size) else return
-  prove loops.is_spread(at, ahead, is_marked, links, rounds)
-  chain_is_shortened(links, path.ids, round, loops.period)
   shorter = Path { ids: path.ids[..path.ids.size - 1] }
   if shorter.ids.size > loops.period {
     chain_is_marked(loops, ahead, is_marked, links, rounds, shorter, further + 1)
-    prove every i in 1..shorter.ids.size { shorter.ids[i] == path.ids[i] }
   }
 }
 
@@ -239,9 +215,6 @@ spec fn Links.id_of(self, link: Link) -> LinkId {
 proof fn link_has_id(links: Links, link: Link, search: Search) {
   require links.are_true_to(search), links.cover(search), ancestry.is_true_to(link, search)
   claim links.id_of(link) < links.all.size and is_like(links.all[links.id_of(link)], link)
-
-  prove covers(links.all, link.use, search)
-  prove any each in links.all { is_like(each, link) }
 }
 
 proof fn one_step_repeats(links: Links, ids: [LinkId], period: Period) {
@@ -250,12 +223,7 @@ proof fn one_step_repeats(links: Links, ids: [LinkId], period: Period) {
   require not links.is_varied(last_round(ids, period), period)
   claim period > 1 and every i in 1..ids.size { links.are_alike(ids[i], ids[i - 1]) }
 
-  prove links.is_round(last_round(ids, period), period)
-
-  if ids.size > period {
-    chain_is_shortened(links, ids, last_round(ids, period), period)
-    one_step_repeats(links, ids[..ids.size - 1], period)
-  }
+  if ids.size > period { one_step_repeats(links, ids[..ids.size - 1], period) }
 }
 
 proof fn chain_is_listed(
@@ -281,34 +249,17 @@ proof fn chain_is_listed(
     link_has_id(links, link, search)
   }
 
-  prove every i in 1..path.ids.size { links.leads_to(path.ids[i - 1], path.ids[i]) } by {
-    prove chain.links[i].producer == chain.links[i - 1].use
-  }
+  prove every i in 1..path.ids.size { links.leads_to(path.ids[i - 1], path.ids[i]) }
 
-  prove every i in period..path.ids.size { links.outgrows(path.ids[i], path.ids[i - period]) } by {
-    prove is_like(links.all[path.ids[i]], chain.links[i])
-    prove is_like(links.all[path.ids[i - period]], chain.links[i - period])
-  }
+  prove every i in period..path.ids.size { links.outgrows(path.ids[i], path.ids[i - period]) }
 
-  prove links.is_steady(path.ids, period)
   if not links.is_varied(last_round(path.ids, period), period) {
     one_step_repeats(links, path.ids, period)
-    prove every i in 1..path.ids.size {
-      chain.links[i].rule == chain.links[i - 1].rule
-        and chain.links[i].head == chain.links[i - 1].head
-    } by {
-      prove links.are_alike(path.ids[i], path.ids[i - 1])
-    }
 
     prove runaway.repeats(chain.links, 1)
   }
 
-  prove links.is_varied(last_round(path.ids, period), period)
-  prove every i in 1..path.ids.size { feeds.has((chain.links[i - 1].use, chain.links[i].use)) } by {
-    prove is_marked.get(path.ids[i]) == true
-  }
-
-  prove feeds.has((chain.links[0].use, chain.links[1].use))
+  prove every i in 1..path.ids.size { feeds.has((chain.links[i - 1].use, chain.links[i].use)) }
 }
 
 proof fn chains_are_listed(

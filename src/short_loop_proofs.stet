@@ -197,7 +197,6 @@ proof fn step_goes_on(
     chain_is_extended(links, path.ids, first, second, period)
     longer = Path { ids: path.ids + [second.newest] }
     prove links.are_runaway(longer.ids, search, rounds)
-    prove every i, id in path.ids { longer.ids[i] == id }
   }
 }
 
@@ -222,6 +221,5 @@ proof fn round_is_runaway(
     if links.ends(path.ids, tail.round, period) and path.ids.size == tail.length { is_joined }
   } by {
     prove links.are_runaway(path.ids, search, rounds)
-    prove every i in 1..path.ids.size { links.joins_runaways(path.ids[i], search, rounds) }
   }
 }

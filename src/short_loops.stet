@@ -114,20 +114,6 @@ fn Links.rounds_to(self, newest: LinkId, period: Period) -> List<Round> {
   var rounds = List<Round>()
   (first, end) = @before(newest)
   for middle in first..end {
-    invariant every round: Round {
-      if round.newest == newest and round.middle < middle and @is_varied(round, period) {
-        rounds.has(round)
-      }
-    }
-
-    invariant every round in rounds {
-      round.newest == newest and round.middle < middle and @is_round(round, period)
-    }
-
-    invariant every i, round in rounds {
-      every j in 0..i { rounds[j] < round }
-    }
-
     (from, to) = if period == 3 { @before(middle) } else { (middle, middle + 1) }
     for oldest in from..to {
       invariant every round: Round {
@@ -180,28 +166,17 @@ pub fn Loops.find(links: Links, period: Period) -> Loops {
 
   var loops = Loops { period }
   for newest in 0..LinkId(links.all.size) {
-    invariant loops.period == period and loops.is_sound(links) and loops.starts.size == newest + 1
     invariant every tail in loops.tails { tail.round.newest < newest }
     invariant loops.is_complete(links, newest)
 
-    rounds = links.rounds_to(newest, period)
-    for at, round in rounds {
-      invariant loops.is_complete(links, newest)
-        and every done in rounds[..at] { links.is_measured(done, loops.tails, period) }
-      invariant loops.period == period and loops.is_sound(links) and loops.starts.size == newest + 1
-      invariant every tail in loops.tails {
-        tail.round.newest <= newest and every later in rounds[at..] { tail.round < later }
-      }
-
-      loops.add(links, round)
-    }
-
+    for round in links.rounds_to(newest, period) { loops.add(links, round) }
     loops.starts.push(loops.tails.size)
   }
 
   loops
 }
 
+// Gives the round its tail, if any link can come before it.
 fn Loops.add(edit self, links: Links, round: Round) {
   proved require @is_sound(links) and links.is_round(round, @period)
   proved require @starts.size == round.newest + 1 and every tail in @tails { tail.round < round }
@@ -214,11 +189,7 @@ fn Loops.add(edit self, links: Links, round: Round) {
   claim @is_sound(links) and @period == old @period and @starts == old @starts
   claim every tail in @tails { tail.round <= round }
 
-  (link, length) = @best_before(links, round) else {
-    proof round_is_first(links, round, @tails, @period)
-    return
-  }
-
+  (link, length) = @best_before(links, round) else return
   proof if links.is_varied(round, @period) { round_is_measured(self, links, round, length) }
   proof round_is_reached(links, round.back(link, @period), @period)
   proof step_is_reached(links, round.back(link, @period), round, length, @period)
@@ -252,13 +223,10 @@ fn Loops.best_before(self, links: Links, round: Round) -> (LinkId, u32)? {
   while link < to and not links.outgrows(round.newest, link) { link += 1 }
   if link >= to { return none }
 
+  // A chain can begin with that link, but one that's in a tail has more behind it.
   var length = u32(@period)
   (first, end) = @tails_before(links, round)
   for at in first..end {
-    invariant length >= @period and every i in first..at {
-      if links.outgrows(round.newest, @tails[i].round.oldest) { @tails[i].length <= length }
-    }
-
     invariant if @is_sound(links) and links.is_round(round, @period) {
       links.can_precede(link, round)
         and (length == @period or any tail in @tails {
@@ -315,12 +283,14 @@ fn Loops.runaway_links(
 
   claim if @is_complete(links, links.all.size) { links.are_marked(result, @period, rounds) }
 
-  var is_runaway = List.filled(links.all.size, false), ahead = List.filled(@tails.size, u32(0))
+  var is_runaway = List.filled(links.all.size, false)
+  var ahead = List.filled(@tails.size, u32(0))  // How many more links can follow each tail.
   prove every tail in @tails { links.goes_on(tail.round, 0, @period, search, rounds) } by {
     round_goes_on(links, tail.round, @period, search, rounds)
   }
 
   for at, tail in reverse @tails {
+    // A tail only comes before later ones, so by its turn, its `ahead` is final.
     invariant every done in at..@tails.size { @is_spread(done, ahead, is_runaway, links, rounds) }
     invariant every link: LinkId {
       if link < is_runaway.size and is_runaway[link] { links.joins_runaways(link, search, rounds) }
@@ -343,15 +313,6 @@ fn Loops.runaway_links(
     }
 
     for earlier in first..end {
-      invariant ahead.size == @tails.size and ahead[at] == further
-      invariant every done in at + 1..@tails.size {
-        @is_spread(done, ahead, is_runaway, links, rounds)
-      }
-
-      invariant every i in first..earlier {
-        if links.outgrows(tail.round.newest, @tails[i].round.oldest) { ahead[i] > further }
-      }
-
       invariant ahead.size == @tails.size
         and every i, each in @tails { links.goes_on(each.round, ahead[i], @period, search, rounds) }
 

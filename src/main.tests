@@ -300,3 +300,21 @@ test "a short loop is reported in full, whichever triggers it runs through" with
 test "two triggers that take turns at being the larger aren't a loop" with scenarios {
   expect_output("report", "swapped_sizes", 0)
 }
+
+test "different quantifiers that Z3 gave one name aren't a loop" with scenarios {
+  expect_output("report", "five_quantifiers", 0)
+}
+
+test "a nested quantifier that's declared anew with other values is one rule" with scenarios {
+  expect_output("report", "nested_quantifier", 1)
+}
+
+test "ancestry tells rules apart as report does, though only one is in its chain" with scenarios {
+  with_tool(() => {
+    expect run_command("ancestry - 26", input: trace_file("nested_quantifier.log")).stdout == """
+      line  branch  rule    from  trigger
+        26       0  k!7@22     -  (f x)
+
+      """
+  })
+}

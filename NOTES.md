@@ -11,10 +11,6 @@
   keeps its usual exit code, so a script that ignores standard error won't notice.
 - **Is a counter a growing expression?** In `f(1)`, `f(2)`, `f(3)` the expressions stay the same
   size, so that chain isn't called runaway, though it can also make a proof time out.
-- **Should quantifiers with the same name be one rule?** They are, since a nested quantifier is
-  declared anew for each outer use. But five different ones that are all called `k!1`, each used
-  once and feeding the next, are reported as a loop. Telling them apart by their text would end
-  that, and would miss loops through nested quantifiers.
 - **Is a chain that grows every other round runaway?** It isn't reported. That takes two steps with
   the same rule name and symbol, of which one only rearranges. Reporting it would also join loops
   that pause for a round, and show them with a pattern twice as long.
@@ -30,8 +26,8 @@
    old one, and what was built from the old one doesn't change.
 2. Every rule use is charged to exactly one branch: the one that was being explored at the time.
 3. A retreat discards just the branches that it leaves, and a discarded use never feeds a later one.
-4. A chain is called runaway only when each use feeds the next, its pattern repeats, and its
-   expressions grow every round. Frequent use alone never qualifies.
+4. A chain is called runaway only when each use feeds the next, the same rules really repeat,
+   and its expressions grow every round. Frequent use alone never qualifies.
 5. Work is called repeated only if the same work was done before, and all of that was discarded.
 6. A log that was cut off by a timeout is still reported on, and a damaged one is never passed off
    as healthy.
@@ -52,8 +48,10 @@
   conflict, a quantifier's match with no triggers, a `[new-match]` whose trigger was never attached,
   a second use of a theory's match or of one whose last use still stands, a name with ` #` in it,
   and a line with a second tag or a zero byte in it.
-- Quantifiers with the same name are one rule. A theory's steps are uses of a rule such as
-  `theory:arith`.
+- A name that's `k!` and then one or more digits is one that Z3 made up. A `[mk-lambda]` counts as a
+  quantifier. A shape leaves out how many variables are bound, and includes the names of the
+  quantifiers inside it.
+- A theory's steps are uses of a rule such as `theory:arith`.
 - Two of a theory's steps are the same work if they have the same axiom number, and their bindings,
   their triggers and the fact on their `[instance]` lines read the same. A step that names none of
   those three is never a repeat.

@@ -48,6 +48,10 @@ thousand with thirty take 6 seconds and 0.5 GB, and with a hundred they can take
 ## Reading the report
 - A **use** is one `[instance]` in the trace, and is known by its line. It **feeds** another if it
   produced one of the expressions that triggered it.
+- A **rule** is the quantifiers that have the same name. If Z3 made the name up, as with `k!12`, they
+  must also have the same **shape**: their patterns and body, with a blank for each largest part
+  that has no bound variable in it. Where several rules with uses share a name, each is shown as
+  `k!12@LINE`, with the first line that declares a quantifier of that name and shape.
 - A chain is **runaway** if each use feeds the next, every round applies the same rules to the same
   function symbols, and each expression has more symbols than the one in its place a round earlier.
 - An **episode** is the runaway chains that share a use, or that have the same rules and go back to
@@ -71,7 +75,7 @@ Proved, for each line that's replayed:
 
 Those proofs read a line's tag, a declaration's identifier and a retreat's count from its text. The
 rest is only tested: splitting the trace into lines, picking out the other fields, deciding which
-use produced an expression, and working out a match's formula and values, which say what work is
+use produced an expression and which quantifiers are one rule, and working out a match's formula and values, which say what work is
 the same.
 
 Proved, for the episodes that are found in the replayed search:
@@ -94,7 +98,7 @@ check is given is proved to be the search's own. It's also proved to refuse a ch
 expressions never grow, or whose uses don't feed one another, however many uses there are.
 
 Only tested, besides: the warnings, the exit codes and all the output.
-- The replay, the search for patterns, and the episodes are each compared with a plain model on
+- The replay, the rules and their names, the search for patterns, and the episodes are each compared with a plain model on
   generated input. For patterns of up to three uses, the model tries every trigger of every use.
   Loops of up to four rules are also planted among triggers that don't grow, and all their uses have
   to be found.
@@ -115,6 +119,12 @@ Only tested, besides: the warnings, the exit codes and all the output.
   other round isn't reported, and nor is a counter such as `(f 1)`, `(f 2)`, `(f 3)`.
 - Where an expression has two arguments of more than 10^18 symbols, the smaller is judged by its
   depth. So its growth can be missed, and it's taken to grow if it only gets deeper.
+- Quantifiers can be joined or split wrongly. Different ones are one rule if you gave them the same
+  name, or if they have the same made-up name and differ only in parts with no bound variable, as
+  `(f x a)` and `(f x b)` do. That can show a loop where nothing repeats. One quantifier is several
+  rules if it comes back with another made-up name, or with a made-up name and another shape, as
+  when Z3 simplifies it, renumbers its variables or fills in a value that has a quantifier in it.
+  That can hide a loop.
 - A rule that only supplies an equality between existing expressions isn't seen to feed the match
   that needed it, since `[eq-expl]` lines aren't followed.
 - Damage that leaves a trace which a prover could have written gets no warning. That includes a lost

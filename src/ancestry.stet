@@ -1,6 +1,7 @@
 // Follows a use back through the uses that fed it.
 import ./expressions { UseId }
-import ./search { RuleId, Search, Trigger, Use }
+import ./rules { RuleId }
+import ./search { Search, Trigger, Use }
 import ./terms { TermId }
 
 // A use, seen through one of its triggers.

@@ -6,8 +6,9 @@ import graph
 import ./ancestry { Lineage, Link }
 import ./expressions { UseId }
 import ./repetitions { Node, Run }
+import ./rules { RuleId }
 import ./runaway { Chain, Rounds, Runaway, is_on_runaway_chain }
-import ./search { RuleId, Search, Use }
+import ./search { Search, Use }
 import ./short_loops { Links, Loops }
 
 pub data Episode {

@@ -1,7 +1,7 @@
 // Reads one line of a Z3 trace. Identifiers, such as #12 or datatype#3, stay as they were written.
 
 pub type Record =
-  | expression(id: Str, symbol: Text, arguments: List<Str>)
+  | expression(id: Str, kind: Kind, symbol: Text, arguments: List<Str>)
   | meaning(id: Str, value: Str)  // The expression is a literal value, such as a number.
   | matched(Match)
   | begin_use(fingerprint: Str, fact: Str?)  // The fact is what the use adds, or a proof of that.
@@ -14,6 +14,8 @@ pub type Record =
   | mention(ids: List<Str>)  // The search has no use for it, but it names these expressions.
   | irrelevant
   | unknown
+
+pub type Kind = application | variable | quantifier
 
 // A rule that's ready to be used. A later line names its fingerprint if it is.
 pub data Match { fingerprint: Str, source: Source, bindings: List<Str>, triggers: List<Str> }
@@ -38,14 +40,14 @@ pub spec fn is_declaration(line: Str) -> Bool {
 
 pub fn parse(line: Str) -> Record {
   claim if succeeds {
-    (result is :expression(_, _, _)) == is_declaration(line)
+    (result is :expression(_, _, _, _)) == is_declaration(line)
       and (result is :begin_use(_, _)) == (tag_of(line) == "[instance]")
       and (result is :end_use) == (tag_of(line) == "[end-of-instance]")
       and (result is :open_branch(_)) == (tag_of(line) == "[push]")
       and (result is :retreat(_, _)) == (tag_of(line) == "[pop]")
   }
 
-  claim if succeeds and result is :expression(id, _, _) { fields_of(line).get(0) == id }
+  claim if succeeds and result is :expression(id, _, _, _) { fields_of(line).get(0) == id }
   claim if succeeds and result is :retreat(count, _) {
     fields_of(line).get(0) is some(word) and parsed_int(word) == count
   }
@@ -68,11 +70,11 @@ pub fn has_second_tag(line: Str) -> Bool {
 
 fn parse_fields(tag: Str, fields: Str) -> Record? {
   match tag {
-    "[mk-app]" | "[mk-proof]" => parse_expression(fields, has_variable_count: false)
-    "[mk-quant]" | "[mk-lambda]" => parse_expression(fields, has_variable_count: true)
+    "[mk-app]" | "[mk-proof]" => parse_expression(fields, :application)
+    "[mk-quant]" | "[mk-lambda]" => parse_expression(fields, :quantifier)
     "[mk-var]" => {
       [id, index] = fields.words().list() else return none
-      :expression(try as_id(id), "?{try as_count(index)}", [])
+      :expression(try as_id(id), :variable, "?{try as_count(index)}", [])
     }
     "[attach-meaning]" => {
       (id, rest) = fields.cut(' ')
@@ -133,17 +135,18 @@ fn as_count(word: Str) -> Size? { Size.of(try word.to_int()) }
 
 // Reads `ID NAME ARGUMENT...`, where a quantifier has its number of variables after its name. A
 // name can contain spaces, and can look like an identifier, as Dafny's x#0 does.
-fn parse_expression(fields: Str, has_variable_count: Bool) -> Record? {
+fn parse_expression(fields: Str, kind: Kind) -> Record? {
   words = fields.words().list()
   if words.size < 2 { return none }
 
   var first_argument = words.size
   while first_argument > 2 and as_id(words[first_argument - 1]) is not none { first_argument -= 1 }
 
+  has_variable_count = kind is :quantifier
   name_end = if has_variable_count { first_argument - 1 } else { first_argument }
   if has_variable_count and (name_end < 2 or as_count(words[name_end]) is none) { return none }
 
-  :expression(try as_id(words[0]), words[1..name_end].join(" "), copy words[first_argument..])
+  :expression(try as_id(words[0]), kind, words[1..name_end].join(" "), copy words[first_argument..])
 }
 
 // Reads `FINGERPRINT QUANTIFIER PATTERN BINDING... ; TRIGGER...`.

@@ -1,8 +1,13 @@
-expect parse("[mk-app] #7 f #5 datatype#6") == :expression("#7", "f", ["#5", "datatype#6"])
-expect parse("[mk-app] #7 x#0") == :expression("#7", "x#0", [])
-expect parse("[mk-app] #7 |two words| #5") == :expression("#7", "|two words|", ["#5"])
-expect parse("[mk-quant] #9 a rule 2 #7 #8") == :expression("#9", "a rule", ["#7", "#8"])
-expect parse("[mk-var] #3 1") == :expression("#3", "?1", [])
+expect parse("[mk-app] #7 f #5 datatype#6")
+  == :expression("#7", :application, "f", ["#5", "datatype#6"])
+
+expect parse("[mk-app] #7 x#0") == :expression("#7", :application, "x#0", [])
+expect parse("[mk-app] #7 |two words| #5") == :expression("#7", :application, "|two words|", ["#5"])
+
+expect parse("[mk-quant] #9 a rule 2 #7 #8")
+  == :expression("#9", :quantifier, "a rule", ["#7", "#8"])
+
+expect parse("[mk-var] #3 1") == :expression("#3", :variable, "?1", [])
 expect parse("[attach-meaning] #4 arith (- 1)") == :meaning("#4", "(- 1)")
 expect parse("[instance] 0x5d #12 ; 3") == :begin_use("0x5d", "#12")
 expect parse("[instance] 0x5d ; 3") == :begin_use("0x5d", none)

@@ -1,7 +1,7 @@
 // Notices work that's done again after being discarded.
 import ./branches { Branches }
 import ./expressions { UseId }
-import ./search { RuleId }
+import ./rules { RuleId }
 import ./terms { TermId }
 
 // Two uses do the same work if their formulas and bindings read the same, whatever their

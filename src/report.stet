@@ -3,8 +3,9 @@ import printf
 import unicode { Align }
 import ./episodes { Episode }
 import ./expressions { UseId }
+import ./rules { RuleId }
 import ./runaway { Rounds, Runaway }
-import ./search { RuleId, Search }
+import ./search { Search }
 import ./terms
 
 // How many loops, and how many rows of each table, are shown.

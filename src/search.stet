@@ -6,10 +6,8 @@ import ./doubts { Doubt, Tally }
 import ./expressions { ExpressionId, Expressions, Origin, UseId }
 import ./records { Record }
 import ./repeats { Repeats, Work }
+import ./rules { RuleId, Rules }
 import ./terms { TermId, Terms }
-
-// A position in `Search.rules`.
-pub type RuleId = Size
 
 pub data Trigger { term: TermId, producer: UseId? }
 
@@ -53,10 +51,10 @@ pub data Damage { line: Int, problem: Problem }
 pub type Search {
   pub readonly terms: Terms = Terms.new(),
   pub readonly branches: Branches = Branches.new(),
-  pub readonly rules: Set<Text> = Set(),
   pub readonly uses: List<Use> = [],
   pub readonly line_count: Int = 0,
   expressions: Expressions = Expressions.new(),
+  rules: Rules = Rules.new(),
   matches: Map<Text, Match> = Map(),
   repeats: Repeats = Repeats.new(),
   unended: List<OpenUse> = [],  // A theory's step can happen in the middle of another use.
@@ -123,7 +121,7 @@ fn Search.apply(edit self, record: Record) {
     keeps_uses(old self, self)
   }
 
-  claim if succeeds and record is :expression(id, _, _) {
+  claim if succeeds and record is :expression(id, _, _, _) {
     declares(old @expressions, @expressions, id)
   } else {
     keeps_names(old @expressions, @expressions)
@@ -141,8 +139,10 @@ fn Search.apply(edit self, record: Record) {
   claim if succeeds { remembers(old self, self, record) }
 
   match record {
-    :expression(id, symbol, arguments) => {
-      term = @terms.intern(symbol, arguments.map(argument => @term_of(argument)))
+    :expression(id, kind, symbol, arguments) => {
+      parts = arguments.map(argument => @find(argument))
+      term = @terms.intern(symbol, parts.map(part => @expressions.all[part].term))
+      @rules.declare(@expressions.all.size, kind, symbol, parts, @line_count)
       @expressions.declare(id, term)
       if symbol.contains(" #") { @note_doubt(:broken_name) }
     }
@@ -178,18 +178,17 @@ fn Search.check_declared(self, ids: [Str]) {
 
 fn Search.term_of(self, id: Str) -> TermId { @expressions.all[@find(id)].term }
 
-// A rule is known by its name, since a nested quantifier is declared anew for each outer use.
 fn Search.add_match(edit self, found: records.Match) {
   bindings = found.bindings.map(id => @term_of(id))
   work = match found.source {
     :quantifier(id, pattern) => {
       formula = @term_of(id)
       if pattern is some(pattern_id) { _ = @find(pattern_id) }
-      Work { rule: @rule_named(copy @terms.symbol(formula)), formula, bindings }
+      Work { rule: @rules.of_quantifier(@find(id), @terms.symbol(formula)), formula, bindings }
     }
     // A theory often binds nothing, and then only its triggers say what it worked on.
     :theory(name, axiom) => Work {
-      rule: @rule_named("theory:{name}"),
+      rule: @rules.of_theory(name),
       formula: none,
       bindings,
       axiom,
@@ -206,11 +205,6 @@ fn Search.add_match(edit self, found: records.Match) {
   }
 
   @matches[found.fingerprint] = Match { work, triggers }
-}
-
-fn Search.rule_named(edit self, name: Str) -> RuleId {
-  @rules.add(name)
-  @rules.position(name) else panic("it was just added")
 }
 
 fn Search.begin_use(edit self, fingerprint: Str, fact: TermId?) {
@@ -237,6 +231,7 @@ fn Search.begin_use(edit self, fingerprint: Str, fact: TermId?) {
   repeat_of = @repeats.note(Work { ..found.work, formula: found.work.formula else fact }, @branches)
 
   @uses.push(Use { rule: found.work.rule, line: @line_count, triggers, repeat_of })
+  @rules.note_use(found.work.rule)
   @unended.push(OpenUse { id: use, is_theory })
   @branches.charge_use()
 
@@ -288,7 +283,7 @@ fn Search.retreat(edit self, count: Size, level: Size) {
   @branches.retreat(count, @line_count)
 }
 
-pub fn Search.rule_name(self, rule: RuleId) -> Str { @rules.key_at(rule) }
+pub fn Search.rule_name(self, rule: RuleId) -> Text { @rules.name(rule) }
 
 pub fn Search.is_discarded(self, use: UseId) -> Bool {
   @branches.is_discarded(@branches.charges[use])

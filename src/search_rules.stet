@@ -56,7 +56,7 @@ spec fn Search.knows_all(self, ids: [Str]) -> Bool {
 
 spec fn Search.fits(self, record: Record) -> Bool {
   match record {
-    :expression(_, _, ids) | :conflict(ids) | :mention(ids) => @knows_all(ids)
+    :expression(_, _, _, ids) | :conflict(ids) | :mention(ids) => @knows_all(ids)
     :meaning(id, _) | :produced(id) | :guess(id, _) => @knows(id)
     :matched(found) => @knows_all(found.bindings)
       and @knows_all(found.triggers)

@@ -318,3 +318,16 @@ test "ancestry tells rules apart as report does, though only one is in its chain
       """
   })
 }
+
+test "helper solvers that end with no [pop] are discarded, with a warning" with scenarios {
+  warning = "lost: found 3 helper solvers that ended with no [pop], starting at line 20\n"
+  expect_output("branches", "ended_helpers", 0, warning)
+}
+
+test "a level that fits no solver is refused" with scenarios {
+  trace = "[mk-app] #1 true\n[push] 0\n[push] 1\n[push] 2\n[push] 0\n[pop] 1 2\n"
+  with_tool(() => {
+    expect run_command("branches -", input: trace)
+      == refusal("line 6: the log is at level 2 here, but was at level 1")
+  })
+}

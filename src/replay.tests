@@ -18,6 +18,7 @@ type Step =
   | end
   | guess
   | helper
+  | abandon(then_retreat: Few?)  // The helper ends with no [pop], and its caller goes on.
   | retreat(count: Few)
 
 // What the replay should say of a use. Each trigger is its producer.
@@ -89,6 +90,7 @@ fn Model.take_step(edit self, step: Step) {
     }
     :guess => @enter(@scope().level)
     :helper => @enter(0)
+    :abandon(then_retreat) => @abandon(then_retreat)
     :retreat(count) => @retreat(min(count, @scope().level))
   }
 }
@@ -162,10 +164,25 @@ fn Model.enter(edit self, level: Int) {
   @branch_count += 1
 }
 
-// The model forgets at once where a discarded expression came from, which the replay puts off.
+// The trace only shows that the helper has ended if its caller is at another level.
+fn Model.abandon(edit self, then_retreat: Few?) {
+  first = @scopes.find_last_where(scope => scope.level == 1) else return
+  level = @scopes[first - 1].level
+  if first == 1 or level == @scope().level { return }
+
+  @scopes.truncate(first)
+  @forget_discarded()
+  if then_retreat is some(count) { @retreat(min(count, level)) } else { @enter(level) }
+}
+
 fn Model.retreat(edit self, count: Int) {
   @lines.push("[pop] {count} {@scope().level}")
   @scopes.truncate(@scopes.size - count)
+  @forget_discarded()
+}
+
+// The model forgets at once where a discarded expression came from, which the replay puts off.
+fn Model.forget_discarded(edit self) {
   for at in 0..@expressions.size {
     if @expressions[at].arrival is some(arrival) and not @is_live(arrival.branch) {
       @expressions[at].arrival = none
@@ -206,7 +223,7 @@ fn random_step(edit rng: random.Rng) -> Step {
   other: Few = rng.below(3)
   maybe: Few? = if rng.below(2) == 0 { other } else { none }
   first = rng.below(2) == 0
-  match rng.below(30) {
+  match rng.below(32) {
     0 => :declare(id, first, maybe)
     1 => :meaning(id, first)
     2 => :quantify(first, other == 0, id)
@@ -219,7 +236,8 @@ fn random_step(edit rng: random.Rng) -> Step {
     14..=18 => :attach(id)
     19..=22 => :end
     23..=25 => :guess
-    26 => :helper
+    26 | 27 => :helper
+    28 => :abandon(maybe)
     else => :retreat(id)
   }
 }

@@ -4,8 +4,6 @@
 - **Which prover's log?** SPEC.md names none. The program reads the trace that Z3 writes with
   `trace=true`, since most verifiers use Z3. No Z3 was at hand, so the reader follows the format as
   remembered, and has only met logs written for the tests. Try it on a real one first.
-  The checks for damage rest on the same memory. For one, a helper solver that ends without
-  popping its scopes gets the whole trace refused at the main solver's next `[push]` or `[pop]`.
 - **What does rule 6 ask where damage can't be sure?** A trace has no checksum, so some damage
   leaves another valid trace (see README.md). Where damage is only likely, the program warns and
   keeps its usual exit code, so a script that ignores standard error won't notice.
@@ -25,7 +23,8 @@
 1. An identifier that's reused after a retreat is a new expression. It inherits nothing from the
    old one, and what was built from the old one doesn't change.
 2. Every rule use is charged to exactly one branch: the one that was being explored at the time.
-3. A retreat discards just the branches that it leaves, and a discarded use never feeds a later one.
+3. A branch is discarded just when a retreat leaves it or its helper solver is seen to have ended,
+   and a discarded use never feeds a later one.
 4. A chain is called runaway only when each use feeds the next, the same rules really repeat,
    and its expressions grow every round. Frequent use alone never qualifies.
 5. Work is called repeated only if the same work was done before, and all of that was discarded.
@@ -37,9 +36,9 @@
 ## Other rules that a user would notice
 - A last line with no line break is taken to be cut off. It's left out, with a warning.
 - Lines of an unknown kind are skipped, with one warning that counts them.
-- A known line that has the wrong fields, an undeclared identifier, an unknown fingerprint or the
-  wrong level is refused with its line number, and nothing is reported. So is a log that declares
-  no expressions.
+- A known line that has the wrong fields, an undeclared identifier, an unknown fingerprint or a
+  level that fits no solver is refused with its line number, and nothing is reported. So is a
+  retreat that goes too far for its solver, and a log that declares no expressions.
 - Identifiers are checked on every known line, except in the reason of an `[assign]` and the names
   of an `[attach-var-names]`, which are free text.
 - An `[end-of-instance]` is refused if every use has had one.
@@ -61,6 +60,10 @@
 - An expression that comes back after a retreat without being declared again has lost its ancestry.
 - Every `[push]` opens a branch, including a scope that the prover's caller asked for. A `[push] 0`
   inside a branch is another solver starting, and its search hangs below that branch.
+- If a `[pop]`, or a `[push]` other than `[push] 0`, has the wrong level for the current solver but
+  the level at which an enclosing one was left, the helpers inside the nearest such solver have
+  ended. Their open branches are discarded at that line, which is then applied as usual. One warning
+  counts those helpers, and the exit code is the usual one.
 - A use that descends from several episodes is a side effect of the one that began last.
 - Sizes count a shared argument each time that it's written. Past 10^18 symbols, only one of an
   expression's arguments is counted in full, and each other for at most 10^18 plus its depth.

@@ -57,8 +57,9 @@ thousand with thirty take 6 seconds and 0.5 GB, and with a hundred they can take
 - An **episode** is the runaway chains that share a use, or that have the same rules and go back to
   the same first chain. Its **side effects** are the other uses that descend from it.
 - A **loop** is the episodes that have the same rules. It shows the longest chain of its costliest.
-- A use is **discarded** once the prover retreats from its branch. It's a **repeat** if the same
-  formula was applied to the same values before, and every such use has been discarded.
+- A use is **discarded** once the prover retreats from its branch, or its helper solver has ended.
+  It's a **repeat** if the same formula was applied to the same values before, and every such use
+  has been discarded.
 
 ## What's proved, checked and tested
 Proved, for each line that's replayed:
@@ -66,12 +67,14 @@ Proved, for each line that's replayed:
   line adds a use, changes one or moves a charge, and the branches' counts add up to the uses.
 - A declaration makes its identifier a new expression with no ancestry, and changes no other
   expression. No other line points an identifier at another expression.
-- A `[push]` enters a new branch, a `[pop]` discards just as many innermost branches as it says, and
-  no other line does either. A new use is never fed by a discarded one.
+- A `[push]` enters a new branch, and a `[pop]` discards just as many innermost branches as it says.
+  Unless it's a `[push] 0`, either first discards the helpers inside the nearest solver at its level.
+  No other line enters or discards a branch. A new use is never fed by a discarded one.
 - A use is a repeat exactly when the same work was done before and all of that has been discarded,
   except that a theory's step that names nothing is never one.
 - A line whose fields can be read is refused exactly when it has an undeclared identifier, an
-  unknown fingerprint or the wrong level, retreats too far, or ends a use that never began.
+  unknown fingerprint or a level that fits no solver, retreats too far, or ends a use that never
+  began.
 
 Those proofs read a line's tag, a declaration's identifier and a retreat's count from its text. The
 rest is only tested: splitting the trace into lines, picking out the other fields, deciding which
@@ -127,6 +130,10 @@ Only tested, besides: the warnings, the exit codes and all the output.
   That can hide a loop.
 - A rule that only supplies an equality between existing expressions isn't seen to feed the match
   that needed it, since `[eq-expl]` lines aren't followed.
+- A helper solver that ends with no `[pop]` is only seen to have ended at its caller's next `[pop]`,
+  or `[push]` other than `[push] 0`, and only if that has another level than the helper's. Until
+  then the caller's uses are taken for the helper's, and they're discarded with it. That can cut a
+  chain. A lost `[pop]` can look the same, so there's a warning.
 - Damage that leaves a trace which a prover could have written gets no warning. That includes a lost
   `[conflict]`, `[attach-meaning]` or guess, a doubled `[push] 0`, an identifier that's changed to
   another declared one, a changed name, a declaration that loses its last arguments or whose

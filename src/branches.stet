@@ -52,6 +52,50 @@ pub spec fn Branches.is_live(self, use: Size) -> Bool {
   use < @charges.size and @path.has(@charges[use])
 }
 
+// A solver stands at this position on the path, at this level. It's the one that's running, or one
+// that was left there when a helper began. The root's first branch is the main solver's own.
+pub spec fn Branches.has_solver_at(self, at: Int, level: Size) -> Bool {
+  0 <= at < @path.size
+    and @all[@path[at]].level == level
+    and (at == @path.size - 1 or (at > 0 and @all[@path[at + 1]].level == 1))
+}
+
+pub spec fn Branches.has_solver(self, level: Size) -> Bool {
+  any at in 0..@path.size { @has_solver_at(at, level) }
+}
+
+// The path without the helpers that are inside the nearest solver at this level, if there is one.
+pub spec fn Branches.path_to_solver(self, level: Size) -> [BranchId] {
+  at = range_list(0, @path.size).find_last_where(each => @has_solver_at(each, level))
+    else return @path
+  @path[..at + 1]
+}
+
+// Some helper solvers, and how many branches they have open.
+pub data Helpers { count: Size, branches: Size }
+
+// The helpers that are inside the nearest solver at this level, or none if no solver is at it.
+pub fn Branches.helpers_inside(self, level: Size) -> Helpers? {
+  claim (result is not none) == @has_solver(level)
+  claim if result is some(helpers) {
+    helpers.branches < @path.size
+      and @path_to_solver(level) == @path[..@path.size - helpers.branches]
+  }
+
+  if level == @level() { return Helpers { count: 0, branches: 0 } }
+
+  var count = 0
+  for first in reverse 2..@path.size {
+    if @all[@path[first]].level != 1 { continue }
+    count += 1
+    if @all[@path[first - 1]].level == level {
+      return Helpers { count, branches: @path.size - first }
+    }
+  }
+
+  none
+}
+
 pub fn Branches.open(edit self, level: Size, line: Int) {
   claim @path == old @path + [old @all.size]
   claim @all == old @all + [Branch { parent: (old self).current(), line, level }]

@@ -10,6 +10,7 @@ pub type Doubt =
   | stray_guess         // It's in the root, or in a branch that already has its guess.
   | unattached_trigger  // A pattern matched an expression that never entered the search.
   | missing_retreat     // A branch is opened below one that has had a conflict.
+  | ended_helper        // Its caller went on while it still had open branches.
   | unended_use
 
 pub data Tally { count: Int, first_line: Int }
@@ -27,6 +28,7 @@ pub fn Doubt.warning(self, tally: Tally) -> Text {
     :unattached_trigger => "found {count.with_noun("trigger")} with no [attach-enode]"
     :missing_retreat =>
       "found {count.with_noun("branch", "branches")} opened after a conflict with no [pop]"
+    :ended_helper => "found {count.with_noun("helper solver")} that ended with no [pop]"
     :unended_use => "found {count.with_noun("rule use")} with no [end-of-instance]"
   }
 

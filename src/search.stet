@@ -1,7 +1,7 @@
 // Replays a log, one line at a time, to rebuild the prover's branches and its uses of rules.
 part search_rules
 
-import ./branches { Branches, Literal }
+import ./branches { Branches, Helpers, Literal }
 import ./doubts { Doubt, Tally }
 import ./expressions { ExpressionId, Expressions, Origin, UseId }
 import ./records { Record }
@@ -91,11 +91,14 @@ pub fn Search.read_line(edit self, line: Str) {
     keeps_names(old @expressions, @expressions)
   }
 
-  // A [push] enters a new branch, and a [pop] leaves as many as it says. No other line does either.
+  // A [push] enters a new branch, and a [pop] leaves as many as it says. Either first leaves the
+  // helpers that its level shows to have ended. No other line enters or leaves a branch.
   claim if succeeds and tag == "[push]" {
-    @branches.path == old @branches.path + [old @branches.all.size]
+    records.parse(line) returns :open_branch(level) and enters(old @branches, @branches, level)
   } else if succeeds and tag == "[pop]" {
-    parsed_int(first_field) is some(count) and leaves(old @branches, @branches, count)
+    records.parse(line) returns :retreat(_, level)
+      and parsed_int(first_field) is some(count)
+      and leaves(old @branches, @branches, count, level)
   } else {
     @branches.path == old @branches.path
   }
@@ -127,10 +130,10 @@ fn Search.apply(edit self, record: Record) {
     keeps_names(old @expressions, @expressions)
   }
 
-  claim if succeeds and record is :open_branch(_) {
-    @branches.path == old @branches.path + [old @branches.all.size]
-  } else if succeeds and record is :retreat(count, _) {
-    leaves(old @branches, @branches, count)
+  claim if succeeds and record is :open_branch(level) {
+    enters(old @branches, @branches, level)
+  } else if succeeds and record is :retreat(count, level) {
+    leaves(old @branches, @branches, count, level)
   } else {
     @branches.path == old @branches.path
   }
@@ -164,8 +167,8 @@ fn Search.apply(edit self, record: Record) {
   }
 }
 
-fn Search.note_doubt(edit self, doubt: Doubt) {
-  @doubts.get_or_insert(doubt, Tally { count: 0, first_line: @line_count }).count += 1
+fn Search.note_doubt(edit self, doubt: Doubt, count: Size = 1) {
+  @doubts.get_or_insert(doubt, Tally { count: 0, first_line: @line_count }).count += count
 }
 
 fn Search.find(self, id: Str) -> ExpressionId {
@@ -256,14 +259,22 @@ fn Search.current_origin(self) -> Origin {
 // A helper solver writes to the same log and counts its own scopes from 0. Its search hangs below
 // the branch that called it.
 fn Search.open_branch(edit self, level: Size) {
-  if level != @branches.level() and level != 0 {
-    fail Problem.wrong_level(level, @branches.level())
-  }
+  if level != 0 { @end_helpers(@helpers_inside(level)) }
 
   parent = @branches.current()
   if parent != 0 and @branches.all[parent].has_conflict { @note_doubt(:missing_retreat) }
 
   @branches.open(level + 1, @line_count)
+}
+
+fn Search.helpers_inside(self, level: Size) -> Helpers {
+  @branches.helpers_inside(level) else fail Problem.wrong_level(level, @branches.level())
+}
+
+// A helper needn't pop its scopes, but a lost [pop] looks the same.
+fn Search.end_helpers(edit self, helpers: Helpers) {
+  if helpers.count > 0 { @note_doubt(:ended_helper, helpers.count) }
+  @branches.retreat(helpers.branches, @line_count)
 }
 
 fn Search.note_guess(edit self, guess: Literal) {
@@ -273,13 +284,12 @@ fn Search.note_guess(edit self, guess: Literal) {
 }
 
 fn Search.retreat(edit self, count: Size, level: Size) {
-  claim if succeeds {
-    @branches.path == (old @branches.path)[..old @branches.path.size - count]
-  }
+  claim if succeeds { leaves(old @branches, @branches, count, level) }
 
-  if level != @branches.level() { fail Problem.wrong_level(level, @branches.level()) }
+  helpers = @helpers_inside(level)
   if count > level { fail Problem.too_far(count, level) }
 
+  @end_helpers(helpers)
   @branches.retreat(count, @line_count)
 }
 

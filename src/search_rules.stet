@@ -44,8 +44,15 @@ spec fn keeps_names(before: Expressions, after: Expressions) -> Bool {
   after.all.size == before.all.size and every name: Text { after.find(name) == before.find(name) }
 }
 
-spec fn leaves(before: Branches, after: Branches, count: Int) -> Bool {
-  after.path.is_prefix_of(before.path) and after.path.size == before.path.size - count
+// These two begin from the nearest solver that's at the line's level, but a [push] 0 ends none.
+spec fn enters(before: Branches, after: Branches, level: Size) -> Bool {
+  kept = if level == 0 { before.path[..] } else { before.path_to_solver(level) }
+  after.path == kept + [before.all.size]
+}
+
+spec fn leaves(before: Branches, after: Branches, count: Int, level: Size) -> Bool {
+  after.path.is_prefix_of(before.path)
+    and after.path.size == before.path_to_solver(level).size - count
 }
 
 spec fn Search.knows(self, id: Str) -> Bool { @expressions.find(id) is not none }
@@ -68,8 +75,8 @@ spec fn Search.fits(self, record: Record) -> Bool {
     :begin_use(fingerprint, some(fact)) => @matches.has(fingerprint) and @knows(fact)
     :begin_use(fingerprint, none) => @matches.has(fingerprint)
     :end_use => not @unended.is_empty()
-    :open_branch(level) => level == @branches.level() or level == 0
-    :retreat(count, level) => level == @branches.level() and count <= level
+    :open_branch(level) => @branches.has_solver(level) or level == 0
+    :retreat(count, level) => @branches.has_solver(level) and count <= level
     :irrelevant | :unknown => true
   }
 }

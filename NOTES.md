@@ -1,23 +1,7 @@
 # Notes
 
 ## Open questions
-- **Which prover's log?** SPEC.md names none. The program reads the trace that Z3 writes with
-  `trace=true`, since most verifiers use Z3. No Z3 was at hand, so the reader follows the format as
-  remembered, and has only met logs written for the tests. Try it on a real one first.
-- **What does rule 6 ask where damage can't be sure?** A trace has no checksum, so some damage
-  leaves another valid trace (see README.md). Where damage is only likely, the program warns and
-  keeps its usual exit code, so a script that ignores standard error won't notice.
-- **Is a counter a growing expression?** In `f(1)`, `f(2)`, `f(3)` the expressions stay the same
-  size, so that chain isn't called runaway, though it can also make a proof time out.
-- **Is a chain that grows every other round runaway?** It isn't reported. That takes two steps with
-  the same rule name and symbol, of which one only rearranges. Reporting it would also join loops
-  that pause for a round, and show them with a pattern twice as long.
-- **Should a rule that only supplies an equality be named in a loop?** It's counted as a side
-  effect or not at all, though removing it may be what ends the loop.
-- **Are exact sizes needed past 10^18 symbols?** Where two arguments are that large, a chain can be
-  missed, or reported though it only gets deeper. Exact sizes would take gigabytes for a long
-  chain that doubles.
-- **How often is "repeats"?** Five rounds, unless the user chooses another number from three up.
+None.
 
 ## Rules that must always hold
 1. An identifier that's reused after a retreat is a new expression. It inherits nothing from the
@@ -26,14 +10,16 @@
 3. A branch is discarded just when a retreat leaves it or its helper solver is seen to have ended,
    and a discarded use never feeds a later one.
 4. A chain is called runaway only when each use feeds the next, the same rules really repeat,
-   and its expressions grow every round. Frequent use alone never qualifies.
+   and its expressions grow every round. Frequent use alone never qualifies, and nor does a counter,
+   or a chain that grows only every other round.
 5. Work is called repeated only if the same work was done before, and all of that was discarded.
-6. A log that was cut off by a timeout is still reported on, and a damaged one is never passed off
-   as healthy.
+6. A log that was cut off by a timeout is still reported on, and damage that the trace can show is
+   never passed off as healthy. A warning is enough for that, and keeps the usual exit code.
 7. If a runaway chain has a pattern of up to three uses, every use on it is counted as runaway,
    whichever triggers it runs through.
 
 ## Other rules that a user would notice
+- `--rounds` is at least 3.
 - A last line with no line break is taken to be cut off. It's left out, with a warning.
 - Lines of an unknown kind are skipped, with one warning that counts them.
 - A known line that has the wrong fields, an undeclared identifier, an unknown fingerprint or a

@@ -111,7 +111,8 @@ Only tested, besides: the warnings, the exit codes and all the output.
   damage that's listed below.
 
 ## What it can miss
-- It hasn't met a trace from a real Z3 yet (see NOTES.md).
+- No trace from a real Z3 has been tried. The reader and its checks for damage follow the format as
+  remembered, and have only met traces that were written for the tests.
 - Every runaway chain whose pattern has one, two or three uses is found. For a longer pattern, where
   a use has several triggers, chains are only followed in four ways: through the trigger with the
   longest ancestry, one that the same rule produced, the largest, and one that grows from round to
@@ -129,7 +130,7 @@ Only tested, besides: the warnings, the exit codes and all the output.
   when Z3 simplifies it, renumbers its variables or fills in a value that has a quantifier in it.
   That can hide a loop.
 - A rule that only supplies an equality between existing expressions isn't seen to feed the match
-  that needed it, since `[eq-expl]` lines aren't followed.
+  that needed it, since `[eq-expl]` lines aren't followed. So it isn't named in the loop.
 - A helper solver that ends with no `[pop]` is only seen to have ended at its caller's next `[pop]`,
   or `[push]` other than `[push] 0`, and only if that has another level than the helper's. Until
   then the caller's uses are taken for the helper's, and they're discarded with it. That can cut a

@@ -31,6 +31,16 @@ test "frequent use is never runaway" {
   for log in [given, counting, shrinking, varied] { expect outline(log) == [] }
 }
 
+test "a chain that only grows every second or third use isn't runaway" {
+  pause = each(2, 3)
+  var log = Log.new()
+  for n in 0..40 {
+    log.use("A", ["f {"g ".repeat(n / pause)}{n}"], ["f {"g ".repeat((n + 1) / pause)}{n + 1}"])
+  }
+
+  expect outline(log) == []
+}
+
 test "a chain doesn't continue through a retreat, though its identifiers do" {
   var log = Log.new()
   for start in 0..20 by 4 {

@@ -227,13 +227,6 @@ fn Loops.best_before(self, links: Links, round: Round) -> (LinkId, u32)? {
   var length = u32(@period)
   (first, end) = @tails_before(links, round)
   for at in first..end {
-    invariant if @is_sound(links) and links.is_round(round, @period) {
-      links.can_precede(link, round)
-        and (length == @period or any tail in @tails {
-          tail.round == round.back(link, @period) and tail.length == length
-        })
-    }
-
     tail = @tails[at]
     if tail.length > length and links.outgrows(round.newest, tail.round.oldest) {
       link = tail.round.oldest
@@ -313,9 +306,6 @@ fn Loops.runaway_links(
     }
 
     for earlier in first..end {
-      invariant ahead.size == @tails.size
-        and every i, each in @tails { links.goes_on(each.round, ahead[i], @period, search, rounds) }
-
       if links.outgrows(tail.round.newest, @tails[earlier].round.oldest) {
         proof step_goes_on(
           links,

@@ -42,16 +42,17 @@ The exit code is 1 if `report` finds a runaway episode, 2 if the input or the co
 refused, and otherwise 0. A trace that's cut off or looks damaged can also get warnings on standard
 error, which don't change the code. A million uses, in a trace of 150 MB, take about 5 seconds and
 1.2 GB. With two triggers each they take about 8 seconds and 1.8 GB, and 10,000 uses with ten take
-a second. Where uses with k triggers each feed one another, time grows as k^4 and memory as k^3: a
-thousand with thirty take 6 seconds and 0.5 GB, and with a hundred they can take many minutes.
+under 2 seconds. Where uses with k triggers each feed one another, time grows as k^4 and memory as
+k^3: a thousand with thirty take up to 9 seconds and 0.5 GB, and with a hundred they can take many
+minutes or run out of memory.
 
 ## Reading the report
 - A **use** is one `[instance]` in the trace, and is known by its line. It **feeds** another if it
   produced one of the expressions that triggered it.
-- A **rule** is the quantifiers that have the same name. If Z3 made the name up, as with `k!12`, they
-  must also have the same **shape**: their patterns and body, with a blank for each largest part
-  that has no bound variable in it. Where several rules with uses share a name, each is shown as
-  `k!12@LINE`, with the first line that declares a quantifier of that name and shape.
+- A **rule** is the quantifiers that have the same name. If Z3 made the name up, as with `k!12`,
+  they must also have the same **shape**: their patterns and body, with a blank for each largest
+  part that has no bound variable in it. Where several rules with uses share a name, each is shown
+  as `k!12@LINE`, with the first line that declares a quantifier of that name and shape.
 - A chain is **runaway** if each use feeds the next, every round applies the same rules to the same
   function symbols, and each expression has more symbols than the one in its place a round earlier.
 - An **episode** is the runaway chains that share a use, or that have the same rules and go back to
@@ -68,8 +69,8 @@ Proved, for each line that's replayed:
 - A declaration makes its identifier a new expression with no ancestry, and changes no other
   expression. No other line points an identifier at another expression.
 - A `[push]` enters a new branch, and a `[pop]` discards just as many innermost branches as it says.
-  Unless it's a `[push] 0`, either first discards the helpers inside the nearest solver at its level.
-  No other line enters or discards a branch. A new use is never fed by a discarded one.
+  Unless it's a `[push] 0`, either first discards the helpers inside the nearest solver at its
+  level. No other line enters or discards a branch. A new use is never fed by a discarded one.
 - A use is a repeat exactly when the same work was done before and all of that has been discarded,
   except that a theory's step that names nothing is never one.
 - A line whose fields can be read is refused exactly when it has an undeclared identifier, an
@@ -78,8 +79,8 @@ Proved, for each line that's replayed:
 
 Those proofs read a line's tag, a declaration's identifier and a retreat's count from its text. The
 rest is only tested: splitting the trace into lines, picking out the other fields, deciding which
-use produced an expression and which quantifiers are one rule, and working out a match's formula and values, which say what work is
-the same.
+use produced an expression and which quantifiers are one rule, and working out a match's formula and
+values, which say what work is the same.
 
 Proved, for the episodes that are found in the replayed search:
 - Every use that's counted as runaway is on a runaway chain of enough rounds, whose rules,
@@ -91,9 +92,9 @@ Proved, for the episodes that are found in the replayed search:
 - A size is one more than the sizes of the expression's arguments, up to 10^18. How larger sizes
   compare is only tested.
 
-That longer patterns are found is only tested. So is that a chain isn't counted when it only grows
-by a multiple of its shortest pattern, how chains are grouped into episodes, that those are in the
-order that they began, and that the chain that's shown is the longest.
+That longer patterns are found is only tested. So is leaving out a chain that only grows every other
+round. So are how chains are grouped into episodes, that those are in the order that they began, and
+that the chain that's shown is the longest.
 
 Checked on every run: the chain that's shown for an episode has passed a check that's proved to
 accept exactly the runaway chains, and the program would crash rather than show another. What the
@@ -101,10 +102,10 @@ check is given is proved to be the search's own. It's also proved to refuse a ch
 expressions never grow, or whose uses don't feed one another, however many uses there are.
 
 Only tested, besides: the warnings, the exit codes and all the output.
-- The replay, the rules and their names, the search for patterns, and the episodes are each compared with a plain model on
-  generated input. For patterns of up to three uses, the model tries every trigger of every use.
-  Loops of up to four rules are also planted among triggers that don't grow, and all their uses have
-  to be found.
+- The replay, the rules and their names, the search for patterns, and the episodes are each compared
+  with a plain model on generated input. For patterns of up to three uses, the model tries every
+  trigger of every use. Loops of up to four rules are also planted among triggers that don't grow,
+  and all their uses have to be found.
 - examples/every_kind.log is cut at every byte, and each of its lines is cut or zeroed at every
   byte. In it and in examples/tree.log, each line in turn is lost, doubled, halved, garbled and
   joined to the next. That's refused, warned of or leaves the report as it was, except for the

@@ -1,7 +1,9 @@
 # Notes
 
 ## Open questions
-None.
+- Does rule 9 cover a function that's called `k!3`? The ticket only takes quantifiers' names out of
+  a shape, so I took it not to. Renumbering such a function changes the shapes that apply it to a
+  bound variable, and their rules can lose their partners.
 
 ## Rules that must always hold
 1. An identifier that's reused after a retreat is a new expression. It inherits nothing from the
@@ -17,6 +19,11 @@ None.
    never passed off as healthy. A warning is enough for that, and keeps the usual exit code.
 7. If a runaway chain has a pattern of up to three uses, every use on it is counted as runaway,
    whichever triggers it runs through.
+8. In a comparison, each trace's loops and counts are those that `report` finds in it alone.
+9. A trace that's compared with itself shows no change and no departure, even if its quantifiers'
+   made-up names were renumbered one to one.
+10. In a comparison, a use is charged at most once, and only to a departure that it is or really
+    descends from.
 
 ## Other rules that a user would notice
 - `--rounds` is at least 3.
@@ -54,3 +61,18 @@ None.
 - Sizes count a shared argument each time that it's written. Past 10^18 symbols, only one of an
   expression's arguments is counted in full, and each other for at most 10^18 plus its depth.
 - Expressions are shown up to 72 bytes.
+- `compare` reads BEFORE and then AFTER, and stops at the first that's refused. Its warnings and
+  refusals about a trace begin with that argument, even if it's `-`. Two `-`s are refused.
+- Rules that have uses become partners one to one: first by name, unless Z3 made it up, and then by
+  the shape of the quantifier in their first use, without the names of the quantifiers inside it.
+  Several with one shape pair in order of first use. A theory has no shape.
+- Two loops are the same if their rules are exactly each other's partners. A loop is worse if its
+  cost has at least doubled.
+- A use in AFTER departs if its rule has no partner, or if it's fed by a rule that, going by
+  partners, never fed its rule in BEFORE. It and its descendants are each charged to the earliest
+  departure among themselves and their ancestors. Discarded uses count, in both traces.
+- A comparison shows a rule by AFTER's name, with ` (was NAME)` if BEFORE's report has another, even
+  if only the `@LINE` differs. Control characters are replaced before names are sorted.
+- `Loops` and `Rules that changed` go from the largest rise to the largest fall, and then by their
+  last column's bytes. `Where the search departs` has the most uses first, and then the earlier
+  line. A table with no rows is left out.

@@ -13,13 +13,22 @@ pub type RuleId = Size
 // A quantifier with a made-up name has the first line that declared that name and shape.
 data Rule { name: Text, line: Int? }
 
+// A comparison leaves out the names of quantifiers, since an edit can change them all.
+data Shape { named: TermId, unnamed: TermId }
+
+// What a rule can be recognized by in another trace. A made-up name is no use, and a theory has no
+// shape.
+pub data Identity { rule: RuleId, name: Text?, shape: TermId? }
+
 pub type Rules {
   all: Set<Rule> = Set(),
   used: Map<Text, Set<RuleId>> = Map(),  // The rules that have uses, by their names.
   shape_terms: Terms = Terms.new(),
-  shapes: Map<ExpressionId, TermId> = Map(),  // Of the expressions that have a bound variable.
-  first_lines: Map<TermId, Int> = Map(),      // For each made-up name and shape.
-  lines: Map<ExpressionId, Int> = Map(),      // That line, for each quantifier that has one.
+  shapes: Map<ExpressionId, Shape> = Map(),  // Of the expressions that have a bound variable.
+  first_lines: Map<TermId, Int> = Map(),  // For each made-up name and shape.
+  lines: Map<ExpressionId, Int> = Map(),  // That line, for each quantifier that has one.
+  unnamed_shapes: Map<ExpressionId, TermId> = Map(),  // Of every quantifier.
+  first_shapes: Map<RuleId, TermId?> = Map(),  // The unnamed shape in each rule's first use.
 }
 
 pub fn Rules.new() -> Rules { Rules {} }
@@ -39,14 +48,23 @@ pub fn Rules.declare(
   line: Int,
 ) {
   has_variable = kind is :variable or arguments.any(argument => @shapes.has(argument))
-  needs_line = kind is :quantifier and is_made_up(symbol)
-  if not has_variable and not needs_line { return }
+  is_quantifier = kind is :quantifier
+  if not has_variable and not is_quantifier { return }
 
-  blank = @shape_terms.intern("_", [])
-  shape = @shape_terms.intern(symbol, arguments.map(argument => @shapes.get(argument) else blank))
-  if has_variable { @shapes[id] = shape }
-  if needs_line { @lines[id] = @first_lines.get_or_insert(shape, line) }
+  blank = @blank()
+  parts =
+    arguments.map(argument => @shapes.get(argument) else Shape { named: blank, unnamed: blank })
+  named = @shape_terms.intern(symbol, parts.map(part => part.named))
+
+  // No function has an empty name.
+  unnamed =
+    @shape_terms.intern(if is_quantifier { "" } else { symbol }, parts.map(part => part.unnamed))
+  if has_variable { @shapes[id] = Shape { named, unnamed } }
+  if is_quantifier { @unnamed_shapes[id] = unnamed }
+  if is_quantifier and is_made_up(symbol) { @lines[id] = @first_lines.get_or_insert(named, line) }
 }
+
+fn Rules.blank(edit self) -> TermId { @shape_terms.intern("_", []) }
 
 pub fn Rules.of_quantifier(edit self, id: ExpressionId, name: Str) -> RuleId {
   @id_of(Rule { name, line: @lines.get(id) })
@@ -61,8 +79,28 @@ fn Rules.id_of(edit self, rule: Rule) -> RuleId {
   @all.position(rule) else panic("it was just added")
 }
 
-pub fn Rules.note_use(edit self, id: RuleId) {
+pub fn Rules.note_use(edit self, id: RuleId, quantifier: ExpressionId?) {
+  if @first_shapes.has(id) { return }
+
   @used.get_or_insert(@all.key_at(id).name, Set()).add(id)
+
+  // A match is accepted even if what it names isn't a quantifier.
+  blank = @blank()
+  @first_shapes[id] = quantifier.map(matched => @unnamed_shapes.get(matched) else blank)
+}
+
+// The rules that have uses, in order of first use. Their shapes are added to `shapes`, where they
+// can be compared with another trace's.
+pub fn Rules.identities(self, edit shapes: Terms) -> List<Identity> {
+  added = shapes.intern_all(@shape_terms)
+  @first_shapes.map((rule, shape) => {
+    name = @all.key_at(rule).name
+    Identity {
+      rule,
+      name: if is_made_up(name) { none } else { name },
+      shape: shape.map(term => added[Int(term)]),
+    }
+  })
 }
 
 // The name of a rule that has uses.

@@ -6,7 +6,7 @@ import ./doubts { Doubt, Tally }
 import ./expressions { ExpressionId, Expressions, Origin, UseId }
 import ./records { Record }
 import ./repeats { Repeats, Work }
-import ./rules { RuleId, Rules }
+import ./rules { Identity, RuleId, Rules }
 import ./terms { TermId, Terms }
 
 pub data Trigger { term: TermId, producer: UseId? }
@@ -22,7 +22,12 @@ pub data Use {
 pub fn Use.is_repeat(self) -> Bool { @repeat_of is not none }
 
 // Identifiers are looked up when the match is logged, since they can be reused before it's used.
-data Match { work: Work, triggers: List<ExpressionId>, last_use: UseId? = none }
+data Match {
+  work: Work,
+  quantifier: ExpressionId?,
+  triggers: List<ExpressionId>,
+  last_use: UseId? = none,
+}
 
 // A use that still awaits its [end-of-instance].
 data OpenUse { id: UseId, is_theory: Bool }
@@ -207,7 +212,8 @@ fn Search.add_match(edit self, found: records.Match) {
     }
   }
 
-  @matches[found.fingerprint] = Match { work, triggers }
+  quantifier = if found.source is :quantifier(id, _) { @find(id) } else { none }
+  @matches[found.fingerprint] = Match { work, quantifier, triggers }
 }
 
 fn Search.begin_use(edit self, fingerprint: Str, fact: TermId?) {
@@ -234,7 +240,7 @@ fn Search.begin_use(edit self, fingerprint: Str, fact: TermId?) {
   repeat_of = @repeats.note(Work { ..found.work, formula: found.work.formula else fact }, @branches)
 
   @uses.push(Use { rule: found.work.rule, line: @line_count, triggers, repeat_of })
-  @rules.note_use(found.work.rule)
+  @rules.note_use(found.work.rule, found.quantifier)
   @unended.push(OpenUse { id: use, is_theory })
   @branches.charge_use()
 
@@ -294,6 +300,10 @@ fn Search.retreat(edit self, count: Size, level: Size) {
 }
 
 pub fn Search.rule_name(self, rule: RuleId) -> Text { @rules.name(rule) }
+
+pub fn Search.rule_identities(self, edit shapes: Terms) -> List<Identity> {
+  @rules.identities(edit shapes)
+}
 
 pub fn Search.is_discarded(self, use: UseId) -> Bool {
   @branches.is_discarded(@branches.charges[use])

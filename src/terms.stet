@@ -53,6 +53,17 @@ pub fn Terms.intern(edit self, symbol: Str, take arguments: List<TermId>) -> Ter
   TermId.at(@measures, @measures.size - 1)
 }
 
+// Returns what each of the other's terms is here. Arguments come before the terms that have them.
+pub fn Terms.intern_all(edit self, other: Terms) -> List<TermId> {
+  var added = List<TermId>()
+  for node in other.nodes {
+    arguments = node.arguments.map(argument => added[Int(argument)])
+    added.push(@intern(other.symbols.key_at(node.symbol), arguments))
+  }
+
+  added
+}
+
 fn measure(arguments: [Measure]) -> Measure {
   spec total = 1 + arguments.sum(argument => argument.size)
   claim if total <= max_counted_size {

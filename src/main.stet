@@ -2,19 +2,21 @@ import cli
 import io
 import ./ancestry_table
 import ./branch_table
+import ./comparison { Comparison }
 import ./episodes
 import ./report { Top }
 import ./runaway { Rounds }
 import ./search { Damage, Search }
 
 // Rebuilds a prover's search from its trace, which Z3 writes when it's run with trace=true.
-// A TRACE of - is standard input.
+// A trace of - is standard input.
 data Options { command: Command }
 
 type Command =
   | report(trace: cli.FileOrDash, Report)  // find runaway episodes and repeated work
   | branches(trace: cli.FileOrDash)  // list the branches, and the rule uses charged to each
   | ancestry(trace: cli.FileOrDash, line: Int)  // show what led to the rule use on this line
+  | compare(before: cli.FileOrDash, after: cli.FileOrDash, Report)  // show what changed
 
 data Report {
   rounds: Rounds = 5,  // how many rounds a growing pattern needs to be runaway
@@ -31,7 +33,9 @@ const refused_code: u8 = 2
 
 fn warn(message: Str) { io.print_error("lost: {message}") }
 
-fn read_search(trace: cli.FileOrDash) -> Search {
+fn describe(damage: Damage) -> Text { "line {damage.line}: {damage.problem.message()}" }
+
+fn read_search(trace: cli.FileOrDash, warning_prefix: Str = "") -> Search {
   var input = io.reader_or_stdin(trace.path()), replayed = Search.new()
   loop {
     start = input.position()
@@ -39,7 +43,7 @@ fn read_search(trace: cli.FileOrDash) -> Search {
 
     // A prover that's killed can stop anywhere, and half of #123 would read as another expression.
     if input.position() - start == line.size {
-      warn("line {replayed.line_count + 1} is cut off, so it was left out")
+      warn("{warning_prefix}line {replayed.line_count + 1} is cut off, so it was left out")
       break
     }
 
@@ -55,8 +59,22 @@ fn read_search(trace: cli.FileOrDash) -> Search {
     fail Refusal { message: "this isn't a Z3 trace, since it declares no expressions" }
   }
 
-  for warning in replayed.warnings() { warn(warning) }
+  for warning in replayed.warnings() { warn("{warning_prefix}{warning}") }
   replayed
+}
+
+// With two traces, each warning or refusal has to say which it's about.
+fn read_named_search(trace: cli.FileOrDash) -> Search {
+  prefix = "{trace.text()}: "
+  read_search(trace, prefix) catch e {
+    fail Refusal {
+      message: match e {
+        Refusal(refusal) => prefix + refusal.message
+        Damage(damage) => prefix + describe(damage)
+        io.Error(cause) => io.Error { ..cause, path: trace.text() }.unquoted()
+      },
+    }
+  }
 }
 
 fn run(command: Command) -> u8 {
@@ -76,6 +94,17 @@ fn run(command: Command) -> u8 {
 
       io.write_stdout(ancestry_table.render(replayed, last))
     }
+    :compare(before, after, options) => {
+      if before.file() is none and after.file() is none {
+        fail Refusal { message: "only one of the two traces can be standard input" }
+      }
+
+      earlier = read_named_search(before)
+      later = read_named_search(after)
+      compared = Comparison.of(earlier, later, options.rounds)
+      io.write_stdout(compared.render(options.top))
+      if compared.has_regressed() { return runaway_code }
+    }
   }
 
   0
@@ -86,7 +115,7 @@ fn main() -> u8 {
   run(options.command) catch e {
     warn(match e {
       Refusal(refusal) => refusal.message
-      Damage(damage) => "line {damage.line}: {damage.problem.message()}"
+      Damage(damage) => describe(damage)
       io.Error(cause) => "{cause.unquoted()}"
     })
 

@@ -331,3 +331,59 @@ test "a level that fits no solver is refused" with scenarios {
       == refusal("line 6: the log is at level 2 here, but was at level 1")
   })
 }
+
+// Compares test/traces/NAME.before.log with NAME.after.log, and the output should be NAME.out.
+fn expect_comparison(command: Str, name: Str, exit_code: u8, stderr: Str = "") {
+  with_tool(() => {
+    before = trace_file("{name}.before.log")
+    write_file("old.log", before)
+    write_file("new.log", trace_file("{name}.after.log"))
+    expect run_command(command, input: before)
+      == CommandResult { exit_code, stdout: trace_file("{name}.out"), stderr }
+  })
+}
+
+test "a loop whose made-up name was renumbered is old" with scenarios {
+  expect_comparison("compare {each("old.log", "-")} new.log", "renumbered", 0)
+}
+
+test "compare says which trace it refuses" with scenarios {
+  (bad, message) = each(
+    (
+      "[tool-version] Z3 4.12.2\n[mk-app] #1 true\n[attach-enode] #2 0\n",
+      "line 3: #2 hasn't been declared",
+    ),
+    ("", "this isn't a Z3 trace, since it declares no expressions"),
+  )
+  with_tool(() => {
+    write_file("old.log", bad)
+    write_file("new.log", trace_file("renumbered.before.log"))
+    for operands in ["old.log new.log", "new.log old.log", "old.log none"] {
+      expect run_command("compare {operands}") == refusal("old.log: {message}")
+    }
+
+    expect run_command("compare new.log -", input: bad) == refusal("-: {message}")
+    expect run_command("compare new.log none") == refusal("none: no such file or folder")
+  })
+}
+
+test "compare says which trace it warns of" with scenarios {
+  with_tool(() => {
+    write_file("old.log", "[mk-app] #1 a\nnoise\n")
+    expect run_command("compare old.log -", input: "[mk-app] #1 a\n[push") == CommandResult {
+      stdout: "Loops: 0 new, 0 worse, 0 old, 0 gone\nRule uses: 0 → 0\nRepeats: 0 → 0\n",
+      stderr: """
+        lost: old.log: skipped 1 unknown line, starting at line 2
+        lost: -: line 2 is cut off, so it was left out
+
+        """,
+    }
+  })
+}
+
+test "compare can't read both traces from standard input" with scenarios {
+  with_tool(() => {
+    expect run_command("compare - -", input: tree)
+      == refusal("only one of the two traces can be standard input")
+  })
+}

@@ -12,7 +12,9 @@ import ./terms
 pub type Top = Int where it >= 1, "must be at least 1"
 
 // The episodes that involve the same rules. A prover often rediscovers a loop after each retreat.
-data Loop { rules: List<RuleId>, episodes: List<Episode> }
+pub data Loop { rules: List<RuleId>, episodes: List<Episode> }
+
+pub fn Loop.cost(self) -> Int { @episodes.sum(episode => episode.cost()) }
 
 pub fn render(search: Search, found: [Episode], rounds: Rounds, top: Top) -> Text {
   var sections: List<Text> = [verdict(search, found, rounds)]
@@ -43,7 +45,7 @@ fn share(part: Int, uses: Int) -> Text {
 }
 
 // The costliest loops come first, and so do the costliest episodes of each.
-fn loops_of(search: Search, found: [Episode]) -> List<Loop> {
+pub fn loops_of(search: Search, found: [Episode]) -> List<Loop> {
   var by_rules = Map<List<RuleId>, List<Episode>>()
   for episode in found.sorted_by(episode => -episode.cost()) {
     rules = Set.of(episode.uses.map(use => search.uses[use].rule)).keys().sorted()
@@ -52,7 +54,7 @@ fn loops_of(search: Search, found: [Episode]) -> List<Loop> {
 
   by_rules
     .map((rules, members) => Loop { rules, episodes: members })
-    .sorted_by(each => -each.episodes.sum(episode => episode.cost()))
+    .sorted_by(each => -each.cost())
 }
 
 fn loop_section(search: Search, number: Int, found: Loop, top: Top) -> Text {
@@ -112,7 +114,7 @@ fn episode_table(search: Search, found: [Episode], top: Top) -> Text {
 fn search_section(search: Search) -> Text {
   all = search.branches.all
   discarded = search.uses.size - search.branches.path.sum(id => all[id].uses)
-  repeats = search.uses.count(use => use.is_repeat())
+  repeats = search.repeat_count()
   conflicts = all.count(branch => branch.has_conflict)
   "Search\n"
     + "  {all.size.with_noun("branch", "branches")}: {search.branches.path.size.with_commas()} "
@@ -180,10 +182,10 @@ fn repeats_section(search: Search, top: Top) -> Text {
     + omitted(counts.size, top, "more repeated use")
 }
 
-fn indented_table(rows: [List<Text>], alignments: [Align]) -> Text {
+pub fn indented_table(rows: [List<Text>], alignments: [Align]) -> Text {
   unicode.format_table(rows, alignments).lines().map(line => "  {line}\n").join("")
 }
 
-fn omitted(count: Int, top: Top, noun: Str) -> Text {
+pub fn omitted(count: Int, top: Top, noun: Str) -> Text {
   if count > top { "  … and {(count - top).with_noun(noun)}\n" } else { "" }
 }

@@ -305,6 +305,8 @@ pub fn Search.rule_identities(self, edit shapes: Terms) -> List<Identity> {
   @rules.identities(edit shapes)
 }
 
+pub fn Search.repeat_count(self) -> Int { @uses.count(use => use.is_repeat()) }
+
 pub fn Search.is_discarded(self, use: UseId) -> Bool {
   @branches.is_discarded(@branches.charges[use])
 }

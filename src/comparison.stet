@@ -26,10 +26,17 @@ fn loop_costs(search: Search, rounds: Rounds) -> Costs {
   Map.of(report.loops_of(search, episodes.find(search, rounds)), each => (each.rules, each.cost()))
 }
 
+// A rule is lined up as a set of one, which costs its number of uses.
+fn rule_costs(search: Search) -> Costs {
+  var counts = Map<RuleId, Int>()
+  for use in search.uses { counts.increment(use.rule) }
+  Map.of_pairs(counts.map((rule, count) => ([rule], count)))
+}
+
 pub fn Comparison.has_regressed(self) -> Bool { @loops.any(each => each.status() is :new | :worse) }
 
 pub fn Comparison.render(self, top: Top) -> Text {
-  sections = [@totals(), @loops_section(top)]
+  sections = [@totals(), @loops_section(top), @rules_section(top)]
   sections.filter(section => not section.is_empty()).join("\n")
 }
 
@@ -46,6 +53,13 @@ fn Comparison.loops_section(self, top: Top) -> Text {
   rows =
     @ranked(@loops).map(((change, names)) => cost_cells(change) + ["{change.status().name}", names])
   section("Loops", ["before", "after", "change", "status", "rules"], 3, rows, top, "more loop")
+}
+
+fn Comparison.rules_section(self, top: Top) -> Text {
+  rules = changes.line_up(rule_costs(@before), rule_costs(@after), @partners)
+  rows = @ranked(rules.filter(change => change.rise() != 0))
+    .map(((change, name)) => cost_cells(change) + [name])
+  section("Rules that changed", ["before", "after", "change", "rule"], 3, rows, top, "more rule")
 }
 
 // Each change with its rules' names, from the largest rise to the largest fall.

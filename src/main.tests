@@ -347,6 +347,10 @@ test "a loop whose made-up name was renumbered is old" with scenarios {
   expect_comparison("compare {each("old.log", "-")} new.log", "renumbered", 0)
 }
 
+test "a loop that has doubled is worse, and the rules that changed are listed" with scenarios {
+  expect_comparison("compare --rounds 3 old.log new.log", "worse_loop", 1)
+}
+
 test "compare says which trace it refuses" with scenarios {
   (bad, message) = each(
     (

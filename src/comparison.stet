@@ -2,6 +2,7 @@
 import printf
 import unicode { Align }
 import ./changes { Change, Costs, Status }
+import ./departures { Departure }
 import ./episodes
 import ./partners { Partners }
 import ./report { Top }
@@ -36,7 +37,7 @@ fn rule_costs(search: Search) -> Costs {
 pub fn Comparison.has_regressed(self) -> Bool { @loops.any(each => each.status() is :new | :worse) }
 
 pub fn Comparison.render(self, top: Top) -> Text {
-  sections = [@totals(), @loops_section(top), @rules_section(top)]
+  sections = [@totals(), @loops_section(top), @departures_section(top), @rules_section(top)]
   sections.filter(section => not section.is_empty()).join("\n")
 }
 
@@ -53,6 +54,31 @@ fn Comparison.loops_section(self, top: Top) -> Text {
   rows =
     @ranked(@loops).map(((change, names)) => cost_cells(change) + ["{change.status().name}", names])
   section("Loops", ["before", "after", "change", "status", "rules"], 3, rows, top, "more loop")
+}
+
+fn Comparison.departures_section(self, top: Top) -> Text {
+  rows = departures.find(@before, @after, @partners)
+    .sorted_by(departure => (-departure.uses, departure.first))
+    .map(departure => @departure_cells(departure))
+  section(
+    "Where the search departs",
+    ["uses", "first line", "rule", "why"],
+    2,
+    rows,
+    top,
+    "more rule",
+  )
+}
+
+fn Comparison.departure_cells(self, departure: Departure) -> List<Text> {
+  first = @after.uses[departure.first]
+  why: Text = if @partners.of_after.has(first.rule) {
+    "fed by {listed(departure.feeders.map(rule => @name(rule)))}"
+  } else {
+    "new rule"
+  }
+
+  [departure.uses.with_commas(), "{first.line}", @name(first.rule), why]
 }
 
 fn Comparison.rules_section(self, top: Top) -> Text {
@@ -79,22 +105,21 @@ fn Comparison.names_in(self, change: Change) -> Text {
 
 // How a rule of the later trace is shown.
 fn Comparison.name(self, rule: RuleId) -> Text {
-  name = @after.rule_name(rule)
-  was = @before.rule_name(@partners.of_after.get(rule) else return name)
+  name = shown(@after, rule)
+  was = shown(@before, @partners.of_after.get(rule) else return name)
   if was == name { name } else { "{name} (was {was})" }
 }
 
 fn Comparison.name_from_before(self, rule: RuleId) -> Text {
-  if @partners.of_before.get(rule) is some(partner) {
-    @name(partner)
-  } else {
-    @before.rule_name(rule)
-  }
+  if @partners.of_before.get(rule) is some(partner) { @name(partner) } else { shown(@before, rule) }
 }
 
-fn listed(names: [Text]) -> Text {
-  names.map(name => printf.replace_control_chars(name)).sorted().join(", ")
+// A table would replace control characters too, but only after the names had been sorted.
+fn shown(search: Search, rule: RuleId) -> Text {
+  printf.replace_control_chars(search.rule_name(rule))
 }
+
+fn listed(names: [Text]) -> Text { names.sorted().join(", ") }
 
 fn cost_cells(change: Change) -> List<Text> {
   sign = if change.rise() > 0 { "+" } else { "" }

@@ -351,6 +351,14 @@ test "a loop that has doubled is worse, and the rules that changed are listed" w
   expect_comparison("compare --rounds 3 old.log new.log", "worse_loop", 1)
 }
 
+test "a rule that's fed in a new way departs" with scenarios {
+  expect_comparison("compare old.log new.log", "newly_fed", 0)
+}
+
+test "a use is charged to the earliest departure behind it, even if it's discarded" with scenarios {
+  expect_comparison("compare old.log new.log", "two_departures", 0)
+}
+
 test "compare says which trace it refuses" with scenarios {
   (bad, message) = each(
     (

@@ -359,6 +359,19 @@ test "a use is charged to the earliest departure behind it, even if it's discard
   expect_comparison("compare old.log new.log", "two_departures", 0)
 }
 
+test "a new lemma is charged with the loop that it sets off" with scenarios {
+  expect_comparison("compare old.log new.log", "new_lemma", 1)
+}
+
+test "rules that an edit renamed are compared with their partners" with scenarios {
+  expect_comparison("compare old.log new.log", "renamed", 0)
+}
+
+test "--top limits each of a comparison's tables, but not its totals" with scenarios {
+  warning = "lost: new.log: line 61 is cut off, so it was left out\n"
+  expect_comparison("compare --rounds 3 --top 1 - new.log", "top_one", 1, warning)
+}
+
 test "compare says which trace it refuses" with scenarios {
   (bad, message) = each(
     (

@@ -255,3 +255,82 @@ test "the random traces have every status, both reasons to depart, renamed rules
     expect outputs.any(output => output.lines().any(line => line.contains(words) and line.has(',')))
   }
 }
+
+test "a trace that's compared with itself shows no change, however it's renumbered" (seed: u32) {
+  // With k!3 merged into k!2, one name can have two shapes.
+  text = random_trace(seed, 40).text.replace("k!3", ["k!3", "k!2"][seed % 2])
+  for (first, second, third) in [(1, 2, 3), (2, 1, 3), (3, 1, 2), (2, 10, 1)] {
+    renumbered =
+      text.replace("k!1", "K!{first}").replace("k!2", "K!{second}").replace("k!3", "K!{third}")
+    (output, has_regressed) = compare(text, renumbered.replace("K!", "k!"))
+    lines = output.lines()
+    expect not has_regressed
+      and lines[0].starts_with("Loops: 0 new, 0 worse,")
+      and lines[0].ends_with(" 0 gone")
+    for line in lines[1..3] {
+      expect line.words().list() is [.., was, "→", now] and was == now
+    }
+
+    // All that can follow is the table of loops, after a blank line, its title and its headings.
+    expect lines.size == 3 or lines[4] == "Loops"
+    for line in lines[min(6, lines.size)..] {
+      expect cells(line) is [was, now, "0", "old", _] and was == now
+    }
+  }
+}
+
+test "renumbering the quantifiers inside a rule doesn't change it" {
+  var text = "[mk-var] #1 0\n"
+  for inner in ["k!2", "k!3"] {
+    text.add("[mk-quant] #2 {inner} 1 #1\n[mk-quant] #3 k!1 1 #2\n")
+    text.add(
+      "[inst-discovered] MBQI 0 #3\n[instance] 0\n".repeat(if inner == "k!2" { 1 } else { 2 })
+    )
+  }
+
+  renumbered = text.replace("k!3", "k!4").replace("k!2", "k!3")
+  expect compare(text, renumbered)
+    == ("Loops: 0 new, 0 worse, 0 old, 0 gone\nRule uses: 3 → 3\nRepeats: 0 → 0\n", false)
+}
+
+test "a rule is shown with its old name if only its @LINE has moved" {
+  first = "[mk-var] #1 0\n[mk-quant] #2 k!1 1 #1\n[mk-quant] #3 k!1 1 #1 #1\n"
+  uses = "[inst-discovered] MBQI 2 #2\n[instance] 2\n[inst-discovered] MBQI 3 #3\n[instance] 3\n"
+  expect compare(first + uses, "\n" + first + uses + "[instance] 3").0
+    .ends_with("+1  k!1@4 (was k!1@3)\n")
+}
+
+test "a comparison's counts have commas, and its lines don't" {
+  var long = Log.new(), none_used = Log.new()
+  none_used.given(["a"])
+  long.line("\n".repeat(1000))
+  for _ in 0..1200 { long.use("A", ["a"], []) }
+
+  expect compare(none_used.text, long.text).0 == """
+    Loops: 0 new, 0 worse, 0 old, 0 gone
+    Rule uses: 0 → 1,200
+    Repeats: 0 → 0
+
+    Where the search departs
+       uses  first line  rule  why
+      1,200        1006  A     new rule
+
+    Rules that changed
+      before  after  change  rule
+           0  1,200  +1,200  A
+
+    """
+  expect compare(long.text, none_used.text).0.ends_with("   1,200      0  -1,200  A\n")
+}
+
+test "names are sorted as they're shown, and can't send commands to the terminal" {
+  var log = Log.new()
+  for n in 0..3 {
+    log.use("\u{1b}[2J", [nested("f", n)], [nested("h", n)])
+    log.use("z", [nested("h", n)], [nested("f", n + 1)])
+  }
+
+  output = compare("", log.text).0
+  expect output.contains("  new     z, \u{fffd}[2J\n") and not output.contains("\u{1b}")
+  expect output.ends_with("+3  z\n       0      3      +3  \u{fffd}[2J\n")
+}

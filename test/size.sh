@@ -20,6 +20,9 @@ generate() {
         made = 11 + n % 10; from = made - 1; arguments = " #" from
         if (n % 10 == 0) print (n ? "[conflict] #1\n[pop] 1 1\n" : "") "[push] 0"
       }
+      if (shape ~ /^many-/) {
+        rule = 5; print "[mk-var] #6 0\n[mk-quant] #5 " shape n " 1 #6"
+      }
       second = ""
       if (shape == "two-triggers") { rule = 2 + n % 2; second = " #" (n < 50 ? 10 : from - 50) }
       print "[new-match] 0x" n " #" rule " #1 #" from " ; #" from second
@@ -69,6 +72,24 @@ check() {
   echo "$shape: three commands on $uses uses took $(($(date +%s) - start)) s"
 }
 
+# Compares a log of the first shape with one of the second. Runs of spaces in the output count as one.
+check_comparison() {
+  shapes="$1 and $2" expected_code=$3 expected_text=$4
+  generate "$1"
+  mv trace before
+  generate "$2"
+  start=$(date +%s)
+  code=0
+  "$PROGRAM" compare before trace > out || code=$?
+  if [ "$code" != "$expected_code" ] || ! tr -d , < out | tr -s ' ' | grep -qF -- "$expected_text"; then
+    echo "$shapes: expected exit code $expected_code and '$expected_text', but got $code:"
+    head -c 2000 out
+    exit 1
+  fi
+
+  echo "$shapes: comparing $uses uses of each took $(($(date +%s) - start)) s"
+}
+
 check deep 1 "Found 1 runaway episode behind $uses of $uses "
 check doubling 1 "Found 1 runaway episode behind $uses of $uses "
 check blip 1 "Found 1 runaway episode behind $uses of $uses "
@@ -78,6 +99,11 @@ check bushy 1 "Found 6 runaway episodes"
 check retreats 1 "$((uses - 10)) discarded $((uses - 10)) repeating"
 check flat 0 "No runaway episodes"
 check wide-2 1 "Found 1 runaway episode behind $uses of $uses "
+
+check_comparison two-triggers two-triggers 0 " $uses $uses 0 old A B"
+check_comparison flat blip 1 " $((uses / 2)) $((uses / 2 * 5 + 8)) B new rule"
+check_comparison many-old many-new 0 "Rule uses: $uses → $uses"
+[ "$(wc -l < out)" -eq 3 ] || { echo "renamed rules have lost their partners"; exit 1; }
 
 uses=10000
 check wide-10 1 "Found 1 runaway episode behind $uses of $uses "

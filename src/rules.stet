@@ -23,7 +23,8 @@ pub data Identity { rule: RuleId, name: Text?, shape: TermId? }
 pub type Rules {
   all: Set<Rule> = Set(),
   used: Map<Text, Set<RuleId>> = Map(),  // The rules that have uses, by their names.
-  shape_terms: Terms = Terms.new(),
+  shape_terms: Terms,
+  blank: Shape,
   shapes: Map<ExpressionId, Shape> = Map(),  // Of the expressions that have a bound variable.
   first_lines: Map<TermId, Int> = Map(),  // For each made-up name and shape.
   lines: Map<ExpressionId, Int> = Map(),  // That line, for each quantifier that has one.
@@ -31,7 +32,11 @@ pub type Rules {
   first_shapes: Map<RuleId, TermId?> = Map(),  // The unnamed shape in each rule's first use.
 }
 
-pub fn Rules.new() -> Rules { Rules {} }
+pub fn Rules.new() -> Rules {
+  var shape_terms = Terms.new()
+  blank = shape_terms.intern("_", [])
+  Rules { shape_terms, blank: Shape { named: blank, unnamed: blank } }
+}
 
 fn is_made_up(name: Str) -> Bool {
   digits = name.strip_prefix("k!") else return false
@@ -51,9 +56,7 @@ pub fn Rules.declare(
   is_quantifier = kind is :quantifier
   if not has_variable and not is_quantifier { return }
 
-  blank = @blank()
-  parts =
-    arguments.map(argument => @shapes.get(argument) else Shape { named: blank, unnamed: blank })
+  parts = arguments.map(argument => @shapes.get(argument) else @blank)
   named = @shape_terms.intern(symbol, parts.map(part => part.named))
 
   // No function has an empty name.
@@ -63,8 +66,6 @@ pub fn Rules.declare(
   if is_quantifier { @unnamed_shapes[id] = unnamed }
   if is_quantifier and is_made_up(symbol) { @lines[id] = @first_lines.get_or_insert(named, line) }
 }
-
-fn Rules.blank(edit self) -> TermId { @shape_terms.intern("_", []) }
 
 pub fn Rules.of_quantifier(edit self, id: ExpressionId, name: Str) -> RuleId {
   @id_of(Rule { name, line: @lines.get(id) })
@@ -85,8 +86,7 @@ pub fn Rules.note_use(edit self, id: RuleId, quantifier: ExpressionId?) {
   @used.get_or_insert(@all.key_at(id).name, Set()).add(id)
 
   // A match is accepted even if what it names isn't a quantifier.
-  blank = @blank()
-  @first_shapes[id] = quantifier.map(matched => @unnamed_shapes.get(matched) else blank)
+  @first_shapes[id] = quantifier.map(matched => @unnamed_shapes.get(matched) else @blank.unnamed)
 }
 
 // The rules that have uses, in order of first use. Their shapes are added to `shapes`, where they

@@ -58,6 +58,7 @@ fn Comparison.loops_section(self, top: Top) -> Text {
 
 fn Comparison.departures_section(self, top: Top) -> Text {
   rows = departures.find(@before, @after, @partners)
+    .values()
     .sorted_by(departure => (-departure.uses, departure.first))
     .map(departure => @departure_cells(departure))
   section(

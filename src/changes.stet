@@ -22,8 +22,15 @@ pub fn Change.status(self) -> Status {
 
 // Two sets are the same if their rules are exactly each other's partners.
 pub fn line_up(take before: Costs, after: Costs, partners: Partners) -> List<Change> {
+  // No cost is lost, doubled or moved to the other trace.
+  claim result.sum(change => change.before.cost) == (old before).values().sum()
+  claim result.sum(change => change.after.cost) == after.values().sum()
+
   var changes = List<Change>()
+  spec total = before.values().sum()
   for rules, cost in after {
+    invariant changes.sum(change => change.before.cost) + before.values().sum() == total
+
     counterparts = rules.filter_map(rule => partners.of_after.get(rule)).sorted()
     earlier = if counterparts.size == rules.size and before.swap_remove(counterparts) is some(was) {
       Side { rules: counterparts, cost: was }
@@ -34,9 +41,5 @@ pub fn line_up(take before: Costs, after: Costs, partners: Partners) -> List<Cha
     changes.push(Change { before: earlier, after: Side { rules, cost } })
   }
 
-  for rules, cost in before {
-    changes.push(Change { before: Side { rules, cost }, after: Side {} })
-  }
-
-  changes
+  changes + before.map((rules, cost) => Change { before: Side { rules, cost }, after: Side {} })
 }

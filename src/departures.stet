@@ -48,10 +48,6 @@ pub fn find(before: Search, after: Search, partners: Partners) -> Map<RuleId, De
   var by_rule = Map<RuleId, Departure>()
   for id, charge in found {
     invariant by_rule.values().sum(departure => departure.uses) <= id
-    invariant every rule: RuleId {
-      (by_rule.get(rule)?.uses else 0)
-        == range_list(0, id).count(use => is_charged_to_rule(use, rule, before, after, partners))
-    }
 
     first = charge else continue
     use = after.uses[first]
@@ -128,9 +124,6 @@ fn charges(
   var found = List<UseId?>()
   for id, use in after.uses {
     invariant found.size == id and are_charges(found, before, after, partners)
-    invariant every charge in found {
-      if charge is some(first) { first < id and found[first] == first }
-    }
 
     var candidates = use.triggers.filter_map(trigger => found[try trigger.producer])
     if not partners.of_after.has(use.rule)

@@ -38,13 +38,16 @@ how many rounds make a chain runaway (5), and `--top N` how many loops and rows 
 `branches` lists every branch with its guess, its fate and the uses that are charged to it.
 `ancestry` shows the longest chain that led to the use on a line. A trace of `-` is standard input.
 
-The exit code is 1 if `report` finds a runaway episode, 2 if the input or the command line is
-refused, and otherwise 0. A trace that's cut off or looks damaged can also get warnings on standard
-error, which don't change the code. A million uses, in a trace of 150 MB, take about 5 seconds and
-1.2 GB. With two triggers each they take about 8 seconds and 1.8 GB, and 10,000 uses with ten take
-under 2 seconds. Where uses with k triggers each feed one another, time grows as k^4 and memory as
-k^3: a thousand with thirty take up to 9 seconds and 0.5 GB, and with a hundred they can take many
-minutes or run out of memory.
+The exit code is 1 if `report` finds a runaway episode or `compare` a loop that's new or worse, 2 if
+the input or the command line is refused, and otherwise 0. A trace that's cut off or looks damaged
+can also get warnings on standard error, which don't change the code.
+
+A million uses, in a trace of 150 MB, take about 5 seconds and 1.2 GB. With two triggers each they
+take about 8 seconds and 1.8 GB, and 10,000 uses with ten take under 2 seconds. Where uses with k
+triggers each feed one another, time grows as k^4 and memory as k^3: a thousand with thirty take up
+to 9 seconds and 0.5 GB, and with a hundred they can take many minutes or run out of memory.
+Comparing two traces takes about as long as reporting on both: 10 to 15 seconds and 2 GB for a
+million uses each, or 23 seconds and 3 GB if every use has a rule of its own.
 
 ## Reading the report
 - A **use** is one `[instance]` in the trace, and is known by its line. It **feeds** another if it
@@ -61,6 +64,58 @@ minutes or run out of memory.
 - A use is **discarded** once the prover retreats from its branch, or its helper solver has ended.
   It's a **repeat** if the same formula was applied to the same values before, and every such use
   has been discarded.
+
+## Comparing two traces
+`compare BEFORE AFTER` shows what changed between the proof that took seconds and the one that times
+out. It takes `--rounds` and `--top`, and one of the traces can be `-`. Each is read as `report`
+reads it, and a warning or refusal says which it's about.
+
+    ./lost compare test/traces/new_lemma.before.log test/traces/new_lemma.after.log
+
+    Loops: 1 new, 0 worse, 1 old, 0 gone
+    Rule uses: 14 → 23
+    Repeats: 0 → 0
+
+    Loops
+      before  after  change  status  rules
+           0     10     +10  new     depth_valid, valid_parent
+          12     12       0  old     k!14 (was k!12)
+
+    Where the search departs
+      uses  first line  rule        why
+        11         113  root_valid  new rule
+
+    Rules that changed
+      before  after  change  rule
+           1      5      +4  depth_valid
+           1      5      +4  valid_parent
+           0      1      +1  root_valid
+
+- Rules that have uses are paired as **partners**: first by name, unless Z3 made it up, and then by
+  the shape of the quantifier in their first use, without the names of quantifiers inside it.
+  Several with one shape pair in order of first use. A rule is shown by its name in AFTER, with
+  `(was NAME)` if its partner has another.
+- Two loops are the same if their rules are exactly each other's partners. A loop's **cost** is its
+  episodes' uses and side effects. It's `new` if only AFTER has it, `gone` if only BEFORE does,
+  `worse` if its cost has at least doubled, and otherwise `old`.
+- A use in AFTER **departs** if its rule has no partner (`new rule`), or if it's `fed by` a rule
+  that, going by partners, never fed its rule in BEFORE. Each use is charged to the earliest
+  departure among itself and its ancestors, if there is one. A row adds up a rule's charges, and
+  shows its first departure that has any. Discarded uses count, in both traces.
+
+Rules can be paired wrongly:
+- Two with the same name of yours are partners, whatever they say. If names hold line numbers, as
+  `list.dfy.12:5` does, an edit can give one quantifier the name that another had.
+- Unrelated rules can have one shape, as `(f x a)` and `(f x b)` do, so a new rule can be taken for
+  one that was removed. Rules of one shape swap partners if their first uses change order, and one
+  that's added or removed can shift the others' partners.
+- A rule has no partner if both its name and its shape changed, as when a function in it is renamed.
+  That's so even if Z3 made the function's name up. A made-up name never counts as the same name.
+- Only a rule's first use gives it a shape, though a name of yours can cover several quantifiers.
+- A rule that BEFORE declares but never uses has no partner, so it's shown as a `new rule`.
+
+Any of those can show a loop as both new and gone, take a new loop for an old one, or add or hide a
+departure.
 
 ## What's proved, checked and tested
 Proved, for each line that's replayed:
@@ -100,6 +155,20 @@ Checked on every run: the chain that's shown for an episode has passed a check t
 accept exactly the runaway chains, and the program would crash rather than show another. What the
 check is given is proved to be the search's own. It's also proved to refuse a chain whose
 expressions never grow, or whose uses don't feed one another, however many uses there are.
+
+Proved, for a comparison:
+- Rules are paired one to one. Partners have a name or a shape in common, and no two rules that do
+  are both left without a partner.
+- A rule's count of charges is exactly the uses whose earliest departure, among themselves and their
+  ancestors, is one of that rule's. So no use is charged twice, or to a departure that it doesn't
+  stem from. The use that's shown is such a departure, with just the rules that newly feed it.
+- Nothing departs if the two searches have the same uses and each rule is its own partner.
+- When the two traces' loops are lined up, each trace's total cost stays the same.
+
+Working out names and shapes is only tested. So is that names come before shapes, that first uses
+break ties, and that the departure that's shown is a rule's first. So are which loops are the same,
+that loops and counts are those of `report`, and that a renumbered trace shows no change. The whole
+comparison is checked against a plain model, which reads its loops from each trace's own report.
 
 Only tested, besides: the warnings, the exit codes and all the output.
 - The replay, the rules and their names, the search for patterns, and the episodes are each compared

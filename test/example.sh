@@ -22,6 +22,10 @@ grep -q 'conflict, discarded at 243  (red node)' out
 expect_exit 0 "$PROGRAM" ancestry "$trace" 271
 [ "$(awk 'NR > 1 { printf "%s ", $1 }' out)" = "250 257 264 271 " ]
 
+lemma=$project/test/traces/new_lemma
+expect_exit 1 "$PROGRAM" compare "$lemma.before.log" "$lemma.after.log"
+sed -n '/^    Loops: /,/+1  root_valid/p' "$project/README.md" | cut -c 5- | diff - out
+
 { head -n 249 "$trace"; printf '[instance] 0x5'; } > cut
 expect_exit 1 "$PROGRAM" report - < cut
 grep -q 'Found 1 runaway episode,' out

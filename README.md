@@ -112,7 +112,7 @@ Rules can be paired wrongly:
 - A rule has no partner if both its name and its shape changed, as when a function in it is renamed.
   That's so even if Z3 made the function's name up. A made-up name never counts as the same name.
 - Only a rule's first use gives it a shape, though a name of yours can cover several quantifiers.
-- A rule that BEFORE declares but never uses has no partner, so it's shown as a `new rule`.
+- A rule that BEFORE declares but never uses can't be a partner, so in AFTER it can be a `new rule`.
 
 Any of those can show a loop as both new and gone, take a new loop for an old one, or add or hide a
 departure.

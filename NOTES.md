@@ -1,9 +1,12 @@
 # Notes
 
 ## Open questions
-- Does rule 9 cover a function that's called `k!3`? The ticket only takes quantifiers' names out of
-  a shape, so I took it not to. Renumbering such a function changes the shapes that apply it to a
-  bound variable, and their rules can lose their partners.
+- What should `--from` show of an episode that's under way at LINE? The ticket only hides those that
+  are over. By rule 7 its covered uses are runaway however few they are, so I show it and count just
+  those. Its rules, `lines` and `branch` are still the whole episode's, and its chain can begin
+  before LINE, since that's the evidence.
+- Is an episode over if only its side effects come at LINE or later? I took it to be, as its rules
+  may only have been used before. So those uses are behind no episode, and the exit code can be 0.
 
 ## Rules that must always hold
 1. An identifier that's reused after a retreat is a new expression. It inherits nothing from the
@@ -21,9 +24,12 @@
    whichever triggers it runs through.
 8. In a comparison, each trace's loops and counts are those that `report` finds in it alone.
 9. A trace that's compared with itself shows no change and no departure, even if its quantifiers'
-   made-up names were renumbered one to one.
+   made-up names were renumbered one to one. That doesn't cover a function that's called `k!3`.
 10. In a comparison, a use is charged at most once, and only to a departure that it is or really
     descends from.
+11. With `--from`, the uses that are left out and those that are covered add up to the trace's uses.
+12. After its first two lines, `--from 1` gives the usual report. Without the option, those two
+    lines aren't there and every use is covered.
 
 ## Other rules that a user would notice
 - `--rounds` is at least 3.
@@ -61,6 +67,14 @@
 - Sizes count a shared argument each time that it's written. Past 10^18 symbols, only one of an
   expression's arguments is counted in full, and each other for at most 10^18 plus its depth.
 - Expressions are shown up to 72 bytes.
+- `report --from LINE` covers the uses whose `[instance]` is on that line or later. It chooses which
+  uses are counted, and not how they're judged: a covered use is runaway, a side effect, discarded
+  or a repeat just as it is in the whole trace. So a repeat's `first line` can be before LINE.
+  Warnings, refusals and the count of branches are about the whole trace too.
+- With `--from`, an episode is shown if a use on one of its chains is covered. Its chain, and its
+  `rounds`, are those of the longest that ends with a covered use. Rules with equal counts are in
+  order of their first covered use, and other ties are broken as without the option.
+- A LINE after the last whole line is `past the end`, however many digits it has.
 - `compare` reads BEFORE and then AFTER, and stops at the first that's refused. Its warnings and
   refusals about a trace begin with that argument, even if it's `-`. Two `-`s are refused.
 - Rules that have uses become partners one to one: first by name, unless Z3 made it up, and then by

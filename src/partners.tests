@@ -34,6 +34,11 @@ test "the remaining rules of one shape pair in order of first use, whatever thei
     == ["a=k!2", "k!2=b", "same=same"]
 }
 
+test "a function's name is part of a shape, even if it looks made up" {
+  expect pairs(["k!1 k!3"], ["k!2 k!3"]) == ["k!1=k!2"]
+  expect pairs(["k!1 k!3"], ["k!2 k!4"]) == []
+}
+
 test "a rule's shape is that of its first use" {
   expect pairs(["a f", "a g"], ["b g", "c f", "c h"]) == ["a=c"]
 }

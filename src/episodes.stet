@@ -11,13 +11,17 @@ import ./runaway { Chain, Rounds, Runaway, is_on_runaway_chain }
 import ./search { Search, Use }
 import ./short_loops { Links, Loops }
 
+// A report covers the uses from some first one on, which is usually the search's first.
 pub data Episode {
-  longest: Runaway,
+  longest: Runaway,  // Of the chains that end with a covered use, if it has any.
   uses: List<UseId> = [],  // Those that are on its chains, in the order of the log.
-  side_effects: Int = 0,   // How many uses descend from those, and are on no runaway chain.
+  left_out: Size = 0,  // How many of those aren't covered.
+  side_effects: Int = 0,  // How many covered uses descend from `uses`, and are on no runaway chain.
 }
 
-pub fn Episode.cost(self) -> Int { @uses.size + @side_effects }
+pub fn Episode.covered_uses(self) -> [UseId] { @uses[@left_out..] }
+
+pub fn Episode.cost(self) -> Int { @covered_uses().size + @side_effects }
 
 // The use is one of the sources, or descends from one.
 spec fn stems_from(use: Int, sources: [Int], search: Search) -> Bool {
@@ -40,15 +44,15 @@ spec fn is_side_effect(use: Int, at: Int, members: [[Int]], search: Search) -> B
 }
 
 // Each use is counted at most once, and the side effects are exactly those that they should be.
-spec fn are_counted(episodes: [Episode], search: Search) -> Bool {
+spec fn are_counted(episodes: [Episode], search: Search, first: UseId) -> Bool {
   members = episodes.map(episode => episode.uses)
   every at, episode in episodes {
     (every i in 1..episode.uses.size { episode.uses[i - 1] < episode.uses[i] })
       and (every other in 0..at {
         every use in episode.uses { not episodes[other].uses.has(use) }
       })
-      and episode.side_effects
-        == range_list(0, search.uses.size).count(use => is_side_effect(use, at, members, search))
+      and episode.side_effects == range_list(0, search.uses.size)
+        .count(use => use >= first and is_side_effect(use, at, members, search))
   }
 }
 
@@ -66,8 +70,21 @@ spec fn count_short_chains(episodes: [Episode], search: Search, rounds: Rounds) 
 // A run, with the position of the lineage that it was found in, or none if it's from short_loops.
 data Found { lineage: Size?, run: Run }
 
-// Returns the episodes in the order that they began.
-pub fn find(search: Search, rounds: Rounds) -> List<Episode> {
+// An episode shows the chain that ranks highest.
+fn Found.rank(self, first: UseId) -> (Bool, Int, Int) {
+  (@run.last >= first, @run.length, -@run.last)
+}
+
+// The episodes that aren't over before the `first` use. They're found in the whole search, since a
+// chain is no less runaway for having begun earlier.
+pub fn find_covered(search: Search, rounds: Rounds, first: UseId) -> List<Episode> {
+  var episodes = find(search, rounds, first)
+  episodes.retain(episode => not episode.covered_uses().is_empty())
+  episodes
+}
+
+// Returns all the episodes in the order that they began, with their costs from the `first` use on.
+pub fn find(search: Search, rounds: Rounds, first: UseId = 0) -> List<Episode> {
   // The chain that's shown is one that the search has, and so is a chain through each counted use.
   claim every episode in result { episode.longest.is_in(search, rounds) }
   claim every episode in result {
@@ -75,7 +92,7 @@ pub fn find(search: Search, rounds: Rounds) -> List<Episode> {
   }
 
   claim count_short_chains(result, search, rounds)
-  claim are_counted(result, search)
+  claim are_counted(result, search, first)
 
   lineages = Lineage.all.map(lineage => ancestry.links(search, lineage))
   var groups = graph.UnionFind.new(), found = List<Found>()
@@ -107,7 +124,7 @@ pub fn find(search: Search, rounds: Rounds) -> List<Episode> {
   var longest = Map<UseId, Found>()
   for each in found {
     edit best = longest.get_or_insert(groups.find(each.run.last), each)
-    if (each.run.length, -each.run.last) > (best.run.length, -best.run.last) { best = each }
+    if each.rank(first) > best.rank(first) { best = each }
   }
 
   var episodes = List<Episode>(), positions = Map<UseId, Size>()
@@ -137,16 +154,17 @@ pub fn find(search: Search, rounds: Rounds) -> List<Episode> {
     owners.push(if is_runaway[id] { positions[groups.find(id)] } else { none })
   }
 
-  count_uses(edit episodes, search, owners)
+  count_uses(edit episodes, search, owners, first)
   proof short_chains_are_owned(episodes, owners, is_runaway, search, rounds)
   episodes
 }
 
 // `owners` has the episode of each use that's on a runaway chain.
-fn count_uses(edit episodes: List<Episode>, search: Search, owners: [Size?]) {
+fn count_uses(edit episodes: List<Episode>, search: Search, owners: [Size?], first: UseId) {
   proved require owners.size == search.uses.size
   proved require every episode in episodes { episode.uses.is_empty() and episode.side_effects == 0 }
-  claim are_counted(episodes, search) and are_owned(episodes.map(episode => episode.uses), owners)
+  claim are_counted(episodes, search, first)
+    and are_owned(episodes.map(episode => episode.uses), owners)
   claim episodes.map(episode => episode.longest) == (old episodes).map(episode => episode.longest)
 
   for id, owner in owners {
@@ -156,17 +174,20 @@ fn count_uses(edit episodes: List<Episode>, search: Search, owners: [Size?]) {
         and every i in 1..episode.uses.size { episode.uses[i - 1] < episode.uses[i] }
     }
 
-    if owner is some(at) { episodes[at].uses.push(id) }
+    if owner is some(at) {
+      episodes[at].uses.push(id)
+      if id < first { episodes[at].left_out += 1 }
+    }
   }
 
   spec members = episodes.map(episode => episode.uses)
   for id, latest in latest_sources(search, owners, proof_only(members)) {
     invariant every at, episode in episodes {
       episode.side_effects
-        == range_list(0, id).count(use => is_side_effect(use, at, members, search))
+        == range_list(0, id).count(use => use >= first and is_side_effect(use, at, members, search))
     }
 
-    if owners[id] is none and latest is some(at) { episodes[at].side_effects += 1 }
+    if id >= first and owners[id] is none and latest is some(at) { episodes[at].side_effects += 1 }
   }
 }
 

@@ -158,6 +158,45 @@ test "the chains that an episode sets off are one episode for each set of rules"
   expect outline(log) == [(1, 6, 11, 3), (1, 6, 12, 0)]
 }
 
+// Each episode's rounds, covered uses and side effects.
+fn outline_from(log: Log, first: UseId) -> List<(Int, Int, Int)> {
+  find_covered(replay(log.text), 5, first).map(episode => {
+    (episode.longest.rounds(), episode.covered_uses().size, episode.side_effects)
+  })
+}
+
+test "a chain that began earlier is still runaway, however few of its uses are covered" {
+  first = each(0..10)
+  var log = Log.new()
+  log.loop_for(5)
+  expect outline_from(log, first) == [(5, 10 - first, 0)]
+}
+
+test "only covered side effects count, and they don't keep an episode going" {
+  var log = Log.new()
+  for n in 0..5 {
+    log.use("A", [nested("f", n)], [nested("f", n + 1)])
+    log.use("bystander", [nested("f", n + 1)], [])
+  }
+
+  expect outline_from(log, 7) == [(5, 1, 2)]
+  expect outline_from(log, 8) == [(5, 1, 1)]
+  expect outline_from(log, 9) == []
+}
+
+test "an episode that resumes shows a chain with a covered use, though an earlier one is longer" {
+  var log = Log.new()
+  log.use("A", [nested("f", 0)], [nested("f", 1)])
+  for rounds in [8, 6] {
+    log.guess("p")
+    for n in 1..rounds { log.use("A", [nested("f", n)], [nested("f", n + 1)]) }
+    log.retreat(1)
+  }
+
+  expect outline_from(log, 7) == [(8, 6, 0)]
+  expect outline_from(log, 8) == [(6, 5, 0)]
+}
+
 type Choice = Int where 0 <= it < 4
 type Step = guess | retreat | use(rule: Bool, first: Choice, second: Choice, growth: Choice)
 
@@ -400,7 +439,7 @@ fn families(search: Search) -> List<Set<UseId>> {
   found
 }
 
-fn plain_episodes(search: Search, rounds: Int) -> List<PlainEpisode> {
+fn plain_episodes(search: Search, rounds: Int, first: UseId = 0) -> List<PlainEpisode> {
   family = families(search)
   chains = plain_chains(search, rounds).map(uses => PlainEpisode { uses, longest: uses.size })
   crossing = merged(chains, (a, b) => a.uses.any(use => b.uses.has(use)))
@@ -415,7 +454,7 @@ fn plain_episodes(search: Search, rounds: Int) -> List<PlainEpisode> {
     keys[0] == keys[1]
   })
 
-  for id in 0..search.uses.size {
+  for id in first..search.uses.size {
     if episodes.any(episode => episode.uses.has(id)) { continue }
     last = episodes.find_last_where(episode => episode.uses.any(use => family[id].has(use)))
     if last is some(at) { episodes[at].side_effects += 1 }
@@ -477,6 +516,31 @@ fn expect_plain_episodes(log: Log) {
 
 test "episodes, their uses and their side effects agree with a plain model" (seed: u32) {
   expect_plain_episodes(random_strands(seed))
+}
+
+fn plain_covered_episodes(search: Search, rounds: Int, first: UseId) -> List<PlainEpisode> {
+  chains = plain_chains(search, rounds).filter(chain => chain.any(use => use >= first))
+  plain_episodes(search, rounds, first).filter_map(episode => {
+    own = chains.filter(chain => episode.uses.has(chain[0]))
+    PlainEpisode {
+      ..episode,
+      uses: episode.uses.filter(use => use >= first),
+      longest: try own.map(chain => chain.size).max(),
+    }
+  })
+}
+
+test "the episodes from any use on agree with a plain model" (seed: u32, skipped: u8) {
+  for log in [random_strands(seed), random_tangle(seed)] {
+    replayed = replay(log.text)
+    first = Int(skipped) % (replayed.uses.size + 1)
+    expect plain_covered_episodes(replayed, 3, first)
+      == find_covered(replayed, 3, first).map(episode => PlainEpisode {
+        uses: episode.covered_uses(),
+        longest: episode.longest.links.size,
+        side_effects: episode.side_effects,
+      })
+  }
 }
 
 test "the random strands have many episodes, with side effects and merged chains" {

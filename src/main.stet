@@ -16,20 +16,39 @@ type Command =
   | report(trace: cli.FileOrDash, Report)  // find runaway episodes and repeated work
   | branches(trace: cli.FileOrDash)  // list the branches, and the rule uses charged to each
   | ancestry(trace: cli.FileOrDash, line: Int)  // show what led to the rule use on this line
-  | compare(before: cli.FileOrDash, after: cli.FileOrDash, Report)  // show what changed
+  | compare(before: cli.FileOrDash, after: cli.FileOrDash, Compare)  // show what changed
 
 data Report {
   rounds: Rounds = 5,  // how many rounds a growing pattern needs to be runaway
   top: Top = 10,       // how many loops, and rows of each table, to show
+  from: LineNumber?,   // cover only the rule uses on this line or later
 }
 
+data Compare {
+  rounds: Rounds = 5,  // how many rounds a growing pattern needs to be runaway
+  top: Top = 10,       // how many loops, and rows of each table, to show
+}
+
+// It's kept as text, since a number that's too large for an Int is just another one past the end.
+type LineNumber = Text where is_positive_number(it), "must be a whole number, and at least 1"
+
 Options is cli.Cli { command as "COMMAND" }
-Report is cli.Cli { rounds as "--rounds N", top as "--top N" }
+
+Report is cli.Cli {
+  rounds as "--rounds N", top as "--top N", from as "--from LINE"
+}
+
+Compare is cli.Cli { rounds as "--rounds N", top as "--top N" }
 
 data Refusal { message: Text }
 
 const runaway_code: u8 = 1
 const refused_code: u8 = 2
+
+fn is_positive_number(text: Str) -> Bool {
+  digits = text.trim_prefix("+").bytes
+  digits.all(byte => byte.is_digit()) and digits.any(byte => byte != '0')
+}
 
 fn warn(message: Str) { io.print_error("lost: {message}") }
 
@@ -77,12 +96,24 @@ fn read_named_search(trace: cli.FileOrDash) -> Search {
   }
 }
 
+fn line_in(replayed: Search, number: LineNumber) -> Int {
+  last = replayed.line_count
+  if number.to_int() is some(line) and line <= last { return line }
+
+  fail Refusal {
+    message: "line {number} is past the end of the trace, whose last whole line is {last}",
+  }
+}
+
 fn run(command: Command) -> u8 {
   match command {
     :report(trace, options) => {
       replayed = read_search(trace)
-      found = episodes.find(replayed, options.rounds)
-      io.write_stdout(report.render(replayed, found, options.rounds, options.top))
+      from = options.from.map(number => line_in(replayed, number))
+      first = replayed.first_use_from(from else 1)
+      found = episodes.find_covered(replayed, options.rounds, first)
+      preface = from.map(line => report.preface(line, first)) else ""
+      io.write_stdout(preface + report.render(replayed, found, options.rounds, options.top, first))
       if not found.is_empty() { return runaway_code }
     }
     :branches(trace) => io.write_stdout(branch_table.render(read_search(trace)))

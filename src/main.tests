@@ -332,6 +332,93 @@ test "a level that fits no solver is refused" with scenarios {
   })
 }
 
+test "--from leaves out an earlier proof's loops and rules" with scenarios {
+  expect_output("report --from 100", "second_proof", 1)
+}
+
+test "--from exits with 0 if every episode is over before its line" with scenarios {
+  expect_output("report --from 54", "loop_is_over", 0)
+}
+
+test "--from covers the use on its line, and orders rules by their covered uses" with scenarios {
+  expect_output("report --from 44", "two_plain_rules", 0)
+}
+
+test "--from works with --rounds, and keeps line and branch numbers" with scenarios {
+  expect_output("report --from 24 --rounds 3", "done_again", 1)
+}
+
+// Its last line is 64.
+fn run_on_plain_rules(command: Str, cut_off_line: Str = "") -> CommandResult {
+  write_file("z3.log", trace_file("two_plain_rules.log") + cut_off_line)
+  run_command(command)
+}
+
+test "--from can be the first line or the last" with scenarios {
+  with_tool(() => {
+    expect run_on_plain_rules("report --from {each("1", "01", "+1")} z3.log") == CommandResult {
+      stdout: """
+        From line 1: 0 earlier rule uses left out.
+
+        No runaway episodes: no chain was found to repeat and grow for 5 rounds.
+
+        Search
+          1 branch: 1 still open, 0 with a conflict
+          6 rule uses: 0 discarded, 0 repeating discarded work
+
+        Most used rules
+          uses  runaway  discarded  repeats  rule
+             4        0          0        0  key_positive
+             2        0          0        0  size_bounded
+
+        """,
+    }
+
+    expect run_on_plain_rules("report --from 64 z3.log") == CommandResult {
+      stdout: """
+        From line 64: 6 earlier rule uses left out.
+
+        No runaway episodes: no chain was found to repeat and grow for 5 rounds.
+
+        Search
+          1 branch: 1 still open, 0 with a conflict
+          0 rule uses: 0 discarded, 0 repeating discarded work
+
+        """,
+    }
+  })
+}
+
+test "--from is refused past the last whole line, however far" with scenarios {
+  line = each("65", "99999999999999999999")
+  message = "line {line} is past the end of the trace, whose last whole line is 64"
+  with_tool(() => {
+    expect run_on_plain_rules("report --from {line} z3.log") == refusal(message)
+    expect run_on_plain_rules("report --from {line} z3.log", cut_off_line: "[push] 0")
+      == refusal("line 65 is cut off, so it was left out\nlost: {message}")
+  })
+}
+
+test "--from is refused unless it's a whole number from 1" with scenarios {
+  with_tool(() => {
+    for line in ["0", "00", "-1", "1.5", "1e1", "1,000", "x", "+", "++1", ""] {
+      expect run_on_plain_rules("report --from={line} z3.log")
+        == refusal("--from: must be a whole number, and at least 1 (see --help)")
+    }
+  })
+}
+
+test "only report takes --from" with scenarios {
+  command = each(
+    "compare --from 1 z3.log z3.log",
+    "branches --from 1 z3.log",
+    "ancestry --from 1 z3.log 17",
+  )
+  with_tool(() => {
+    expect run_on_plain_rules(command) == refusal("unknown option --from (see --help)")
+  })
+}
+
 // Compares test/traces/NAME.before.log with NAME.after.log, and the output should be NAME.out.
 fn expect_comparison(command: Str, name: Str, exit_code: u8, stderr: Str = "") {
   with_tool(() => {

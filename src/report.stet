@@ -16,28 +16,41 @@ pub data Loop { rules: List<RuleId>, episodes: List<Episode> }
 
 pub fn Loop.cost(self) -> Int { @episodes.sum(episode => episode.cost()) }
 
-pub fn render(search: Search, found: [Episode], rounds: Rounds, top: Top) -> Text {
-  var sections: List<Text> = [verdict(search, found, rounds)]
+// What comes before a report that only covers the uses from this line on.
+pub fn preface(line: Int, left_out: Int) -> Text {
+  "From line {line}: {left_out.with_noun("earlier rule use")} left out.\n\n"
+}
+
+// The report covers the uses from the `first` on, and `found` has to be the episodes for those.
+pub fn render(
+  search: Search,
+  found: [Episode],
+  rounds: Rounds,
+  top: Top,
+  first: UseId = 0,
+) -> Text {
+  covered = search.uses[first..]
+  var sections: List<Text> = [verdict(found, covered.size, rounds)]
   loops = loops_of(search, found)
   for at, each in loops.first_items(top) { sections.push(loop_section(search, at + 1, each, top)) }
   if loops.size > top {
     sections.push("… and {(loops.size - top).with_noun("more loop")}\n")
   }
 
-  sections.push(search_section(search))
-  if not search.uses.is_empty() { sections.push(rules_section(search, found, top)) }
-  if search.uses.any(use => use.is_repeat()) { sections.push(repeats_section(search, top)) }
+  sections.push(search_section(search, first))
+  if not covered.is_empty() { sections.push(rules_section(search, found, top, first)) }
+  if covered.any(use => use.is_repeat()) { sections.push(repeats_section(search, top, first)) }
 
   sections.join("\n")
 }
 
-fn verdict(search: Search, found: [Episode], rounds: Rounds) -> Text {
+fn verdict(found: [Episode], uses: Int, rounds: Rounds) -> Text {
   if found.is_empty() {
     return "No runaway episodes: no chain was found to repeat and grow for {rounds} rounds.\n"
   }
 
   cost = found.sum(episode => episode.cost())
-  "Found {found.size.with_noun("runaway episode")}, behind {share(cost, search.uses.size)}.\n"
+  "Found {found.size.with_noun("runaway episode")}, behind {share(cost, uses)}.\n"
 }
 
 fn share(part: Int, uses: Int) -> Text {
@@ -97,29 +110,31 @@ fn episode_table(search: Search, found: [Episode], top: Top) -> Text {
   for episode in found.first_items(top) {
     first = episode.uses[0]
     last = episode.uses[episode.uses.size - 1]
+    covered = episode.covered_uses()
     rows.push([
       "{search.uses[first].line}-{search.uses[last].line}",
       "{search.branches.charges[first]}",
       episode.longest.rounds().with_commas(),
-      episode.uses.size.with_commas(),
+      covered.size.with_commas(),
       episode.side_effects.with_commas(),
-      episode.uses.count(use => search.is_discarded(use)).with_commas(),
-      episode.uses.count(use => search.uses[use].is_repeat()).with_commas(),
+      covered.count(use => search.is_discarded(use)).with_commas(),
+      covered.count(use => search.uses[use].is_repeat()).with_commas(),
     ])
   }
 
   indented_table(rows, List.filled(7, Align.right)) + omitted(found.size, top, "more episode")
 }
 
-fn search_section(search: Search) -> Text {
+fn search_section(search: Search, first: UseId) -> Text {
   all = search.branches.all
-  discarded = search.uses.size - search.branches.path.sum(id => all[id].uses)
-  repeats = search.repeat_count()
+  charges = search.branches.charges[first..]
+  discarded = charges.count(branch => search.branches.is_discarded(branch))
+  repeats = search.repeat_count(first)
   conflicts = all.count(branch => branch.has_conflict)
   "Search\n"
     + "  {all.size.with_noun("branch", "branches")}: {search.branches.path.size.with_commas()} "
     + "still open, {conflicts.with_commas()} with a conflict\n"
-    + "  {search.uses.size.with_noun("rule use")}: {discarded.with_commas()} discarded, "
+    + "  {charges.size.with_noun("rule use")}: {discarded.with_commas()} discarded, "
     + "{repeats.with_commas()} repeating discarded work\n"
 }
 
@@ -131,9 +146,10 @@ data RuleTotals {
   repeats: Int = 0,
 }
 
-fn rules_section(search: Search, found: [Episode], top: Top) -> Text {
+fn rules_section(search: Search, found: [Episode], top: Top, first: UseId) -> Text {
   var by_rule = Map<RuleId, RuleTotals>()
-  for id, use in search.uses {
+  for id in first..search.uses.size {
+    use = search.uses[id]
     edit totals = by_rule.get_or_insert(use.rule, RuleTotals { rule: use.rule })
     totals.uses += 1
     if search.is_discarded(id) { totals.discarded += 1 }
@@ -141,7 +157,7 @@ fn rules_section(search: Search, found: [Episode], top: Top) -> Text {
   }
 
   for episode in found {
-    for id in episode.uses { by_rule[search.uses[id].rule].runaway += 1 }
+    for id in episode.covered_uses() { by_rule[search.uses[id].rule].runaway += 1 }
   }
 
   var rows: List<List<Text>> = [["uses", "runaway", "discarded", "repeats", "rule"]]
@@ -160,9 +176,9 @@ fn rules_section(search: Search, found: [Episode], top: Top) -> Text {
     + omitted(by_rule.size, top, "more rule")
 }
 
-fn repeats_section(search: Search, top: Top) -> Text {
+fn repeats_section(search: Search, top: Top, first: UseId) -> Text {
   var counts = Map<UseId, Int>()
-  for use in search.uses {
+  for use in search.uses[first..] {
     if use.repeat_of is some(original) { counts.increment(original) }
   }
 

@@ -305,7 +305,14 @@ pub fn Search.rule_identities(self, edit shapes: Terms) -> List<Identity> {
   @rules.identities(edit shapes)
 }
 
-pub fn Search.repeat_count(self) -> Int { @uses.count(use => use.is_repeat()) }
+// The first use on this line or a later one, which is also how many uses come before the line.
+pub fn Search.first_use_from(self, line: Int) -> UseId {
+  @uses.partition_point(use => use.line < line)
+}
+
+pub fn Search.repeat_count(self, first: UseId = 0) -> Int {
+  @uses[first..].count(use => use.is_repeat())
+}
 
 pub fn Search.is_discarded(self, use: UseId) -> Bool {
   @branches.is_discarded(@branches.charges[use])

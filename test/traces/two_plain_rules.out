@@ -1,0 +1,12 @@
+From line 44: 3 earlier rule uses left out.
+
+No runaway episodes: no chain was found to repeat and grow for 5 rounds.
+
+Search
+  1 branch: 1 still open, 0 with a conflict
+  3 rule uses: 0 discarded, 0 repeating discarded work
+
+Most used rules
+  uses  runaway  discarded  repeats  rule
+     2        0          0        0  size_bounded
+     1        0          0        0  key_positive

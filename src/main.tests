@@ -408,6 +408,45 @@ test "--from is refused unless it's a whole number from 1" with scenarios {
   })
 }
 
+test "after its first two lines, --from 1 gives the usual report and warnings" with scenarios {
+  command = each("report -", "report - --rounds 3 --top 1")
+  logs = traces.filter(((name, _)) => name.ends_with(".log")).map(((name, _)) => trace_file(name))
+  with_tool(() => {
+    for trace in logs + [tree, every_kind] {
+      usual = run_command(command, input: trace)
+      stdout = "From line 1: 0 earlier rule uses left out.\n\n{usual.stdout}"
+      expect run_command("{command} --from 1", input: trace) == CommandResult { ..usual, stdout }
+    }
+  })
+}
+
+test "from any line, each use is either left out or covered" with scenarios {
+  set_time_limit(120s)
+  (trace, last_runaway) = each((tree, 327), (trace_file("second_proof.log")[..], 154))
+  lines = trace.lines()
+  with_tool(() => {
+    for at in 0..lines.size {
+      earlier = lines[..at].count(line => tag_of(line) == "[instance]")
+      later = lines[at..].count(line => tag_of(line) == "[instance]")
+      outcome = run_command("report - --from {at + 1}", input: trace)
+      expect outcome.stdout.starts_with(
+        "From line {at + 1}: {earlier.with_noun("earlier rule use")} "
+      )
+      expect outcome.stdout.contains("  {later.with_noun("rule use")}: ")
+      expect outcome.exit_code == if at < last_runaway { 1 } else { 0 }
+    }
+  })
+}
+
+test "damage before --from's line is still refused or warned of" with scenarios {
+  with_tool(() => {
+    expect run_command("report - --from 3", input: "[mk-app] #1 a\nnoise\n[push] 0\n").stderr
+      == "lost: skipped 1 unknown line, starting at line 2\n"
+    expect run_command("report - --from 2", input: "[mk-app] #1 f #9\n[push] 0\n")
+      == refusal("line 1: #9 hasn't been declared")
+  })
+}
+
 test "only report takes --from" with scenarios {
   command = each(
     "compare --from 1 z3.log z3.log",

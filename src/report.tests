@@ -1,8 +1,9 @@
 import ./logs { Log, nested, replay }
 
-fn report_of(log: Log, top: Top = 10) -> Text {
+fn report_of(log: Log, top: Top = 10, from: Int = 1) -> Text {
   replayed = replay(log.text)
-  render(replayed, episodes.find(replayed, 5), 5, top)
+  first = replayed.first_use_from(from)
+  render(replayed, episodes.find_covered(replayed, 5, first), 5, top, first)
 }
 
 // A loop that's discarded and then done again, and a smaller one that's never discarded.
@@ -48,6 +49,85 @@ test "what's left out for brevity is counted" {
   expect text.contains("  … and 1 more episode\n\n… and 1 more loop\n")
   expect not text.contains("Loop 2")
 }
+
+test "an episode that's under way keeps its chain and its lines, and counts only covered uses" {
+  expect report_of(two_loops(), from: 140) == """
+    Found 1 runaway episode, behind 5 of 5 rule uses (100%).
+
+    Loop 1: wrap, unwrap
+      Pattern: wrap → unwrap → wrap
+
+      round  line  size  rule    triggered by
+          1    99     2  wrap    (f a)
+          1   105     2  unwrap  (h a)
+          2   110     3  wrap    (f (g a))
+          2   115     3  unwrap  (h (g a))
+          …
+          6   150     7  wrap    (f (g (g (g (g (g a))))))
+          6   156     7  unwrap  (h (g (g (g (g (g a))))))
+
+       lines  branch  rounds  uses  side effects  discarded  repeats
+      99-156       2       6     4             1          0        2
+
+    Search
+      3 branches: 2 still open, 0 with a conflict
+      5 rule uses: 0 discarded, 2 repeating discarded work
+
+    Most used rules
+      uses  runaway  discarded  repeats  rule
+         2        2          0        1  wrap
+         2        2          0        1  unwrap
+         1        0          0        0  bystander
+
+    Work repeated after being discarded
+      repeats  first line  rule    triggered by
+            1          83  wrap    (f (g (g (g (g a)))))
+            1          88  unwrap  (h (g (g (g (g a)))))
+
+    """
+}
+
+test "an episode's discarded uses only count if they're covered" {
+  expect report_of(two_loops(), from: 83)
+    .contains("42-88       1       5     2             0          2        0\n")
+}
+
+fn next_line(log: Log) -> Int { log.text.count("\n") + 1 }
+
+test "loops and episodes are ranked by their covered uses, before --top is applied" {
+  (rule, rest) = each(("B", "… and 1 more loop\n"), ("A", "  … and 1 more episode\n"))
+  var log = Log.new()
+  for n in 0..9 { log.use("A", [nested("f", n)], [nested("f", n + 1)]) }
+  from = next_line(log)
+  log.use("A", [nested("f", 9)], [nested("f", 10)])
+  for n in 0..5 { log.use(rule, [nested("h", n)], [nested("h", n + 1)]) }
+
+  expect report_of(log, top: 1).contains("(f a)")
+  text = report_of(log, top: 1, from: from)
+  expect text.starts_with("Found 2 runaway episodes, behind 6 of 6 rule uses (100%).")
+  expect text.contains("Loop 1: {rule}\n") and text.contains("(h a)") and text.contains(rest)
+}
+
+test "rules with equal counts are in order of their first covered use" {
+  var log = Log.new()
+  log.use("A", ["a"], [])
+  from = next_line(log)
+  log.use("B", ["b"], [])
+  log.use("A", ["c"], [])
+  expect report_of(log, top: 1, from: from).ends_with("0  B\n  … and 1 more rule\n")
+}
+
+test "a rule keeps its @LINE, though its namesake was only used earlier" {
+  var log = Log.new()
+  log.line("[mk-var] #1 0")
+  for body in ["#1", "#1 #1"] {
+    log.line("[mk-quant] #2 k!1 1 {body}\n[inst-discovered] MBQI 0 #2\n[instance] 0")
+  }
+
+  expect report_of(log, from: 5).ends_with("rule\n     1        0          0        0  k!1@5\n")
+}
+
+expect preface(1000, 1234) == "From line 1000: 1,234 earlier rule uses left out.\n\n"
 
 test "a rule's name can't send commands to the terminal" {
   var log = Log.new()

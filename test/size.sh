@@ -72,6 +72,18 @@ check() {
   echo "$shape: three commands on $uses uses took $(($(date +%s) - start)) s"
 }
 
+# Reports on the later half of a log whose uses are all runaway.
+check_later_half() {
+  generate "$1"
+  half=$((uses / 2))
+  line=$(awk -v half="$half" '/^.instance/ && n++ == half { print NR }' trace)
+  code=0
+  "$PROGRAM" report --from "$line" - < trace > out || code=$?
+  [ "$code" = 1 ] || { echo "$1: --from $line exited with $code"; exit 1; }
+  tr -d , < out | grep -qF "From line $line: $half earlier rule uses left out."
+  tr -d , < out | grep -qF "behind $((uses - half)) of $((uses - half)) rule uses (100%)"
+}
+
 # Compares a log of the first shape with one of the second. Runs of spaces in the output count as one.
 check_comparison() {
   shapes="$1 and $2" expected_code=$3 expected_text=$4
@@ -99,6 +111,9 @@ check bushy 1 "Found 6 runaway episodes"
 check retreats 1 "$((uses - 10)) discarded $((uses - 10)) repeating"
 check flat 0 "No runaway episodes"
 check wide-2 1 "Found 1 runaway episode behind $uses of $uses "
+
+check_later_half deep
+check_later_half retreats
 
 check_comparison two-triggers two-triggers 0 " $uses $uses 0 old A B"
 check_comparison flat blip 1 " $((uses / 2)) $((uses / 2 * 5 + 8)) B new rule"

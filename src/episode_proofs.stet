@@ -79,6 +79,10 @@ proof fn run_is_runaway(run: Run, nodes: [Node], links: [Link?], search: Search,
   }
 }
 
+spec fn Episode.is_uncounted(self) -> Bool {
+  @uses.is_empty() and @left_out == 0 and @side_effects == 0
+}
+
 // `members` lists each episode's uses, and `owners` says the same from each use's side.
 spec fn are_owned(members: [[Int]], owners: [Size?]) -> Bool {
   (every at, uses in members {

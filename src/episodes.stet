@@ -23,6 +23,10 @@ pub fn Episode.covered_uses(self) -> [UseId] { @uses[@left_out..] }
 
 pub fn Episode.cost(self) -> Int { @covered_uses().size + @side_effects }
 
+spec fn Episode.leaves_out_earlier(self, first: UseId) -> Bool {
+  @left_out <= @uses.size and every at, use in @uses { (at < @left_out) == (use < first) }
+}
+
 // The use is one of the sources, or descends from one.
 spec fn stems_from(use: Int, sources: [Int], search: Search) -> Bool {
   decreases use
@@ -51,6 +55,7 @@ spec fn are_counted(episodes: [Episode], search: Search, first: UseId) -> Bool {
       and (every other in 0..at {
         every use in episode.uses { not episodes[other].uses.has(use) }
       })
+      and episode.leaves_out_earlier(first)
       and episode.side_effects == range_list(0, search.uses.size)
         .count(use => use >= first and is_side_effect(use, at, members, search))
   }
@@ -78,6 +83,26 @@ fn Found.rank(self, first: UseId) -> (Bool, Int, Int) {
 // The episodes that aren't over before the `first` use. They're found in the whole search, since a
 // chain is no less runaway for having begun earlier.
 pub fn find_covered(search: Search, rounds: Rounds, first: UseId) -> List<Episode> {
+  // No episode is shown for uses that are left out, and none of those is counted.
+  claim every episode in result {
+    episode.longest.is_in(search, rounds)
+      and not episode.covered_uses().is_empty()
+      and every use in episode.covered_uses() {
+        use >= first and is_on_runaway_chain(use, search, rounds)
+      }
+  }
+
+  // Leaving out the start of a short chain never makes the rest of it look healthy.
+  claim every chain: Chain {
+    if chain.is_runaway(search, rounds) and chain.is_short() {
+      every link in chain.links {
+        if link.use >= first {
+          any episode in result { episode.covered_uses().has(link.use) }
+        }
+      }
+    }
+  }
+
   var episodes = find(search, rounds, first)
   episodes.retain(episode => not episode.covered_uses().is_empty())
   episodes
@@ -129,7 +154,7 @@ pub fn find(search: Search, rounds: Rounds, first: UseId = 0) -> List<Episode> {
 
   var episodes = List<Episode>(), positions = Map<UseId, Size>()
   for group in longest.keys().sorted() {
-    invariant every episode in episodes { episode.uses.is_empty() and episode.side_effects == 0 }
+    invariant every episode in episodes { episode.is_uncounted() }
 
     // The proof is found without this, but only after a long search.
     invariant every episode in episodes { episode.longest.is_in(search, rounds) }
@@ -162,7 +187,7 @@ pub fn find(search: Search, rounds: Rounds, first: UseId = 0) -> List<Episode> {
 // `owners` has the episode of each use that's on a runaway chain.
 fn count_uses(edit episodes: List<Episode>, search: Search, owners: [Size?], first: UseId) {
   proved require owners.size == search.uses.size
-  proved require every episode in episodes { episode.uses.is_empty() and episode.side_effects == 0 }
+  proved require every episode in episodes { episode.is_uncounted() }
   claim are_counted(episodes, search, first)
     and are_owned(episodes.map(episode => episode.uses), owners)
   claim episodes.map(episode => episode.longest) == (old episodes).map(episode => episode.longest)
@@ -171,6 +196,7 @@ fn count_uses(edit episodes: List<Episode>, search: Search, owners: [Size?], fir
     invariant are_owned(episodes.map(episode => episode.uses), owners[..id])
     invariant every episode in episodes {
       episode.side_effects == 0
+        and episode.leaves_out_earlier(first)
         and every i in 1..episode.uses.size { episode.uses[i - 1] < episode.uses[i] }
     }
 

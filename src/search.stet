@@ -69,6 +69,11 @@ pub type Search {
   claim @uses.size == @branches.charges.size
   claim @repeats.tracks(@branches)
 
+  // Uses are in the order of their lines.
+  claim every id, use in @uses {
+    use.line <= @line_count and every earlier in 0..id { @uses[earlier].line <= use.line }
+  }
+
   // A use is only fed by earlier ones.
   claim every id, use in @uses {
     every trigger in use.triggers {
@@ -307,6 +312,8 @@ pub fn Search.rule_identities(self, edit shapes: Terms) -> List<Identity> {
 
 // The first use on this line or a later one, which is also how many uses come before the line.
 pub fn Search.first_use_from(self, line: Int) -> UseId {
+  claim result <= @uses.size and every id, use in @uses { (id >= result) == (use.line >= line) }
+
   @uses.partition_point(use => use.line < line)
 }
 

@@ -34,6 +34,7 @@ The report begins:
 
 It goes on to the search's totals, the most used rules and the most repeated work. `--rounds N` sets
 how many rounds make a chain runaway (5), and `--top N` how many loops and rows are shown (10).
+`--from LINE` leaves out the uses before that line, as described below.
 
 `branches` lists every branch with its guess, its fate and the uses that are charged to it.
 `ancestry` shows the longest chain that led to the use on a line. A trace of `-` is standard input.
@@ -64,6 +65,29 @@ million uses each, or 23 seconds and 3 GB if every use has a rule of its own.
 - A use is **discarded** once the prover retreats from its branch, or its helper solver has ended.
   It's a **repeat** if the same formula was applied to the same values before, and every such use
   has been discarded.
+
+## Reporting from a given line on
+One trace can hold many proofs. `branches` shows the line where the one that timed out begins, and
+`report --from LINE` covers only the uses on that line or later:
+
+    ./lost report --from 244 examples/tree.log
+
+    From line 244: 26 earlier rule uses left out.
+
+    Found 1 runaway episode, behind 12 of 12 rule uses (100%).
+
+The counts of uses, the percentage and the order of loops and rows go by the covered uses. The exit
+code is 1 only if an episode is shown. LINE can be from 1 to the trace's last whole line.
+
+The whole trace is still read and judged, so it takes as long, and warnings, the count of branches,
+line and branch numbers and rules' names are as they are without the option.
+- An episode that's under way at LINE is shown, however few of its uses are covered. Its rules,
+  `lines` and `branch` are the whole episode's. Its chain and `rounds` are those of the longest
+  chain that ends with a covered use, which can begin before LINE.
+- An episode whose chains all end before LINE isn't shown, even if it has later side effects. Those
+  count as uses, but not as behind any episode.
+- Work that was discarded before LINE and is done again after it is a repeat, so its `first line`
+  can be before LINE.
 
 ## Comparing two traces
 `compare BEFORE AFTER` shows what changed between the proof that took seconds and the one that times
@@ -155,6 +179,16 @@ Checked on every run: the chain that's shown for an episode has passed a check t
 accept exactly the runaway chains, and the program would crash rather than show another. What the
 check is given is proved to be the search's own. It's also proved to refuse a chain whose
 expressions never grow, or whose uses don't feed one another, however many uses there are.
+
+Proved, for `--from`:
+- The search's uses are split at the line: all that are left out come before it, and no others do.
+- An episode counts just those of its uses and side effects that are covered, and is only shown if
+  one of those uses is. Each of them is on a runaway chain.
+- Every covered use on a runaway chain whose pattern has up to three uses is counted as runaway,
+  even if the chain began before the line.
+
+Reading and refusing LINE is only tested. So are the choice of chain, the report's other counts and
+its order, and that `--from 1` gives the usual report.
 
 Proved, for a comparison:
 - Rules are paired one to one. Partners have a name or a shape in common, and no two rules that do

@@ -16,6 +16,10 @@ expect_exit 1 "$PROGRAM" report "$trace"
 sed -n '/^    Found 2/,/176-239/p' "$project/README.md" | cut -c 5- > expected
 head -n 17 out | diff expected -
 
+expect_exit 1 "$PROGRAM" report --from 244 "$trace"
+sed -n '/^    From line 244/,/^    Found/p' "$project/README.md" | cut -c 5- > expected
+head -n 3 out | diff expected -
+
 expect_exit 0 "$PROGRAM" branches "$trace"
 grep -q 'conflict, discarded at 243  (red node)' out
 

@@ -142,69 +142,86 @@ Any of those can show a loop as both new and gone, take a new loop for an old on
 departure.
 
 ## What's proved, checked and tested
-Proved, for each line that's replayed:
+### Replaying the trace
+Proved, for each line:
 - An `[instance]` line adds exactly one use, charged to the branch that's being explored. No other
   line adds a use, changes one or moves a charge, and the branches' counts add up to the uses.
 - A declaration makes its identifier a new expression with no ancestry, and changes no other
   expression. No other line points an identifier at another expression.
 - A `[push]` enters a new branch, and a `[pop]` discards just as many innermost branches as it says.
-  Unless it's a `[push] 0`, either first discards the helpers inside the nearest solver at its
-  level. No other line enters or discards a branch. A new use is never fed by a discarded one.
+  If the line's level shows that helper solvers have ended, their branches are discarded first. No
+  other line enters or discards a branch.
+- A new use is never fed by a discarded one.
 - A use is a repeat exactly when the same work was done before and all of that has been discarded,
   except that a theory's step that names nothing is never one.
 - A line whose fields can be read is refused exactly when it has an undeclared identifier, an
   unknown fingerprint or a level that fits no solver, retreats too far, or ends a use that never
   began.
 
-Those proofs read a line's tag, a declaration's identifier and a retreat's count from its text. The
-rest is only tested: splitting the trace into lines, picking out the other fields, deciding which
-use produced an expression and which quantifiers are one rule, and working out a match's formula and
-values, which say what work is the same.
+Only tested:
+- Splitting the trace into lines, numbering them and reading their fields. The proofs cover just a
+  line's tag, a declaration's identifier and a retreat's count.
+- Which symbol and arguments an expression has, and which use produced it.
+- Which rule and triggers a use has, and which quantifiers are one rule.
+- Which formula and values a use has, and so which work is the same.
 
-Proved, for the episodes that are found in the replayed search:
-- Every use that's counted as runaway is on a runaway chain of enough rounds, whose rules,
-  producers, symbols and sizes are those of the search's own uses and triggers.
+The proofs below rely on all of that, so a mistake there could hide a loop or show a false one.
+
+### Finding episodes
+Proved:
+- Every use that's counted as runaway is on a chain of the search that repeats and grows for enough
+  rounds.
 - Every use on a runaway chain whose pattern has one, two or three uses is counted as runaway,
   whichever triggers the chain runs through.
-- No use is counted twice. An episode's side effects are exactly the uses that are in no episode,
-  descend from it, and descend from no later one.
-- A size is one more than the sizes of the expression's arguments, up to 10^18. How larger sizes
-  compare is only tested.
+- When episodes are counted, no use is counted twice. An episode's side effects are exactly the uses
+  that are in no episode, descend from it, and descend from no later one.
+- An expression's size is one more than the sum of its arguments' sizes, up to 10^18.
 
-That longer patterns are found is only tested. So is leaving out a chain that only grows every other
-round. So are how chains are grouped into episodes, that those are in the order that they began, and
-that the chain that's shown is the longest.
+Checked on every run: the chain that's shown repeats and grows for enough rounds, and each of its
+uses feeds the next. The program would crash rather than show one that doesn't. The check itself is
+proved, and so is that the chain comes from the search.
 
-Checked on every run: the chain that's shown for an episode has passed a check that's proved to
-accept exactly the runaway chains, and the program would crash rather than show another. What the
-check is given is proved to be the search's own. It's also proved to refuse a chain whose
-expressions never grow, or whose uses don't feed one another, however many uses there are.
+Only tested:
+- Finding longer patterns, some of which are missed.
+- Leaving out a chain that only grows every other round. The proofs and the check would accept one.
+- How chains are grouped into episodes, which episode is the later, and that the chain that's shown
+  is the episode's own and its longest.
+- That the counts stay the same on their way into the report, with or without `--from`.
+- How sizes past 10^18 compare.
 
-Proved, for `--from`:
-- The search's uses are split at the line: all that are left out come before it, and no others do.
-- An episode counts just those of its uses and side effects that are covered, and is only shown if
-  one of those uses is. Each of them is on a runaway chain.
+### Reporting from a line
+Proved:
+- The uses that are left out are exactly those before the line.
+- When an episode is counted, just its covered uses and covered side effects count.
+- An episode is shown only if it has a covered use that's on a runaway chain.
 - Every covered use on a runaway chain whose pattern has up to three uses is counted as runaway,
   even if the chain began before the line.
 
-Reading and refusing LINE is only tested. So are the choice of chain, the report's other counts and
-its order, and that `--from 1` gives the usual report.
+Only tested: reading and refusing LINE, which chain and rules are shown, the report's other counts
+and its order, and that `--from 1` gives the usual report.
 
-Proved, for a comparison:
+### Comparing
+Proved:
 - Rules are paired one to one. Partners have a name or a shape in common, and no two rules that do
   are both left without a partner.
-- A rule's count of charges is exactly the uses whose earliest departure, among themselves and their
-  ancestors, is one of that rule's. So no use is charged twice, or to a departure that it doesn't
-  stem from. The use that's shown is such a departure, with just the rules that newly feed it.
+- A rule is charged exactly the uses whose earliest departure is one of its own. So no use is
+  charged twice, or to a departure that it neither is nor descends from.
+- The use that's shown for a rule is one of its departures, with no other behind it. The rules that
+  it's `fed by` are just those that newly feed it.
 - Nothing departs if the two searches have the same uses and each rule is its own partner.
-- When the two traces' loops are lined up, each trace's total cost stays the same.
+- Lining up the two traces' loops doesn't change either trace's total cost.
 
-Working out names and shapes is only tested. So is that names come before shapes, that first uses
-break ties, and that the departure that's shown is a rule's first. So are which loops are the same,
-that loops and counts are those of `report`, and that a renumbered trace shows no change. The whole
-comparison is checked against a plain model, which reads its loops from each trace's own report.
+Only tested:
+- Working out names and shapes, pairing by name before shape, and breaking ties by first use.
+- Which loops are the same, and whether one is `new`, `worse`, `old` or `gone`.
+- That loops and counts are those of `report`, and that the departure that's shown is a rule's
+  first.
+- That a trace shows no change when it's compared with itself, or with a renumbered copy.
 
-Only tested, besides: the warnings, the exit codes and all the output.
+### The tests
+The warnings, the exit codes and all the output are only tested.
+- The whole comparison is checked against a plain model, which reads its loops from each trace's own
+  report.
 - The replay, the rules and their names, the search for patterns, and the episodes are each compared
   with a plain model on generated input. For patterns of up to three uses, the model tries every
   trigger of every use. Loops of up to four rules are also planted among triggers that don't grow,

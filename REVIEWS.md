@@ -99,3 +99,91 @@ is mentioned. README.md doesn't list the first three.
   whose quantifier gets a new number each round.
 - Already settled, and as README.md says: a counter, growth every other round, growth beside two
   arguments of over 10^18 symbols, and a rule that only supplies an equality.
+
+## 2027-01-09, second review, of commit 2820493
+Two more bugs, worst first. The code hasn't changed since the review above, so its three still
+stand. Every trace was made up.
+
+### What I tried
+- 3,000 searches by a small matcher of my own, with random axioms, patterns of several terms,
+  retreats and reused identifiers. I checked each episode's row against a brute-force model of
+  patterns of up to eight uses, and `compare`'s departures against a run that lacked one axiom. No
+  short pattern was undercounted, and the departures agreed. Of the 1,177 searches with a loop, 7
+  got exit code 0, 192 had too few runaway uses and 2 were grouped differently, all with patterns of
+  four or more. Eleven had more uses than the model, until it tried patterns of up to 13.
+- A named pipe, `<(…)`, a pipe that stalls for two minutes, closed input and output, signals, a path
+  that isn't UTF-8, and a file that's emptied, replaced or added to while it's read.
+- Seven more shapes of a million uses, such as 200,000 loops, one loop of 100,000 rules and a
+  million nested helpers. `report` took 4 to 16 seconds, and `compare` 8 to 27, in at most 1.9 GB.
+
+### Bug 4: a lost `[attach-enode]` hides a loop, with no warning
+Save this as back.py, and run `python3 back.py | sed 42d | lost report -`.
+
+```python
+def use(i, is_new):
+    print(f"[new-match] 0x{i} #2 #1 #{10 + i} ; #{10 + i}")
+    if is_new: print(f"[mk-app] #{11 + i} f #{10 + i}")
+    print(f"[instance] 0x{i} ; 1\n[attach-enode] #{11 + i} 1\n[end-of-instance]")
+print("[mk-app] #1 c\n[mk-quant] #2 A 1 #1\n[mk-app] #10 f #1\n[attach-enode] #10 0\n[push] 0")
+for i in range(4): use(i, True)
+print("[pop] 1 1\n[push] 0")
+for i in range(8): use(i, i >= 4)
+```
+
+A runs for four rounds, and is popped. It then runs for eight, and its first four products come back
+without being declared again. The whole trace gets `Loop 1: A` and exit code 1. Line 42 is the
+second `[attach-enode] #14 1`.
+
+- **Right answer:** a warning such as `found 1 trigger with no [attach-enode]`. The trace shows the
+  damage, since a pattern matches #14, which left the search at the `[pop]` and never came back.
+  Rule 6 in NOTES.md says that such damage "is never passed off as healthy", and README.md's list of
+  damage that gets no warning doesn't have a lost `[attach-enode]`.
+- **What it did:** `No runaway episodes`, exit code 0, and nothing on standard error.
+- With `sed 47d`, which loses the next `[attach-enode]`, it does warn. NOTES.md's list of warnings
+  only has a trigger that "was never attached", which is less than rule 6 asks for.
+
+### Bug 5: two more loops are missed, though only one of their triggers grows
+Save this as long.py, and run `python3 long.py AAAB same | lost report -`, and then the same with
+`ABCD swap`.
+
+```python
+import sys
+def use(rule, triggers, made, term):
+    print(f"[mk-quant] #3 {rule} 1 #1\n[new-match] 0x{made} #3 #1 #1 ; {' '.join(triggers)}")
+    print(f"[mk-app] #{made} {term}\n[instance] 0x{made} ; 1")
+    print(f"[attach-enode] #{made} 1\n[end-of-instance]")
+print("[mk-app] #1 c\n[mk-app] #2 big" + " #1" * 200)
+print("[mk-app] #10 c\n[mk-app] #100 f #10 #1\n[attach-enode] #100 0")
+for i, rule in enumerate(sys.argv[1] * 30):
+    print(f"[mk-app] #4 n{i}")
+    if i % 4 == 3: print(f"[mk-app] #{11 + i // 4} s #{10 + i // 4}")
+    use("side", [f"#{100 + i}"], 500 + i, "f #2 #4")
+    triggers = [f"#{100 + i}", f"#{500 + i}"]
+    if sys.argv[2] == "swap" and i // 4 % 2: triggers.reverse()
+    use(rule, triggers, 101 + i, f"f #{10 + (i + 1) // 4} #4")
+```
+
+Four uses make a round, and each of 30 rounds adds an `s` to the trigger that they pass on. Each
+match also has a larger trigger of a fixed size. In `AAAB same`, one rule is used three times in a
+round. In `ABCD swap`, the two triggers are listed in the other order in every other round.
+
+- **Right answer:** one episode, behind 239 of 240 uses, and exit code 1, as `ABCD same` gets. As in
+  bug 1, README.md promises a pattern of any length along a trigger "that grows from round to
+  round", and neither of its exceptions applies.
+- **What it did:** `No runaway episodes`, exit code 0, and no warning, for both.
+- Unlike in bug 1, every round has the same function symbols, so mending that may not mend these.
+
+### For the owner to decide
+I saw each of these, with no warning. Each follows from a rule in NOTES.md or README.md.
+- **Retreats can hide a loop of any length.** A chain of 40 uses gets exit code 0 if the prover
+  retreats after every fourth, and attaches the last product again outside any use.
+- **A loop through a theory is cut** if the theory's product is attached again outside any use.
+  Thirty rounds got exit code 0, and were found without those lines.
+- **Five different axioms of one theory are a loop.** `seq#0` to `seq#4`, each used once on a growing
+  term, give `Loop 1: theory:seq` and exit code 1, much as five different `k!1`s once did.
+- **A chain that grows at every use isn't reported if its rules come in an irregular order.** A
+  million uses of two rules, in the order of the Fibonacci word, get exit code 0.
+- **`compare` can call a loop `worse` when only the order changed.** Two loops of five uses swap
+  places, and 100 uses descend from both. One goes from 5 to 105, and the exit code is 1.
+- **`compare` can call a loop `old` when it has 200 times the rounds.** It went from 5 rounds to
+  1,000, with 1,000 side effects in both traces, so its cost didn't double. The exit code is 0.

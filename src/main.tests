@@ -297,6 +297,10 @@ test "a short loop is reported in full, whichever triggers it runs through" with
   expect_output("report", each("larger_trigger", "two_rules", "three_rules"), 1)
 }
 
+test "a long loop is reported in full, whatever its other triggers look like" with scenarios {
+  expect_output("report", each("changing_equality", "one_rule_thrice", "changing_order"), 1)
+}
+
 test "two triggers that take turns at being the larger aren't a loop" with scenarios {
   expect_output("report", "swapped_sizes", 0)
 }

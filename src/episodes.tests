@@ -312,8 +312,129 @@ test "triggers that don't grow never hide any of a loop's uses" (first: Stage, r
   expect runaway.sorted() == lines
 }
 
+// A use that's yet to be written, so that later ones can still ask it for products.
+data Planned { rule: Text, triggers: List<Text>, products: List<Text> = [] }
+
+data Plan {
+  rng: random.Rng,
+  uses: List<Planned> = [],
+  loops: List<List<UseId>> = [],
+  terms: Int = 0,
+}
+
+// One use in a pattern. Its growing trigger is listed once or twice, beside others of these sizes.
+data Place { rule: Int, symbol: Int, start: Size, listings: Size, others: List<Size> }
+
+fn Plan.term(edit self, symbol: Int, depth: Size, producer: UseId?) -> Text {
+  @terms += 1
+  term = "f{symbol} {"g ".repeat(depth)}{@terms}"
+  if producer is some(use) { @uses[use].products.push(term) }
+  term
+}
+
+fn Plan.add(edit self, rule: Int, take triggers: List<Text>) -> UseId {
+  @rng.shuffle(edit triggers)
+  @uses.push(Planned { rule: "R{rule}", triggers })
+  @uses.size - 1
+}
+
+// The other triggers are given, or come from a helper or from a recent use of any of the loops.
+fn Plan.go_on(edit self, strand: Size, place: Place, depth: Size) {
+  last = @loops[strand].last()
+  var triggers = List.filled(place.listings, @term(place.symbol, depth, last))
+  for size in place.others {
+    uses = @loops[@rng.below(@loops.size)]
+    recent = uses.get(uses.size - 1 - @rng.below(3) / 2)
+    producer: UseId? = match @rng.below(5) {
+      0 => none
+      1 => @add(@rng.below(3), [@term(@rng.below(2), @rng.below(5), recent)])
+      else => recent
+    }
+
+    triggers.push(@term(@rng.below(2), size, producer))
+  }
+
+  @loops[strand].push(@add(place.rule, triggers))
+}
+
+fn is_shortest<T: Equal>(pattern: [T]) -> Bool {
+  for shift in 1..pattern.size {
+    if pattern[shift..] == pattern[..pattern.size - shift]
+        and pattern[..shift] == pattern[pattern.size - shift..] {
+      return false
+    }
+  }
+
+  true
+}
+
+// There are few rules, symbols and sizes, so that a trigger often looks like the wrong one.
+fn random_pattern(edit rng: random.Rng, period: Size, max_others: Size) -> List<Place> {
+  loop {
+    pattern = List.filled_by(period, _ => Place {
+      rule: rng.below(4) / 3,
+      symbol: rng.below(4) / 3,
+      start: rng.below(2),
+      listings: 1 + rng.below(8) / 7,
+      others: List.filled_by(rng.below(max_others + 1), _ => rng.below(5)),
+    })
+
+    if is_shortest(pattern.map(place => (place.rule, place.symbol))) { return pattern }
+  }
+}
+
+// One or two loops go round one pattern, of up to `max_period` uses, for three rounds or a little
+// more. One in `stalls` of their uses fails to grow, or none if that's 0.
+fn random_long_loops(seed: u32, max_period: Size, max_others: Size, stalls: Size = 0) -> Plan {
+  var plan = Plan { rng: random.new(seed) }
+  plan.loops = List.filled(1 + plan.rng.below(2), List<UseId>())
+  period = 4 + plan.rng.below(max_period - 3)
+  pattern = random_pattern(edit plan.rng, period, max_others)
+  for step in 0..3 * period + plan.rng.below(period) {
+    place = pattern[step % period]
+    for strand in 0..plan.loops.size {
+      is_stalled = stalls > 0 and plan.rng.below(stalls) == 0
+      plan.go_on(strand, place, if is_stalled { 0 } else { place.start + step / period })
+    }
+  }
+
+  plan
+}
+
+fn Plan.log(self) -> Log {
+  var log = Log.new()
+  for use in @uses {
+    log.use(use.rule, use.triggers.map(each => each[..]), use.products.map(each => each[..]))
+  }
+
+  log
+}
+
+// Two loops of eight, with three helpers for each use, have at most 64 uses in a round.
+test "a long loop is all counted if one trigger grows, whatever the others look like" (seed: u32) {
+  plan = random_long_loops(seed, 8, 3)
+  counted = Set.of(find(replay(plan.log().text), 3).flat_map(episode => episode.uses))
+  for uses in plan.loops { expect uses.filter(use => not counted.has(use)) == [] }
+}
+
+test "a long loop is counted if its last round is among the 64 latest ancestors" (seed: u32) {
+  period = each(16, 32, 64)
+  var plan = Plan { rng: random.new(seed) }, uses = List<UseId>()
+  pattern = random_pattern(edit plan.rng, period, 0)
+  for step in 0..3 * period {
+    var detour = uses.last()
+    for _ in 1..64 / period { detour = plan.add(2, [plan.term(0, 0, detour)]) }
+
+    place = pattern[step % period]
+    own = plan.term(place.symbol, step / period, uses.last())
+    uses.push(plan.add(place.rule, [own, plan.term(2 + step, 3, detour)]))
+  }
+
+  expect find(replay(plan.log().text), 3).map(episode => episode.uses) == [uses]
+}
+
 // The rest of this file compares the episodes with a plain reading of README.md and NOTES.md. For
-// patterns of more than three uses, it shares the choice of each use's trigger with the code.
+// the long patterns that aren't promised, it shares the choice of each use's trigger with the code.
 data PlainEpisode { uses: List<UseId>, longest: Int, side_effects: Int = 0 }
 
 // `back` is a chain, newest use first, and this is how much of it repeats and grows.
@@ -342,7 +463,30 @@ fn is_enough(back: [Link], period: Int, rounds: Int) -> Bool {
   back.size >= rounds * period
 }
 
-// Adds every runaway chain that ends with `back`, by trying each trigger of each use in turn.
+// The sizes of the use's other triggers, if the link's own is listed so many times.
+fn other_sizes(search: Search, link: Link, listings: Size) -> List<i128>? {
+  var others = search.uses[link.use].triggers.map(trigger => {
+    (trigger.producer, search.terms.head(trigger.term), search.terms.size(trigger.term))
+  })
+
+  for _ in 0..listings {
+    _ = others.remove(try others.find((link.producer, link.head, link.size)))
+  }
+
+  others.map(each => each.2).sorted()
+}
+
+fn others_keep_sizes(search: Search, earlier: Link, later: Link) -> Bool {
+  for listings in 1..=search.uses[later.use].triggers.size {
+    sizes = other_sizes(search, earlier, listings) else break
+    if other_sizes(search, later, listings) == sizes { return true }
+  }
+
+  false
+}
+
+// Adds every runaway chain that ends with `back`, by trying each trigger of each use in turn. In a
+// pattern of more than three uses, the other triggers have to keep their sizes.
 fn add_every_chain(
   edit chains: Set<List<UseId>>,
   search: Search,
@@ -363,6 +507,10 @@ fn add_every_chain(
       },
     ]
     if growing_length(longer, period) < longer.size { continue }
+    if 3 < period <= back.size
+        and not others_keep_sizes(search, longer[back.size], back[back.size - period]) {
+      continue
+    }
 
     if is_enough(longer, period, rounds) { chains.add(longer.map(link => link.use)) }
     if trigger.producer is some(producer) {
@@ -383,7 +531,15 @@ fn every_chain(search: Search, period: Int, rounds: Int) -> List<List<UseId>> {
 
 // Tries every period at every use.
 fn plain_chains(search: Search, rounds: Int) -> List<List<UseId>> {
-  var chains = [1, 2, 3].flat_map(period => every_chain(search, period, rounds))
+  var chains = List<List<UseId>>(), depths = List<Int>()
+  for use in search.uses {
+    depths.push(1 + (use.triggers.filter_map(trigger => depths[try trigger.producer]).max() else 0))
+  }
+
+  for period in 1..=(depths.max() else 0) / rounds {
+    chains.append(every_chain(search, period, rounds))
+  }
+
   for lineage in Lineage.all {
     links = ancestry.links(search, lineage)
     for last in 0..links.size {
@@ -591,4 +747,13 @@ test "the random tangles often have a loop of each short pattern, and often don'
   for period in 1..=3 {
     expect 10 <= tangles.count(tangle => not every_chain(tangle, period, 3).is_empty()) <= 90
   }
+}
+
+test "long loops that now and then fail to grow agree with a plain model" (seed: u32) {
+  expect_plain_episodes(random_long_loops(seed, 5, 2, stalls: 20).log())
+}
+
+test "the long loops that can fail to grow are often runaway, and often aren't" {
+  searches = List.filled_by(50, seed => replay(random_long_loops(u32(seed), 4, 2, 20).log().text))
+  expect 10 <= searches.count(each => not every_chain(each, 4, 3).is_empty()) <= 45
 }

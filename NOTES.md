@@ -21,7 +21,9 @@
 6. A log that was cut off by a timeout is still reported on, and damage that the trace can show is
    never passed off as healthy. A warning is enough for that, and keeps the usual exit code.
 7. If a runaway chain has a pattern of up to three uses, every use on it is counted as runaway,
-   whichever triggers it runs through.
+   whichever triggers it runs through. So is every use on a chain with a longer pattern, if just one
+   trigger of each use grows from round to round, the others keep their sizes, and each use's last
+   round is among its 64 latest ancestors. The other triggers' symbols and order don't matter.
 8. In a comparison, each trace's loops and counts are those that `report` finds in it alone.
 9. A trace that's compared with itself shows no change and no departure, even if its quantifiers'
    made-up names were renumbered one to one. That doesn't cover a function that's called `k!3`.
@@ -33,6 +35,8 @@
 
 ## Other rules that a user would notice
 - `--rounds` is at least 3.
+- In rule 7, a growing trigger that a match lists several times is still one trigger, if it's listed
+  as often in each round.
 - A last line with no line break is taken to be cut off. It's left out, with a warning.
 - Lines of an unknown kind are skipped, with one warning that counts them.
 - A known line that has the wrong fields, an undeclared identifier, an unknown fingerprint or a

@@ -47,6 +47,8 @@ A million uses, in a trace of 150 MB, take about 5 seconds and 1.2 GB. With two 
 take about 8 seconds and 1.8 GB, and 10,000 uses with ten take under 2 seconds. Where uses with k
 triggers each feed one another, time grows as k^4 and memory as k^3: a thousand with thirty take up
 to 9 seconds and 0.5 GB, and with a hundred they can take many minutes or run out of memory.
+Time can also double with each use in a long pattern whose growing trigger has the symbol and size
+of another of its triggers, if the two lead back to uses that are alike but for their sizes.
 Comparing two traces takes about as long as reporting on both: 10 to 15 seconds and 2 GB for a
 million uses each, or 23 seconds and 3 GB if every use has a rule of its own.
 
@@ -182,7 +184,7 @@ uses feeds the next. The program would crash rather than show one that doesn't. 
 proved, and so is that the chain comes from the search.
 
 Only tested:
-- Finding longer patterns, some of which are missed.
+- Finding longer patterns. "What it can miss" says which of them are promised.
 - Leaving out a chain that only grows every other round. The proofs and the check would accept one.
 - How chains are grouped into episodes, which episode is the later, and that the chain that's shown
   is the episode's own and its longest.
@@ -223,9 +225,9 @@ The warnings, the exit codes and all the output are only tested.
 - The whole comparison is checked against a plain model, which reads its loops from each trace's own
   report.
 - The replay, the rules and their names, the search for patterns, and the episodes are each compared
-  with a plain model on generated input. For patterns of up to three uses, the model tries every
-  trigger of every use. Loops of up to four rules are also planted among triggers that don't grow,
-  and all their uses have to be found.
+  with a plain model on generated input. For the patterns that are promised, the model tries every
+  trigger of every use. Loops of up to 64 uses are also planted among triggers that don't grow, and
+  all their uses have to be found.
 - examples/every_kind.log is cut at every byte, and each of its lines is cut or zeroed at every
   byte. In it and in examples/tree.log, each line in turn is lost, doubled, halved, garbled and
   joined to the next. That's refused, warned of or leaves the report as it was, except for the
@@ -234,12 +236,17 @@ The warnings, the exit codes and all the output are only tested.
 ## What it can miss
 - No trace from a real Z3 has been tried. The reader and its checks for damage follow the format as
   remembered, and have only met traces that were written for the tests.
-- Every runaway chain whose pattern has one, two or three uses is found. For a longer pattern, where
-  a use has several triggers, chains are only followed in four ways: through the trigger with the
-  longest ancestry, one that the same rule produced, the largest, and one that grows from round to
-  round. A loop that's on none of those is missed. That can happen if several of a use's triggers
-  grow, or if its last round isn't among its 64 latest ancestors. Along each of the four, a pattern
-  of any length is found.
+- Every runaway chain whose pattern has one, two or three uses is found. So is one with a longer
+  pattern if its uses have one trigger each, or if all of these hold:
+  - Just one trigger of each use grows from round to round. A match can list it several times, if it
+    does so as often in each round.
+  - Each use has as many other triggers as it had a round earlier, and they keep their sizes. Their
+    symbols, their order and where they came from don't matter.
+  - Each use's last round, the use in its place a round earlier, is among its 64 latest ancestors.
+
+  Nothing is promised of other long loops, such as one in which a second trigger grows or shrinks.
+  They're only looked for in four ways, each of which guesses one trigger for each use: the one with
+  the longest ancestry, one that the same rule produced, the largest, and one that seems to grow.
 - Growth is judged from one round of the shortest pattern to the next. A chain that only grows every
   other round isn't reported, and nor is a counter such as `(f 1)`, `(f 2)`, `(f 3)`.
 - Where an expression has two arguments of more than 10^18 symbols, the smaller is judged by its

@@ -48,7 +48,7 @@ pub type Lineage =
 const max_lookback = 64
 
 // For each use, how many uses are in the longest chain that ends with it.
-fn generations(search: Search) -> List<Int> {
+pub fn generations(search: Search) -> List<Int> {
   var found = List<Int>()
   for use in search.uses {
     found.push(1 + (use.triggers.map(trigger => generation(trigger, found)).max() else 0))
@@ -61,24 +61,34 @@ fn generation(trigger: Trigger, known: [Int]) -> Int {
   if trigger.producer is some(producer) { known[producer] } else { 0 }
 }
 
-// The latest ancestor that applied the same rule to the same function symbols.
-fn last_round(search: Search, use: Use) -> UseId? {
-  var waiting = Heap<UseId>(), latest = search.uses.size
-  add_producers(edit waiting, use)
-  for _ in 0..max_lookback {
-    while waiting.peek() == latest { waiting.pop((a, b) => a > b) }
-    latest = try waiting.pop((a, b) => a > b)
-    if are_alike(search, search.uses[latest], use) { return latest }
-    add_producers(edit waiting, search.uses[latest])
-  }
+// The ancestors among which a use's last round is looked for, latest first.
+pub type Ancestors { uses: [Use], waiting: Heap<UseId> = Heap(), left: Size = max_lookback }
 
-  none
+pub fn Ancestors.of(search: Search, use: Use) -> Ancestors {
+  var ancestors = Ancestors { uses: search.uses }
+  add_producers(edit ancestors.waiting, use)
+  ancestors
+}
+
+pub Ancestors is Iterator {
+  fn next(edit self) -> UseId? {
+    @left = try Size.of(@left - 1)
+    latest = try @waiting.pop((a, b) => a > b)
+    while @waiting.peek() == latest { @waiting.pop((a, b) => a > b) }
+    add_producers(edit @waiting, @uses[latest])
+    latest
+  }
 }
 
 fn add_producers(edit waiting: Heap<UseId>, use: Use) {
   for trigger in use.triggers {
     if trigger.producer is some(producer) { waiting.push(producer, (a, b) => a > b) }
   }
+}
+
+// The latest ancestor that applied the same rule to the same function symbols.
+fn last_round(search: Search, use: Use) -> UseId? {
+  Ancestors.of(search, use).first_where(earlier => are_alike(search, search.uses[earlier], use))
 }
 
 fn are_alike(search: Search, first: Use, second: Use) -> Bool {

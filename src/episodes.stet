@@ -5,6 +5,7 @@ part episode_proofs
 import graph
 import ./ancestry { Lineage, Link }
 import ./expressions { UseId }
+import ./long_loops { LongLoops }
 import ./repetitions { Node, Run }
 import ./rules { RuleId }
 import ./runaway { Chain, Rounds, Runaway, is_on_runaway_chain }
@@ -72,8 +73,10 @@ spec fn count_short_chains(episodes: [Episode], search: Search, rounds: Rounds) 
   }
 }
 
-// A run, with the position of the lineage that it was found in, or none if it's from short_loops.
-data Found { lineage: Size?, run: Run }
+// Which search found a run, and so can give its chain.
+type Finder = lineage(at: Size) | short | long(tail: Size)
+
+data Found { finder: Finder, run: Run }
 
 // An episode shows the chain that ranks highest.
 fn Found.rank(self, first: UseId) -> (Bool, Int, Int) {
@@ -119,7 +122,8 @@ pub fn find(search: Search, rounds: Rounds, first: UseId = 0) -> List<Episode> {
   claim count_short_chains(result, search, rounds)
   claim are_counted(result, search, first)
 
-  lineages = Lineage.all.map(lineage => ancestry.links(search, lineage))
+  var lineages = Lineage.all.map(lineage => ancestry.links(search, lineage))
+  lineages.dedup()  // They often agree, and then one search is enough.
   var groups = graph.UnionFind.new(), found = List<Found>()
   var is_runaway = List.filled(search.uses.size, false)
   for lineage, links in lineages {
@@ -129,7 +133,7 @@ pub fn find(search: Search, rounds: Rounds, first: UseId = 0) -> List<Episode> {
     runs = repetitions.find(nodes, rounds)
     proof runs_are_runaway(runs, nodes, links, search, rounds)
     join_runs(edit groups, edit is_runaway, links, runs, proof_only(nodes))
-    for run in runs { found.push(Found { lineage, run }) }
+    for run in runs { found.push(Found { finder: :lineage(lineage), run }) }
   }
 
   // The lineages find patterns of any length, but can miss some. This misses no short one.
@@ -140,8 +144,13 @@ pub fn find(search: Search, rounds: Rounds, first: UseId = 0) -> List<Episode> {
     invariant has_short_chains(is_runaway, at, search, rounds)
 
     join_feeds(edit groups, edit is_runaway, loops.feeds(all_links, rounds, proof_only(search)))
-    for run in loops.runs(all_links, rounds) { found.push(Found { lineage: none, run }) }
+    for run in loops.runs(all_links, rounds) { found.push(Found { finder: :short, run }) }
   }
+
+  // Nor does this miss a long one in which just one trigger grows.
+  long = LongLoops.find(search, all_links, rounds)
+  join_feeds(edit groups, edit is_runaway, long.feeds(all_links, rounds, proof_only(search)))
+  for (tail, run) in long.runs(all_links, rounds) { found.push(Found { finder: :long(tail), run }) }
 
   join_offshoots(edit groups, search, found)
 
@@ -161,9 +170,10 @@ pub fn find(search: Search, rounds: Rounds, first: UseId = 0) -> List<Episode> {
 
     best = longest[group]
     positions[group] = episodes.size
-    chain = match best.lineage {
-      some(at) => links_along(lineages[at], best.run)
-      none => short[best.run.period - 1].chain(all_links, best.run.last)
+    chain = match best.finder {
+      :lineage(at) => links_along(lineages[at], best.run)
+      :short => short[best.run.period - 1].chain(all_links, best.run.last)
+      :long(tail) => long.chain(all_links, tail)
     }
 
     episodes.push(Episode {

@@ -383,22 +383,25 @@ fn random_pattern(edit rng: random.Rng, period: Size, max_others: Size) -> List<
   }
 }
 
-// One or two loops go round one pattern, of up to `max_period` uses, for three rounds or a little
+// One or two loops go round one pattern, of up to `max_period` uses, for so many rounds or a little
 // more. One in `stalls` of their uses fails to grow, or none if that's 0.
-fn random_long_loops(seed: u32, max_period: Size, max_others: Size, stalls: Size = 0) -> Plan {
-  var plan = Plan { rng: random.new(seed) }
-  plan.loops = List.filled(1 + plan.rng.below(2), List<UseId>())
-  period = 4 + plan.rng.below(max_period - 3)
-  pattern = random_pattern(edit plan.rng, period, max_others)
-  for step in 0..3 * period + plan.rng.below(period) {
+fn Plan.add_loops(edit self, rounds: Size, max_period: Size, max_others: Size, stalls: Size = 0) {
+  @loops = List.filled(1 + @rng.below(2), List<UseId>())
+  period = 4 + @rng.below(max_period - 3)
+  pattern = random_pattern(edit @rng, period, max_others)
+  for step in 0..rounds * period + @rng.below(period) {
     place = pattern[step % period]
-    for strand in 0..plan.loops.size {
-      is_stalled = stalls > 0 and plan.rng.below(stalls) == 0
-      plan.go_on(strand, place, if is_stalled { 0 } else { place.start + step / period })
+    for strand in 0..@loops.size {
+      is_stalled = stalls > 0 and @rng.below(stalls) == 0
+      @go_on(strand, place, if is_stalled { 0 } else { place.start + step / period })
     }
   }
+}
 
-  plan
+fn stalling_loops(seed: u32, max_period: Size) -> Log {
+  var plan = Plan { rng: random.new(seed) }
+  plan.add_loops(3, max_period, 2, stalls: 20)
+  plan.log()
 }
 
 fn Plan.log(self) -> Log {
@@ -410,11 +413,17 @@ fn Plan.log(self) -> Log {
   log
 }
 
+fn Plan.expect_counted(self, rounds: Rounds) {
+  counted = Set.of(find(replay(@log().text), rounds).flat_map(episode => episode.uses))
+  for uses in @loops { expect uses.filter(use => not counted.has(use)) == [] }
+}
+
 // Two loops of eight, with three helpers for each use, have at most 64 uses in a round.
 test "a long loop is all counted if one trigger grows, whatever the others look like" (seed: u32) {
-  plan = random_long_loops(seed, 8, 3)
-  counted = Set.of(find(replay(plan.log().text), 3).flat_map(episode => episode.uses))
-  for uses in plan.loops { expect uses.filter(use => not counted.has(use)) == [] }
+  rounds = each(3, 4, 5)
+  var plan = Plan { rng: random.new(seed) }
+  plan.add_loops(rounds, 8, 3)
+  plan.expect_counted(rounds)
 }
 
 test "a long loop is counted if its last round is among the 64 latest ancestors" (seed: u32) {
@@ -431,6 +440,37 @@ test "a long loop is counted if its last round is among the 64 latest ancestors"
   }
 
   expect find(replay(plan.log().text), 3).map(episode => episode.uses) == [uses]
+}
+
+// In the round where the two triggers have one size, there are 2^32 ways through.
+test "two long loops that cross at every use are followed together" {
+  var plan = Plan { rng: random.new(0) }
+  for step in 0..5 * 32 {
+    for strand in 0..2 {
+      own = plan.term(0, step / 32, Size.of(2 * step - 2 + strand))
+      _ = plan.add(min(step % 32, 1), [own, plan.term(0, 2, Size.of(2 * step - 1 - strand))])
+    }
+  }
+
+  expect outline(plan.log()) == [(32, 5, 320, 0)]
+}
+
+// Each use has eight triggers, of two sizes, from the eight uses before it. So there are countless
+// ways to go round twice.
+test "a long loop is found beside many triggers that only grow once" (seed: u32) {
+  var plan = Plan { rng: random.new(seed) }
+  for use in 0..100 {
+    var triggers = List<Text>()
+    for _ in 0..8 {
+      triggers.push(plan.term(0, plan.rng.below(2), Size.of(use - 1 - plan.rng.below(8))))
+    }
+
+    _ = plan.add(0, triggers)
+  }
+
+  rounds = each(3, 5)
+  plan.add_loops(rounds, 8, 2)
+  plan.expect_counted(rounds)
 }
 
 // The rest of this file compares the episodes with a plain reading of README.md and NOTES.md. For
@@ -750,10 +790,10 @@ test "the random tangles often have a loop of each short pattern, and often don'
 }
 
 test "long loops that now and then fail to grow agree with a plain model" (seed: u32) {
-  expect_plain_episodes(random_long_loops(seed, 5, 2, stalls: 20).log())
+  expect_plain_episodes(stalling_loops(seed, 5))
 }
 
 test "the long loops that can fail to grow are often runaway, and often aren't" {
-  searches = List.filled_by(50, seed => replay(random_long_loops(u32(seed), 4, 2, 20).log().text))
+  searches = List.filled_by(50, seed => replay(stalling_loops(u32(seed), 4).text))
   expect 10 <= searches.count(each => not every_chain(each, 4, 3).is_empty()) <= 45
 }

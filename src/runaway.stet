@@ -13,7 +13,7 @@ pub type Runaway { pub readonly links: List<Link>, pub readonly period: Size }
   claim is_fed(@links) and repeats(@links, @period) and grows(@links, @period)
 
 // Each use was triggered by an expression that the one before it produced.
-spec fn is_fed(links: [Link]) -> Bool {
+pub spec fn is_fed(links: [Link]) -> Bool {
   every i in 1..links.size { links[i].producer == links[i - 1].use }
 }
 
@@ -25,7 +25,7 @@ pub spec fn repeats(links: [Link], period: Size) -> Bool {
 }
 
 // Each expression is larger than the one in its place a round earlier.
-spec fn grows(links: [Link], period: Size) -> Bool {
+pub spec fn grows(links: [Link], period: Size) -> Bool {
   every i in period..links.size { links[i].size > links[i - period].size }
 }
 

@@ -14,7 +14,7 @@ import ./search { Search }
 pub type Period = Int where 1 <= it <= 3
 
 // A position in `Links.all`.
-type LinkId = u32
+pub type LinkId = u32
 
 // Every use's links, in the order of the log. Those of use n are from starts[n] to starts[n + 1].
 pub type Links { pub readonly all: List<Link>, starts: List<LinkId> }
@@ -63,15 +63,16 @@ fn distinct_links(search: Search, use: UseId) -> List<Link> {
   links
 }
 
-fn traits(link: Link) -> (Int, Int, i128) { (link.producer else -1, link.head, link.size) }
+pub fn traits(link: Link) -> (Int, Int, i128) { (link.producer else -1, link.head, link.size) }
+
+pub fn Links.of_use(self, use: UseId) -> (LinkId, LinkId) { (@starts[use], @starts[use + 1]) }
 
 // The range of links that can come just before this one in a chain.
-fn Links.before(self, link: LinkId) -> (LinkId, LinkId) {
+pub fn Links.before(self, link: LinkId) -> (LinkId, LinkId) {
   claim result.1 <= @all.size
   claim every id: LinkId { (result.0 <= id < result.1) == @leads_to(id, link) }
 
-  producer = @all[link].producer else return (0, 0)
-  (@starts[producer], @starts[producer + 1])
+  @of_use(@all[link].producer else return (0, 0))
 }
 
 fn Links.are_alike(self, first: LinkId, second: LinkId) -> Bool {

@@ -25,6 +25,10 @@ generate() {
       }
       second = ""
       if (shape == "two-triggers") { rule = 2 + n % 2; second = " #" (n < 50 ? 10 : from - 50) }
+      if (shape ~ /^steady-/) {
+        if (n % substr(shape, 8) == 0) rule = 3
+        print "[mk-app] #4 c" n "\n[attach-enode] #4 0"; second = " #4"
+      }
       print "[new-match] 0x" n " #" rule " #1 #" from " ; #" from second
       print "[mk-app] #" made " f" arguments
       print "[instance] 0x" n " ; 1\n[attach-enode] #" made " 1\n[end-of-instance]"
@@ -107,6 +111,8 @@ check doubling 1 "Found 1 runaway episode behind $uses of $uses "
 check blip 1 "Found 1 runaway episode behind $uses of $uses "
 check long-pattern 1 "Found 1 runaway episode behind $uses of $uses "
 check two-triggers 1 "Found 1 runaway episode behind $uses of $uses "
+check steady-1 1 "Found 1 runaway episode behind $uses of $uses "
+check steady-64 1 "Found 1 runaway episode behind $uses of $uses "
 check bushy 1 "Found 6 runaway episodes"
 check retreats 1 "$((uses - 10)) discarded $((uses - 10)) repeating"
 check flat 0 "No runaway episodes"

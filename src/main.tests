@@ -301,6 +301,10 @@ test "a long loop is reported in full, whatever its other triggers look like" wi
   expect_output("report", each("changing_equality", "one_rule_thrice", "changing_order"), 1)
 }
 
+test "a theory's step inside each use doesn't hide a loop, and can be part of one" with scenarios {
+  expect_output("report", "inner_steps", 1)
+}
+
 test "two triggers that take turns at being the larger aren't a loop" with scenarios {
   expect_output("report", "swapped_sizes", 0)
 }

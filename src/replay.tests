@@ -1,6 +1,7 @@
 // Compares the replay with a plain model of NOTES.md, on traces that mix every kind of step.
 import random
 import ./logs { replay }
+import ./search
 
 // Few names and values, so that steps often meet. A value is one of #0 to #2, and a quantifier is
 // #10 or #11. Any of them can be declared again at any time, or come back without that.
@@ -37,7 +38,7 @@ data Model {
   pending: Map<Int, Pending> = Map(),
   scopes: List<Scope> = [Scope { branch: 0, level: 0 }],
   branch_count: Int = 1,
-  open: List<Arrival> = [],
+  open: List<Arrival> = [],  // The uses that haven't ended.
   works: List<List<Text>> = [],
   uses: List<Seen> = [],
 }
@@ -148,10 +149,20 @@ fn Model.begin(edit self, fingerprint: Few, fact: Few?) {
   })
 }
 
+fn Model.is_unfed_step(self, arrival: Arrival) -> Bool {
+  arrival.is_theory
+    and arrival.use is some(use)
+    and @uses[use].producers.all(producer => producer is none)
+}
+
 fn Model.attach(edit self, id: Few) {
   @lines.push("[attach-enode] #{id} 0")
   var arrival = Arrival { branch: @scope().branch, use: none, is_theory: false }
-  if @open.last() is some(open) and open.branch == arrival.branch { arrival = open }
+  for _, open in reverse @open {
+    if open.branch != arrival.branch { break }
+    arrival = open
+    if not @is_unfed_step(open) { break }
+  }
 
   edit expression = @expressions[@names[id]]
   if expression.arrival is some(first) and (not first.is_theory or arrival.is_theory) { return }
@@ -257,6 +268,34 @@ test "helper solvers that come and go between the lines change no use's ancestry
   plain = replay(lines.join("\n"))
   visited = replay(lines.join("\n[push] 0\n[push] 1\n[pop] 2 2\n"))
   for id, use in plain.uses { expect visited.uses[id].triggers == use.triggers }
+}
+
+// Each use's producers, by their lines.
+fn producer_lines(found: search.Search) -> List<List<Int?>> {
+  found.uses.filter(use => found.rule_name(use.rule) != "theory:extra").map(use => {
+    use.triggers.map(trigger => trigger.producer.map(producer => found.uses[producer].line))
+  })
+}
+
+// Nor does this. Blank lines leave room for the steps, so that no use changes its line.
+test "a theory's steps that nothing feeds take no product from the use around them" (seed: u32) {
+  depth = each(1, 2)
+  begin = "[inst-discovered] theory-solving 9 extra#\n[instance] 9\n".repeat(depth)
+  end = "[end-of-instance]\n".repeat(depth)
+  var plain = "", wrapped = "", is_in_use = false
+  for line in long_model(seed).lines {
+    tag = line.cut(' ').0
+    if tag is "[instance]" | "[end-of-instance]" | "[push]" | "[pop]" {
+      is_in_use = tag == "[instance]"
+    }
+
+    is_wrapped = is_in_use and tag == "[attach-enode]"
+    spaced = "{"\n".repeat(2 * depth)}{line}\n{"\n".repeat(depth)}"
+    plain.add(spaced)
+    wrapped.add(if is_wrapped { "{begin}{line}\n{end}" } else { spaced })
+  }
+
+  expect producer_lines(replay(wrapped)) == producer_lines(replay(plain))
 }
 
 test "the long traces have rules and theories that are fed or not, and repeated or not" {

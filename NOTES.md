@@ -60,6 +60,9 @@
 - A use produces the expressions that `[attach-enode]` lines add in its own branch while it's open,
   even after a helper solver has run. The first origin stands until its branch is discarded, except
   that a theory gives way to any other origin.
+- If no use feeds a theory's step, and the use that it's directly inside is open in the same branch,
+  what's attached during the step counts as attached during that use. That can be another such step.
+  Any other step keeps its products.
 - An expression that comes back after a retreat without being declared again has lost its ancestry.
 - Every `[push]` opens a branch, including a scope that the prover's caller asked for. A `[push] 0`
   inside a branch is another solver starting, and its search hangs below that branch.

@@ -54,7 +54,8 @@ million uses each, or 23 seconds and 3 GB if every use has a rule of its own.
 
 ## Reading the report
 - A **use** is one `[instance]` in the trace, and is known by its line. It **feeds** another if it
-  produced one of the expressions that triggered it.
+  produced one of the expressions that triggered it. A theory's step is a use too. But if nothing
+  feeds it, and it's inside another use in the same branch, its products count as that use's.
 - A **rule** is the quantifiers that have the same name. If Z3 made the name up, as with `k!12`,
   they must also have the same **shape**: their patterns and body, with a blank for each largest
   part that has no bound variable in it. Where several rules with uses share a name, each is shown

@@ -29,8 +29,8 @@ data Match {
   last_use: UseId? = none,
 }
 
-// A use that still awaits its [end-of-instance].
-data OpenUse { id: UseId, is_theory: Bool }
+// A use that still awaits its [end-of-instance], and the origin of what's attached during it.
+data OpenUse { id: UseId, origin: Origin }
 
 pub type Problem =
   | malformed(tag: Text)
@@ -246,7 +246,8 @@ fn Search.begin_use(edit self, fingerprint: Str, fact: TermId?) {
 
   @uses.push(Use { rule: found.work.rule, line: @line_count, triggers, repeat_of })
   @rules.note_use(found.work.rule, found.quantifier)
-  @unended.push(OpenUse { id: use, is_theory })
+  origin = if is_theory { @origin_in_step(use) } else { Origin.rule(use) }
+  @unended.push(OpenUse { id: use, origin })
   @branches.charge_use()
 
   // A quantifier's match can be used again after a retreat, but a theory logs one for every step.
@@ -261,10 +262,17 @@ fn Search.end_use(edit self) { _ = @unended.pop() else fail Problem.nothing_to_e
 fn Search.current_origin(self) -> Origin {
   branch = @branches.current()
   if @unended.last() is some(open) and @branches.charges[open.id] == branch {
-    if open.is_theory { :theory(open.id) } else { :rule(open.id) }
+    open.origin
   } else {
     :given(branch)
   }
+}
+
+// A theory's step that no use feeds would cut the chain of the use that it's inside.
+fn Search.origin_in_step(self, step: UseId) -> Origin {
+  outer = @current_origin()
+  is_fed = @uses[step].triggers.any(trigger => trigger.producer is not none)
+  if is_fed or outer is :given(_) { :theory(step) } else { outer }
 }
 
 // A helper solver writes to the same log and counts its own scopes from 0. Its search hangs below

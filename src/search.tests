@@ -49,14 +49,17 @@ test "a use is charged to the branch that it's made in, and not the one that mat
   expect found.branches.charges == [1, 0]
 }
 
-test "a theory's step inside a use gets its own products, and the use keeps the rest" {
+test "a theory's step inside a use only gets its own products if a use feeds it" {
+  (trigger, producer) = each(("#1", 0), ("#6", 1))
   found = replay(
     start + """
       [mk-app] #4 Int
       [attach-meaning] #4 arith 7
       [mk-app] #5 g #4
+      [mk-app] #6 h #1
       [instance] 0x1
-      [inst-discovered] theory-solving 0 arith# ; #1
+      [attach-enode] #6 1
+      [inst-discovered] theory-solving 0 arith# ; {trigger}
       [instance] 0 #4
       [attach-enode] #4 0
       [end-of-instance]
@@ -68,7 +71,7 @@ test "a theory's step inside a use gets its own products, and the use keeps the 
       """
   )
 
-  expect found.producers()[2] == [0, 1, none]
+  expect found.producers()[2] == [0, producer, none]
   expect found.rule_name(found.uses[1].rule) == "theory:arith"
   expect found.terms.show(found.uses[2].triggers[0].term) == "(g 7)"
 }

@@ -332,6 +332,11 @@ test "helper solvers that end with no [pop] are discarded, with a warning" with 
   expect_output("branches", "ended_helpers", 0, warning)
 }
 
+test "a trigger that left the search and never came back gets a warning" with scenarios {
+  warning = "lost: found 1 trigger with no [attach-enode], starting at line 50\n"
+  expect_output("report", "lost_attachment", 0, warning)
+}
+
 test "a level that fits no solver is refused" with scenarios {
   trace = "[mk-app] #1 true\n[push] 0\n[push] 1\n[push] 2\n[push] 0\n[pop] 1 2\n"
   with_tool(() => {

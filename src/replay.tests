@@ -28,7 +28,7 @@ data Seen { rule: Text, line: Int, branch: Int, producers: List<Int?>, repeat_of
 data Arrival { branch: Int, use: Int?, is_theory: Bool }
 data Expression { text: Text, arrival: Arrival? = none }
 data Pending { rule: Text, is_theory: Bool, work: List<Text>, triggers: List<Int> }
-data Scope { branch: Int, level: Int }
+data Scope { branch: Int, level: Int, attached: List<Int> = [] }
 
 data Model {
   lines: List<Text> = [],
@@ -41,6 +41,7 @@ data Model {
   open: List<Arrival> = [],  // The uses that haven't ended.
   works: List<List<Text>> = [],
   uses: List<Seen> = [],
+  absent: List<Int> = [],  // The line of each pattern's trigger that wasn't in the search.
 }
 
 fn Model.scope(self) -> Scope { @scopes[@scopes.size - 1] }
@@ -105,6 +106,11 @@ fn Model.add_match(edit self, fingerprint: Few, source: Source, bindings: [Few],
 
   @lines.push("{heading}{written(bindings)} ;{written(triggers)}")
 
+  for id in triggers {
+    is_attached = @scopes.any(scope => scope.attached.has(@names[id]))
+    if source is :pattern(_) and not is_attached { @absent.push(@lines.size) }
+  }
+
   values = bindings.map(id => @text(id))
   (rule, work) = match source {
     :pattern(which) | :model_based(which) => {
@@ -157,6 +163,8 @@ fn Model.is_unfed_step(self, arrival: Arrival) -> Bool {
 
 fn Model.attach(edit self, id: Few) {
   @lines.push("[attach-enode] #{id} 0")
+  @scopes[@scopes.size - 1].attached.push(@names[id])
+
   var arrival = Arrival { branch: @scope().branch, use: none, is_theory: false }
   for _, open in reverse @open {
     if open.branch != arrival.branch { break }
@@ -223,6 +231,11 @@ fn expect_agreement(model: Model) {
 
     expect found.is_discarded(id) == not model.is_live(model.uses[id].branch)
   }
+
+  count = model.absent.size.with_noun("trigger")
+  expect found.warnings().first_where(warning => warning.contains("[attach-enode]"))
+    == model.absent.first()
+      .map(line => "found {count} with no [attach-enode], starting at line {line}")
 }
 
 test "the replay agrees with the model when any steps are taken three times" (steps: List<Step>) {

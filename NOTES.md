@@ -47,9 +47,9 @@
 - An `[end-of-instance]` is refused if every use has had one.
 - These are reported on as they stand, with one warning for each kind and the usual exit code: a use
   that's never ended, a guess with no `[push]` of its own, a `[push]` in a branch that has had a
-  conflict, a quantifier's match with no triggers, a `[new-match]` whose trigger was never attached,
-  a second use of a theory's match or of one whose last use still stands, a name with ` #` in it,
-  and a line with a second tag or a zero byte in it.
+  conflict, a quantifier's match with no triggers, a `[new-match]` whose trigger was never attached
+  or only in branches that are discarded, a second use of a theory's match or of one whose last use
+  still stands, a name with ` #` in it, and a line with a second tag or a zero byte in it.
 - A name that's `k!` and then one or more digits is one that Z3 made up. A `[mk-lambda]` counts as a
   quantifier. A shape leaves out how many variables are bound, and includes the names of the
   quantifiers inside it.

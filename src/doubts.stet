@@ -8,7 +8,7 @@ pub type Doubt =
   | no_triggers         // A quantifier was matched to nothing.
   | spent_match         // A use names a match that another has used up, as if its own were lost.
   | stray_guess         // It's in the root, or in a branch that already has its guess.
-  | unattached_trigger  // A pattern matched an expression that never entered the search.
+  | unattached_trigger  // A pattern matched an expression that isn't in the search.
   | missing_retreat     // A branch is opened below one that has had a conflict.
   | ended_helper        // Its caller went on while it still had open branches.
   | unended_use

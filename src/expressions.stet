@@ -11,7 +11,12 @@ pub type Origin =
   | rule(UseId)
   | theory(UseId)
 
-pub data Expression { term: TermId, origin: Origin? = none }
+pub data Expression {
+  term: TermId,
+  origin: Origin? = none,
+  // The branch in which it entered the search. A later origin can be in a deeper one.
+  entered: BranchId? = none,
+}
 
 pub type Expressions { pub readonly all: List<Expression>, names: Map<Text, ExpressionId> }
   claim every _, id in @names { id < @all.size }
@@ -47,6 +52,10 @@ fn Expressions.live_origin(self, id: ExpressionId, branches: Branches) -> Origin
   if branches.is_discarded(branch) { none } else { origin }
 }
 
+pub fn Expressions.is_in_search(self, id: ExpressionId, branches: Branches) -> Bool {
+  @all[id].entered is some(branch) and not branches.is_discarded(branch)
+}
+
 // Records that the expression has entered the search, unless it was there already. Z3 logs each
 // simplification as a theory's step, just before the rule whose result was being simplified, so a
 // theory gives way to any other origin.
@@ -58,6 +67,7 @@ pub fn Expressions.introduce(edit self, id: ExpressionId, origin: Origin, branch
   }
 
   if is_new { @all[id].origin = origin }
+  if not @is_in_search(id, branches) { @all[id].entered = branches.current() }
 }
 
 pub fn Expressions.producer(self, id: ExpressionId, branches: Branches) -> UseId? {

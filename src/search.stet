@@ -213,7 +213,7 @@ fn Search.add_match(edit self, found: records.Match) {
   if found.source is :quantifier(_, _) and triggers.is_empty() { @note_doubt(:no_triggers) }
   if found.source is :quantifier(_, some(_)) {
     for id in triggers {
-      if @expressions.all[id].origin is none { @note_doubt(:unattached_trigger) }
+      if not @expressions.is_in_search(id, @branches) { @note_doubt(:unattached_trigger) }
     }
   }
 

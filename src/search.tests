@@ -171,6 +171,25 @@ test "a line that only makes sense if another was lost gets a warning" {
   expect replay(healthy + lines).warnings() == ["found {warning}"]
 }
 
+test "a theory's product stays in the search, though a use that attached it again is discarded" {
+  found = replay(
+    start.replace("[new-match]", "[attach-enode] #2 0\n[new-match]") + """
+      [inst-discovered] theory-solving 0 arith#
+      [instance] 0
+      [attach-enode] #1 0
+      [end-of-instance]
+      [push] 0
+      [instance] 0x1
+      [attach-enode] #1 1
+      [end-of-instance]
+      [pop] 1 1
+      [new-match] 0x2 #3 #2 #1 ; #1
+      """
+  )
+
+  expect found.warnings() == []
+}
+
 test "a quantifier's match can be used again once its use is discarded" {
   healthy = start.replace("[mk-quant]", "[attach-enode] #2 0\n[mk-quant]")
   use = "[instance] 0x1\n[end-of-instance]\n"

@@ -361,6 +361,15 @@ test "--from works with --rounds, and keeps line and branch numbers" with scenar
   expect_output("report --from 24 --rounds 3", "done_again", 1)
 }
 
+test "--from only names the rules of covered uses, and of the chain that leads to them"
+    with scenarios {
+  (line, output) = each((65, "shared_start.out"), (108, "shared_start.last_use.out"))
+  with_tool(() => {
+    expect run_command("report --from {line} -", input: trace_file("shared_start.log"))
+      == CommandResult { exit_code: 1, stdout: trace_file(output) }
+  })
+}
+
 // Its last line is 64.
 fn run_on_plain_rules(command: Str, cut_off_line: Str = "") -> CommandResult {
   write_file("z3.log", trace_file("two_plain_rules.log") + cut_off_line)

@@ -1,5 +1,6 @@
 import random
 import ./logs { Log, nested, replay }
+import ./report
 
 // Each episode's period, rounds, number of uses and side effects.
 fn outline(log: Log) -> List<(Int, Int, Int, Int)> {
@@ -736,6 +737,32 @@ test "the episodes from any use on agree with a plain model" (seed: u32, skipped
         longest: episode.longest.links.size,
         side_effects: episode.side_effects,
       })
+  }
+}
+
+// Each proof goes on from the same use of A, with a rule of its own or one that another had.
+test "from any use on, a loop only names rules that lead to a covered use" (
+  partners: List<Choice>,
+) {
+  var log = Log.new()
+  log.use("A", [nested("f", 0)], [nested("h", 0)])
+  for partner in partners.first_items(4) {
+    log.guess("p")
+    for round in 0..3 + partner % 2 {
+      log.use("R{partner}", [nested("h", round)], [nested("f", round + 1)])
+      log.use("A", [nested("f", round + 1)], [nested("h", round + 1)])
+    }
+
+    log.retreat(1)
+  }
+
+  replayed = replay(log.text)
+  family = families(replayed)
+  for first in 0..replayed.uses.size {
+    behind = family[first..].flat_map(uses => uses.map(use => replayed.uses[use].rule))
+    for found in report.loops_of(replayed, find_covered(replayed, 3, first)) {
+      expect Set.of(found.rules) == Set.of(behind)
+    }
   }
 }
 

@@ -1,12 +1,7 @@
 # Notes
 
 ## Open questions
-- What should `--from` show of an episode that's under way at LINE? The ticket only hides those that
-  are over. By rule 7 its covered uses are runaway however few they are, so I show it and count just
-  those. Its rules, `lines` and `branch` are still the whole episode's, and its chain can begin
-  before LINE, since that's the evidence.
-- Is an episode over if only its side effects come at LINE or later? I took it to be, as its rules
-  may only have been used before. So those uses are behind no episode, and the exit code can be 0.
+None.
 
 ## Rules that must always hold
 1. An identifier that's reused after a retreat is a new expression. It inherits nothing from the
@@ -78,9 +73,11 @@
   uses are counted, and not how they're judged: a covered use is runaway, a side effect, discarded
   or a repeat just as it is in the whole trace. So a repeat's `first line` can be before LINE.
   Warnings, refusals and the count of branches are about the whole trace too.
-- With `--from`, an episode is shown if a use on one of its chains is covered. Its chain, and its
-  `rounds`, are those of the longest that ends with a covered use. Rules with equal counts are in
-  order of their first covered use, and other ties are broken as without the option.
+- With `--from`, an episode is shown if a use on one of its chains is covered. Side effects aren't
+  enough. Its chain, and its `rounds`, are those of the longest that ends with a covered use. Its
+  rules are those of that chain and of its covered uses, and loops go by those. Its `lines` and
+  `branch` are the whole episode's. Rules with equal counts are in order of their first covered use,
+  and other ties are broken as without the option.
 - A LINE after the last whole line is `past the end`, however many digits it has.
 - `compare` reads BEFORE and then AFTER, and stops at the first that's refused. Its warnings and
   refusals about a trace begin with that argument, even if it's `-`. Two `-`s are refused.

@@ -84,9 +84,10 @@ code is 1 only if an episode is shown. LINE can be from 1 to the trace's last wh
 
 The whole trace is still read and judged, so it takes as long, and warnings, the count of branches,
 line and branch numbers and rules' names are as they are without the option.
-- An episode that's under way at LINE is shown, however few of its uses are covered. Its rules,
-  `lines` and `branch` are the whole episode's. Its chain and `rounds` are those of the longest
-  chain that ends with a covered use, which can begin before LINE.
+- An episode that's under way at LINE is shown, however few of its uses are covered. Its `lines` and
+  `branch` are the whole episode's. Its chain and `rounds` are those of the longest chain that ends
+  with a covered use, which can begin before LINE. Its rules are those of that chain and of its
+  covered uses, and episodes are gathered into loops by those.
 - An episode whose chains all end before LINE isn't shown, even if it has later side effects. Those
   count as uses, but not as behind any episode.
 - Work that was discarded before LINE and is done again after it is a repeat, so its `first line`

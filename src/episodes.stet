@@ -24,6 +24,13 @@ pub fn Episode.covered_uses(self) -> [UseId] { @uses[@left_out..] }
 
 pub fn Episode.cost(self) -> Int { @covered_uses().size + @side_effects }
 
+// The rules of its covered uses and of its longest chain, in order.
+pub fn Episode.rules(self, search: Search) -> List<RuleId> {
+  var rules = Set.of(@covered_uses().map(use => search.uses[use].rule))
+  for link in @longest.links { rules.add(link.rule) }
+  rules.keys().sorted()
+}
+
 spec fn Episode.leaves_out_earlier(self, first: UseId) -> Bool {
   @left_out <= @uses.size and every at, use in @uses { (at < @left_out) == (use < first) }
 }

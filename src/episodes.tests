@@ -741,7 +741,7 @@ test "the episodes from any use on agree with a plain model" (seed: u32, skipped
 }
 
 // Each proof goes on from the same use of A, with a rule of its own or one that another had.
-test "from any use on, a loop only names rules that lead to a covered use" (
+test "from any use on, a loop names the rules of its covered uses and longest chain" (
   partners: List<Choice>,
 ) {
   var log = Log.new()
@@ -759,7 +759,9 @@ test "from any use on, a loop only names rules that lead to a covered use" (
   replayed = replay(log.text)
   family = families(replayed)
   for first in 0..replayed.uses.size {
-    behind = family[first..].flat_map(uses => uses.map(use => replayed.uses[use].rule))
+    longest = family[first..].min_by(uses => -uses.size) else panic("a use is covered")
+    behind =
+      longest.map(use => replayed.uses[use].rule) + replayed.uses[first..].map(use => use.rule)
     for found in report.loops_of(replayed, find_covered(replayed, 3, first)) {
       expect Set.of(found.rules) == Set.of(behind)
     }

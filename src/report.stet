@@ -61,8 +61,7 @@ fn share(part: Int, uses: Int) -> Text {
 pub fn loops_of(search: Search, found: [Episode]) -> List<Loop> {
   var by_rules = Map<List<RuleId>, List<Episode>>()
   for episode in found.sorted_by(episode => -episode.cost()) {
-    rules = Set.of(episode.uses.map(use => search.uses[use].rule)).keys().sorted()
-    by_rules.get_or_insert(rules, []).push(episode)
+    by_rules.get_or_insert(episode.rules(search), []).push(episode)
   }
 
   by_rules

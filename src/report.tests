@@ -108,6 +108,31 @@ test "loops and episodes are ranked by their covered uses, before --top is appli
   expect text.contains("Loop 1: {rule}\n") and text.contains("(h a)") and text.contains(rest)
 }
 
+test "episodes are one loop if only their earlier uses have different rules" {
+  var log = Log.new(), from = 1
+  log.use("wrap", [nested("f", 0)], [nested("h", 0)])
+  for rule in ["other", "unwrap"] {
+    from = next_line(log)
+    log.guess("p")
+    for round in 0..5 {
+      log.use(rule, [nested("h", round)], [nested("f", round + 1)])
+      log.use("wrap", [nested("f", round + 1)], [nested("h", round + 1)])
+    }
+
+    log.retreat(1)
+  }
+
+  for round in 9..14 {
+    log.use("wrap", [nested("f", round)], [nested("h", round)])
+    log.use("unwrap", [nested("h", round)], [nested("f", round + 1)])
+  }
+
+  expect report_of(log).contains("Loop 2: wrap, unwrap\n")
+  text = report_of(log, from: from)
+  expect text.starts_with("Found 2 runaway episodes") and text.contains("Loop 1: wrap, unwrap\n")
+  expect not text.contains("Loop 2") and not text.contains("other")
+}
+
 test "rules with equal counts are in order of their first covered use" {
   var log = Log.new()
   log.use("A", ["a"], [])

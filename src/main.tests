@@ -313,6 +313,24 @@ test "different quantifiers that Z3 gave one name aren't a loop" with scenarios 
   expect_output("report", "five_quantifiers", 0)
 }
 
+test "names that only differ in their spaces aren't a loop" with scenarios {
+  expect_output("report", "spaced_names", 0)
+}
+
+test "names that only differ in a byte that isn't UTF-8 aren't a loop" with scenarios {
+  var trace = copy trace_file("spaced_names.log").bytes, expected = trace_file("spaced_names.out")
+  for at, (byte, shown) in [(0xe0, "E0"), (0xe1, "E1"), (0xe2, "E2"), (0xe8, "E8"), (0xe9, "E9")] {
+    name = "a{" ".repeat(at + 1)}b"
+    trace = trace.replace(name, ['r', u8(byte)])
+    expected = expected.replace(name, "r\\x{shown}")
+  }
+
+  with_tool(() => {
+    write_file("z3.log", trace)
+    expect run_command("report z3.log") == CommandResult { stdout: expected }
+  })
+}
+
 test "a nested quantifier that's declared anew with other values is one rule" with scenarios {
   expect_output("report", "nested_quantifier", 1)
 }

@@ -27,6 +27,7 @@ None.
 11. With `--from`, the uses that are left out and those that are covered add up to the trace's uses.
 12. After its first two lines, `--from 1` gives the usual report. Without the option, those two
     lines aren't there and every use is covered.
+13. Two names, of quantifiers or functions, are the same only if their bytes are.
 
 ## Other rules that a user would notice
 - `--rounds` is at least 3.
@@ -45,6 +46,9 @@ None.
   conflict, a quantifier's match with no triggers, a `[new-match]` whose trigger was never attached
   or only in branches that are discarded, a second use of a theory's match or of one whose last use
   still stands, a name with ` #` in it, and a line with a second tag or a zero byte in it.
+- A name runs from its first word to its last, so blanks around it aren't part of it. A tab inside
+  it is shown as U+FFFD, like any control character. Two names can be shown alike, as the byte E9
+  and the text `\xE9` are.
 - A name that's `k!` and then one or more digits is one that Z3 made up. A `[mk-lambda]` counts as a
   quantifier. A shape leaves out how many variables are bound, and includes the names of the
   quantifiers inside it.

@@ -60,6 +60,8 @@ million uses each, or 23 seconds and 3 GB if every use has a rule of its own.
   they must also have the same **shape**: their patterns and body, with a blank for each largest
   part that has no bound variable in it. Where several rules with uses share a name, each is shown
   as `k!12@LINE`, with the first line that declares a quantifier of that name and shape.
+- Two **names** are the same only if their bytes are. Spaces inside a name are shown as written, and
+  a byte that isn't UTF-8 as `\xE9`.
 - A chain is **runaway** if each use feeds the next, every round applies the same rules to the same
   function symbols, and each expression has more symbols than the one in its place a round earlier.
 - An **episode** is the runaway chains that share a use, or that have the same rules and go back to

@@ -18,18 +18,18 @@ pub data Expression {
   entered: BranchId? = none,
 }
 
-pub type Expressions { pub readonly all: List<Expression>, names: Map<Text, ExpressionId> }
+pub type Expressions { pub readonly all: List<Expression>, names: Map<List<u8>, ExpressionId> }
   claim every _, id in @names { id < @all.size }
 
 pub fn Expressions.new() -> Expressions { Expressions { all: [], names: Map() } }
 
-pub fn Expressions.find(self, name: Str) -> ExpressionId? { @names.get(name) }
+pub fn Expressions.find(self, name: [u8]) -> ExpressionId? { @names.get(name) }
 
-pub fn Expressions.declare(edit self, name: Str, term: TermId) {
+pub fn Expressions.declare(edit self, name: [u8], term: TermId) {
   // Whatever the name stood for, it's now a new expression with no ancestry.
   claim @find(name) == old @all.size
   claim @all == old @all + [Expression { term, origin: none }]
-  claim every other: Text {
+  claim every other: List<u8> {
     if other != name { @find(other) == (old self).find(other) }
   }
 

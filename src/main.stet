@@ -66,12 +66,7 @@ fn read_search(trace: cli.FileOrDash, warning_prefix: Str = "") -> Search {
       break
     }
 
-    // A valid line, as nearly all are, needn't be copied.
-    if line.utf8() is some(text) {
-      replayed.read_line(text)
-    } else {
-      replayed.read_line(line.utf8_lossy())
-    }
+    replayed.read_line(line)
   }
 
   if not replayed.has_expressions() {

@@ -129,7 +129,7 @@ test "a name that isn't UTF-8 is still read" with scenarios {
   with_tool(() => {
     (before, some(after)) = every_kind.cut_text("größer") else panic("it's the rule's name")
     outcome = report_on(concat([before, [0xf6], after]))
-    expect outcome.stderr == "" and outcome.stdout.contains("Loop 1: \u{fffd}\n")
+    expect outcome.stderr == "" and outcome.stdout.contains("Loop 1: \\xF6\n")
   })
 }
 

@@ -1,35 +1,36 @@
 // Reads one line of a Z3 trace. Identifiers, such as #12 or datatype#3, stay as they were written.
+import ./names { Name }
 
 pub type Record =
-  | expression(id: Str, kind: Kind, symbol: Text, arguments: List<Str>)
-  | meaning(id: Str, value: Str)  // The expression is a literal value, such as a number.
+  | expression(id: [u8], kind: Kind, symbol: Name, arguments: List<[u8]>)
+  | meaning(id: [u8], value: [u8])  // The expression is a literal value, such as a number.
   | matched(Match)
-  | begin_use(fingerprint: Str, fact: Str?)  // The fact is what the use adds, or a proof of that.
-  | produced(id: Str)
+  | begin_use(fingerprint: [u8], fact: [u8]?)  // The fact is what the use adds, or a proof of that.
+  | produced(id: [u8])
   | end_use
   | open_branch(level: Size)
-  | guess(id: Str, is_negated: Bool)
-  | conflict(ids: List<Str>)
+  | guess(id: [u8], is_negated: Bool)
+  | conflict(ids: List<[u8]>)
   | retreat(count: Size, level: Size)
-  | mention(ids: List<Str>)  // The search has no use for it, but it names these expressions.
+  | mention(ids: List<[u8]>)  // The search has no use for it, but it names these expressions.
   | irrelevant
   | unknown
 
 pub type Kind = application | variable | quantifier
 
 // A rule that's ready to be used. A later line names its fingerprint if it is.
-pub data Match { fingerprint: Str, source: Source, bindings: List<Str>, triggers: List<Str> }
+pub data Match { fingerprint: [u8], source: Source, bindings: List<[u8]>, triggers: List<[u8]> }
 
-pub type Source = quantifier(id: Str, pattern: Str?) | theory(name: Str, axiom: Size?)
+pub type Source = quantifier(id: [u8], pattern: [u8]?) | theory(name: [u8], axiom: Size?)
 
 pub data Malformed { tag: Text }
 
 // A line is its tag, a space, and its fields.
-pub spec fn tag_of(line: Str) -> [u8] { line.trim().cut(' ').0 }
+pub spec fn tag_of(line: [u8]) -> [u8] { line.trim().cut(' ').0 }
 
-pub spec fn fields_of(line: Str) -> [[u8]] { (line.trim().cut(' ').1 else "").word_list() }
+pub spec fn fields_of(line: [u8]) -> [[u8]] { (line.trim().cut(' ').1 else "").word_list() }
 
-pub spec fn is_declaration(line: Str) -> Bool {
+pub spec fn is_declaration(line: [u8]) -> Bool {
   tag = tag_of(line)
   tag == "[mk-app]"
     or tag == "[mk-proof]"
@@ -38,7 +39,7 @@ pub spec fn is_declaration(line: Str) -> Bool {
     or tag == "[mk-var]"
 }
 
-pub fn parse(line: Str) -> Record {
+pub fn parse(line: [u8]) -> Record {
   claim if succeeds {
     (result is :expression(_, _, _, _)) == is_declaration(line)
       and (result is :begin_use(_, _)) == (tag_of(line) == "[instance]")
@@ -53,28 +54,33 @@ pub fn parse(line: Str) -> Record {
   }
 
   (tag, rest) = line.trim().cut(' ')
-  record = parse_fields(tag, rest else "") else fail Malformed { tag }
-  if record is :unknown and line.is_blank() { :irrelevant } else { record }
+  record = parse_fields(tag, rest else "") else fail Malformed { tag: names.shown(tag) }
+  if record is :unknown and tag.is_empty() { :irrelevant } else { record }
 }
 
 // Whether a known tag stands anywhere but at the start. A quoted name could have one by chance.
-pub fn has_second_tag(line: Str) -> Bool {
-  if not line.bytes[min(1, line.size)..].has('[') { return false }  // Nearly every line ends here.
+pub fn has_second_tag(line: [u8]) -> Bool {
+  if not line[min(1, line.size)..].has('[') { return false }  // Nearly every line ends here.
 
   (_, some(rest)) = line.cut(']') else return false
   rest.split('[').any(part => {
     (name, some(_)) = part.cut(']') else return false
-    parse_fields("[{name}]", "") is not some(:unknown)
+    parse_fields(concat(["[", name, "]"]), "") is not some(:unknown)
   })
 }
 
-fn parse_fields(tag: Str, fields: Str) -> Record? {
+// Whether a word after the name's first begins with #, as a damaged argument would.
+pub fn is_broken_name(name: [u8]) -> Bool {
+  name.has('#') and name.words().list()[1..].any(word => word.starts_with("#"))
+}
+
+fn parse_fields(tag: [u8], fields: [u8]) -> Record? {
   match tag {
     "[mk-app]" | "[mk-proof]" => parse_expression(fields, :application)
     "[mk-quant]" | "[mk-lambda]" => parse_expression(fields, :quantifier)
     "[mk-var]" => {
       [id, index] = fields.words().list() else return none
-      :expression(try as_id(id), :variable, "?{try as_count(index)}", [])
+      :expression(try as_id(id), :variable, "?{try as_count(index)}".into_bytes(), [])
     }
     "[attach-meaning]" => {
       (id, rest) = fields.cut(' ')
@@ -107,35 +113,38 @@ fn parse_fields(tag: Str, fields: Str) -> Record? {
   }
 }
 
-fn as_id(word: Str) -> Str? {
+fn as_id(word: [u8]) -> [u8]? {
   (_namespace, digits) = word.cut('#')
   _ = try (try digits).to_u64()
   word
 }
 
-fn as_ids(words: [Str]) -> List<Str>? {
+fn as_ids(words: [[u8]]) -> List<[u8]>? {
   ids = words.filter_map(word => as_id(word))
   if ids.size == words.size { ids } else { none }
 }
 
 // The first word and the rest. The commonest lines use this, since a list of words is slower.
-fn cut_word(text: Str) -> (Str, Str?) {
+fn cut_word(text: [u8]) -> ([u8], [u8]?) {
   (word, rest) = text.trim().cut(' ')
   (word, rest?.trim_start())
 }
 
-fn without_parentheses(word: Str) -> Str { word.trim_prefix("(").trim_suffix(")") }
+fn without_parentheses(word: [u8]) -> [u8] {
+  rest = word.strip_prefix("(") else word
+  rest.strip_suffix(")") else rest
+}
 
 // Picks the identifiers out of text such as `(not #7) #8` or `#7 lit #9 ; #8`.
-fn mentioned_ids(text: Str) -> List<Str>? {
+fn mentioned_ids(text: [u8]) -> List<[u8]>? {
   as_ids(text.words().filter(word => word.has('#')).map(without_parentheses))
 }
 
-fn as_count(word: Str) -> Size? { Size.of(try word.to_int()) }
+fn as_count(word: [u8]) -> Size? { Size.of(try word.to_int()) }
 
 // Reads `ID NAME ARGUMENT...`, where a quantifier has its number of variables after its name. A
 // name can contain spaces, and can look like an identifier, as Dafny's x#0 does.
-fn parse_expression(fields: Str, kind: Kind) -> Record? {
+fn parse_expression(fields: [u8], kind: Kind) -> Record? {
   words = fields.words().list()
   if words.size < 2 { return none }
 
@@ -146,11 +155,15 @@ fn parse_expression(fields: Str, kind: Kind) -> Record? {
   name_end = if has_variable_count { first_argument - 1 } else { first_argument }
   if has_variable_count and (name_end < 2 or as_count(words[name_end]) is none) { return none }
 
-  :expression(try as_id(words[0]), kind, words[1..name_end].join(" "), copy words[first_argument..])
+  // The name is what's left without the other words, so it keeps its own spaces.
+  var name = fields.trim()[words[0].size..].trim_start()
+  for word in reverse words[name_end..] { name = name[..name.size - word.size].trim_end() }
+
+  :expression(try as_id(words[0]), kind, name, copy words[first_argument..])
 }
 
 // Reads `FINGERPRINT QUANTIFIER PATTERN BINDING... ; TRIGGER...`.
-fn parse_pattern_match(fields: Str) -> Record? {
+fn parse_pattern_match(fields: [u8]) -> Record? {
   (head, tail) = fields.cut(';')
   words = head.words().list()
   [fingerprint, quantifier, pattern, ..] = words else return none
@@ -164,7 +177,7 @@ fn parse_pattern_match(fields: Str) -> Record? {
 
 // Reads `METHOD FINGERPRINT SOURCE BINDING... ; TRIGGER...`, for a rule that no pattern matched. If
 // it names no triggers, its bindings are what it was applied to.
-fn parse_discovery(fields: Str) -> Record? {
+fn parse_discovery(fields: [u8]) -> Record? {
   (head, tail) = fields.cut(';')
   words = head.words().list()
   [method, fingerprint, name, ..] = words else return none
@@ -183,10 +196,10 @@ fn parse_discovery(fields: Str) -> Record? {
 }
 
 // A pair such as `(#4 #9)` is two expressions that the match needed to be equal. Both are triggers.
-fn parse_triggers(text: Str) -> List<Str>? { as_ids(text.words().map(without_parentheses)) }
+fn parse_triggers(text: [u8]) -> List<[u8]>? { as_ids(text.words().map(without_parentheses)) }
 
 // Reads `FINGERPRINT FACT ; GENERATION`, where the fact and the generation can each be left out.
-fn parse_instance(fields: Str) -> Record? {
+fn parse_instance(fields: [u8]) -> Record? {
   (head, tail) = fields.cut(';')
   if tail is some(generation) { _ = try as_count(generation.trim()) }
 
@@ -203,7 +216,7 @@ fn parse_instance(fields: Str) -> Record? {
 
 // Reads `LITERAL REASON`. Only a decision is a guess, and the rest follow from what's known. Their
 // reasons can quote whole formulas, whose names can look like identifiers.
-fn parse_assignment(fields: Str) -> Record? {
+fn parse_assignment(fields: [u8]) -> Record? {
   negated = fields.strip_prefix("(not ")
   (atom, reason) = if negated is some(rest) { rest.cut(')') } else { fields.cut(' ') }
   kind = try (try reason).words().first()

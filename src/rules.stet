@@ -4,6 +4,7 @@
 // gives one made-up name to unrelated quantifiers, so those are told apart by their shapes too. A
 // shape has a blank for each largest part with no bound variable in it.
 import ./expressions { ExpressionId }
+import ./names { Name }
 import ./records { Kind }
 import ./terms { TermId, Terms }
 
@@ -11,18 +12,18 @@ import ./terms { TermId, Terms }
 pub type RuleId = Size
 
 // A quantifier with a made-up name has the first line that declared that name and shape.
-data Rule { name: Text, line: Int? }
+data Rule { name: Name, line: Int? }
 
 // A comparison leaves out the names of quantifiers, since an edit can change them all.
 data Shape { named: TermId, unnamed: TermId }
 
 // What a rule can be recognized by in another trace. A made-up name is no use, and a theory has no
 // shape.
-pub data Identity { rule: RuleId, name: Text?, shape: TermId? }
+pub data Identity { rule: RuleId, name: Name?, shape: TermId? }
 
 pub type Rules {
   all: Set<Rule> = Set(),
-  used: Map<Text, Set<RuleId>> = Map(),  // The rules that have uses, by their names.
+  used: Map<Name, Set<RuleId>> = Map(),  // The rules that have uses, by their names.
   shape_terms: Terms,
   blank: Shape,
   shapes: Map<ExpressionId, Shape> = Map(),  // Of the expressions that have a bound variable.
@@ -38,9 +39,9 @@ pub fn Rules.new() -> Rules {
   Rules { shape_terms, blank: Shape { named: blank, unnamed: blank } }
 }
 
-fn is_made_up(name: Str) -> Bool {
+fn is_made_up(name: [u8]) -> Bool {
   digits = name.strip_prefix("k!") else return false
-  not digits.is_empty() and digits.bytes.all(byte => byte.is_digit())
+  not digits.is_empty() and digits.all(byte => byte.is_digit())
 }
 
 // Has to be told of every expression, since any could become part of a quantifier.
@@ -48,7 +49,7 @@ pub fn Rules.declare(
   edit self,
   id: ExpressionId,
   kind: Kind,
-  symbol: Str,
+  symbol: [u8],
   arguments: [ExpressionId],
   line: Int,
 ) {
@@ -67,12 +68,12 @@ pub fn Rules.declare(
   if is_quantifier and is_made_up(symbol) { @lines[id] = @first_lines.get_or_insert(named, line) }
 }
 
-pub fn Rules.of_quantifier(edit self, id: ExpressionId, name: Str) -> RuleId {
+pub fn Rules.of_quantifier(edit self, id: ExpressionId, name: [u8]) -> RuleId {
   @id_of(Rule { name, line: @lines.get(id) })
 }
 
-pub fn Rules.of_theory(edit self, name: Str) -> RuleId {
-  @id_of(Rule { name: "theory:{name}", line: none })
+pub fn Rules.of_theory(edit self, name: [u8]) -> RuleId {
+  @id_of(Rule { name: concat(["theory:", name]), line: none })
 }
 
 fn Rules.id_of(edit self, rule: Rule) -> RuleId {
@@ -106,9 +107,6 @@ pub fn Rules.identities(self, edit shapes: Terms) -> List<Identity> {
 // The name of a rule that has uses.
 pub fn Rules.name(self, id: RuleId) -> Text {
   rule = @all.key_at(id)
-  if rule.line is some(line) and @used[rule.name].size > 1 {
-    "{rule.name}@{line}"
-  } else {
-    rule.name
-  }
+  name = names.shown(rule.name)
+  if rule.line is some(line) and @used[rule.name].size > 1 { "{name}@{line}" } else { name }
 }

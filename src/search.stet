@@ -4,6 +4,7 @@ part search_rules
 import ./branches { Branches, Helpers, Literal }
 import ./doubts { Doubt, Tally }
 import ./expressions { ExpressionId, Expressions, Origin, UseId }
+import ./names
 import ./records { Record }
 import ./repeats { Repeats, Work }
 import ./rules { Identity, RuleId, Rules }
@@ -60,7 +61,7 @@ pub type Search {
   pub readonly line_count: Int = 0,
   expressions: Expressions = Expressions.new(),
   rules: Rules = Rules.new(),
-  matches: Map<Text, Match> = Map(),
+  matches: Map<List<u8>, Match> = Map(),
   repeats: Repeats = Repeats.new(),
   unended: List<OpenUse> = [],  // A theory's step can happen in the middle of another use.
   doubts: Map<Doubt, Tally> = Map(),
@@ -83,7 +84,7 @@ pub type Search {
 
 pub fn Search.new() -> Search { Search {} }
 
-pub fn Search.read_line(edit self, line: Str) {
+pub fn Search.read_line(edit self, line: [u8]) {
   spec tag = records.tag_of(line)
   spec first_field = records.fields_of(line).get(0) else []
 
@@ -124,7 +125,7 @@ pub fn Search.read_line(edit self, line: Str) {
 
   @apply(record) catch problem { fail Damage { line: @line_count, problem } }
   if record is not :unknown and records.has_second_tag(line) { @note_doubt(:joined_line) }
-  if line.bytes.has(0) { @note_doubt(:zero_byte) }
+  if line.has(0) { @note_doubt(:zero_byte) }
 }
 
 fn Search.apply(edit self, record: Record) {
@@ -157,7 +158,7 @@ fn Search.apply(edit self, record: Record) {
       term = @terms.intern(symbol, parts.map(part => @expressions.all[part].term))
       @rules.declare(@expressions.all.size, kind, symbol, parts, @line_count)
       @expressions.declare(id, term)
-      if symbol.contains(" #") { @note_doubt(:broken_name) }
+      if records.is_broken_name(symbol) { @note_doubt(:broken_name) }
     }
     :meaning(id, value) => @expressions.set_term(@find(id), @terms.intern(value, []))
     :matched(found) => @add_match(found)
@@ -181,15 +182,15 @@ fn Search.note_doubt(edit self, doubt: Doubt, count: Size = 1) {
   @doubts.get_or_insert(doubt, Tally { count: 0, first_line: @line_count }).count += count
 }
 
-fn Search.find(self, id: Str) -> ExpressionId {
-  @expressions.find(id) else fail Problem.undeclared(id)
+fn Search.find(self, id: [u8]) -> ExpressionId {
+  @expressions.find(id) else fail Problem.undeclared(names.shown(id))
 }
 
-fn Search.check_declared(self, ids: [Str]) {
+fn Search.check_declared(self, ids: [[u8]]) {
   for id in ids { _ = @find(id) }
 }
 
-fn Search.term_of(self, id: Str) -> TermId { @expressions.all[@find(id)].term }
+fn Search.term_of(self, id: [u8]) -> TermId { @expressions.all[@find(id)].term }
 
 fn Search.add_match(edit self, found: records.Match) {
   bindings = found.bindings.map(id => @term_of(id))
@@ -221,7 +222,7 @@ fn Search.add_match(edit self, found: records.Match) {
   @matches[found.fingerprint] = Match { work, quantifier, triggers }
 }
 
-fn Search.begin_use(edit self, fingerprint: Str, fact: TermId?) {
+fn Search.begin_use(edit self, fingerprint: [u8], fact: TermId?) {
   claim if succeeds {
     @branches.charges == old @branches.charges + [old @branches.current()]
   }
@@ -233,7 +234,7 @@ fn Search.begin_use(edit self, fingerprint: Str, fact: TermId?) {
         == old @repeats.works + [Work { ..known.work, formula: known.work.formula else fact }]
   }
 
-  edit found = @matches.get(fingerprint) else fail Problem.unmatched(fingerprint)
+  edit found = @matches.get(fingerprint) else fail Problem.unmatched(names.shown(fingerprint))
   triggers = found.triggers.map(id => Trigger {
     term: @expressions.all[id].term,
     producer: @expressions.producer(id, @branches),

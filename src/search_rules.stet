@@ -31,7 +31,7 @@ spec fn declares(before: Expressions, after: Expressions, id: [u8]) -> Bool {
   after.all.size == before.all.size + 1
     and before.all.is_prefix_of(after.all)
     and after.all[before.all.size].origin is none
-    and every name: Text {
+    and every name: List<u8> {
       if name == id {
         after.find(name) == before.all.size
       } else {
@@ -41,7 +41,8 @@ spec fn declares(before: Expressions, after: Expressions, id: [u8]) -> Bool {
 }
 
 spec fn keeps_names(before: Expressions, after: Expressions) -> Bool {
-  after.all.size == before.all.size and every name: Text { after.find(name) == before.find(name) }
+  after.all.size == before.all.size
+    and every name: List<u8> { after.find(name) == before.find(name) }
 }
 
 // These two begin from the nearest solver that's at the line's level, but a [push] 0 ends none.
@@ -55,9 +56,9 @@ spec fn leaves(before: Branches, after: Branches, count: Int, level: Size) -> Bo
     and after.path.size == before.path_to_solver(level).size - count
 }
 
-spec fn Search.knows(self, id: Str) -> Bool { @expressions.find(id) is not none }
+spec fn Search.knows(self, id: [u8]) -> Bool { @expressions.find(id) is not none }
 
-spec fn Search.knows_all(self, ids: [Str]) -> Bool {
+spec fn Search.knows_all(self, ids: [[u8]]) -> Bool {
   every id in ids { @knows(id) }
 }
 
@@ -86,7 +87,7 @@ spec fn Search.fits(self, record: Record) -> Bool {
 spec fn remembers(before: Search, after: Search, record: Record) -> Bool {
   begun = if record is :begin_use(_, _) { 1 } else if record is :end_use { -1 } else { 0 }
   after.unended.size == before.unended.size + begun
-    and (every fingerprint: Text {
+    and (every fingerprint: List<u8> {
       after.matches.has(fingerprint)
         == (before.matches.has(fingerprint)
           or record is :matched(found) and found.fingerprint == fingerprint)

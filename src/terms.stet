@@ -1,5 +1,6 @@
 // What expressions look like, apart from who made them and when. Each distinct term is stored once,
 // so two expressions read the same exactly when they have the same TermId.
+import ./names { Name }
 
 pub type TermId = index of Terms.measures
 
@@ -15,7 +16,7 @@ data Measure { size: Symbols, depth: Size }
 type Symbols = i128 where it >= 1
 
 pub type Terms {
-  symbols: Set<Text> = Set(),
+  symbols: Set<Name> = Set(),
   nodes: Set<Node> = Set(),  // A node's position is its TermId.
   measures: List<Measure> = [],
 }
@@ -36,7 +37,7 @@ spec fn is_measured(node: Node, earlier: [Measure], size: i128) -> Bool {
 
 pub fn Terms.new() -> Terms { Terms {} }
 
-pub fn Terms.intern(edit self, symbol: Str, take arguments: List<TermId>) -> TermId {
+pub fn Terms.intern(edit self, symbol: [u8], take arguments: List<TermId>) -> TermId {
   claim @symbol(result) == symbol and @nodes.key_at(Int(result)).arguments == old arguments
 
   // The terms that were already there stay as they were.
@@ -98,7 +99,7 @@ pub fn Terms.size(self, term: TermId) -> i128 {
 // A number that two terms share exactly when they have the same outermost symbol.
 pub fn Terms.head(self, term: TermId) -> Int { @nodes.key_at(Int(term)).symbol }
 
-pub fn Terms.symbol(self, term: TermId) -> Str { @symbols.key_at(@head(term)) }
+pub fn Terms.symbol(self, term: TermId) -> [u8] { @symbols.key_at(@head(term)) }
 
 pub proof fn heads_tell_symbols_apart(terms: Terms, first: TermId, second: TermId) {
   require Int(first) < terms.nodes.size, Int(second) < terms.nodes.size
@@ -115,9 +116,10 @@ pub fn Terms.show(self, term: TermId) -> Text {
 // Each level adds a parenthesis, so the limit on the text also limits the recursion.
 fn Terms.write(self, term: TermId, edit text: Text) {
   arguments = @nodes.key_at(Int(term)).arguments
-  if arguments.is_empty() { return text.add(@symbol(term)) }
+  symbol = names.shown(@symbol(term))
+  if arguments.is_empty() { return text.add(symbol) }
 
-  text.add("({@symbol(term)}")
+  text.add("({symbol}")
   for argument in arguments {
     if text.size > max_shown_bytes { return }
     text.add(" ")

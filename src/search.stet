@@ -35,8 +35,8 @@ data OpenUse { id: UseId, origin: Origin }
 
 pub type Problem =
   | malformed(tag: Text)
-  | undeclared(id: Text)
-  | unmatched(fingerprint: Text)
+  | undeclared(id: List<u8>)
+  | unmatched(fingerprint: List<u8>)
   | wrong_level(logged: Int, open: Int)
   | too_far(count: Int, open: Int)
   | nothing_to_end
@@ -44,8 +44,8 @@ pub type Problem =
 pub fn Problem.message(self) -> Text {
   match self {
     :malformed(tag) => "this {tag} record has the wrong fields"
-    :undeclared(id) => "{id} hasn't been declared"
-    :unmatched(fingerprint) => "no match has the fingerprint {fingerprint}"
+    :undeclared(id) => "{names.shown(id)} hasn't been declared"
+    :unmatched(fingerprint) => "no match has the fingerprint {names.shown(fingerprint)}"
     :wrong_level(logged, open) => "the log is at level {logged} here, but was at level {open}"
     :too_far(count, open) => "can't retreat by {count} from level {open}"
     :nothing_to_end => "this [end-of-instance] has no [instance] to end"
@@ -183,7 +183,7 @@ fn Search.note_doubt(edit self, doubt: Doubt, count: Size = 1) {
 }
 
 fn Search.find(self, id: [u8]) -> ExpressionId {
-  @expressions.find(id) else fail Problem.undeclared(names.shown(id))
+  @expressions.find(id) else fail Problem.undeclared(id)
 }
 
 fn Search.check_declared(self, ids: [[u8]]) {
@@ -234,7 +234,7 @@ fn Search.begin_use(edit self, fingerprint: [u8], fact: TermId?) {
         == old @repeats.works + [Work { ..known.work, formula: known.work.formula else fact }]
   }
 
-  edit found = @matches.get(fingerprint) else fail Problem.unmatched(names.shown(fingerprint))
+  edit found = @matches.get(fingerprint) else fail Problem.unmatched(fingerprint)
   triggers = found.triggers.map(id => Trigger {
     term: @expressions.all[id].term,
     producer: @expressions.producer(id, @branches),
@@ -247,9 +247,9 @@ fn Search.begin_use(edit self, fingerprint: [u8], fact: TermId?) {
 
   @uses.push(Use { rule: found.work.rule, line: @line_count, triggers, repeat_of })
   @rules.note_use(found.work.rule, found.quantifier)
+  @branches.charge_use()
   origin = if is_theory { @origin_in_step(use) } else { Origin.rule(use) }
   @unended.push(OpenUse { id: use, origin })
-  @branches.charge_use()
 
   // A quantifier's match can be used again after a retreat, but a theory logs one for every step.
   if last_use is some(earlier) and (is_theory or not @is_discarded(earlier)) {

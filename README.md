@@ -43,12 +43,13 @@ The exit code is 1 if `report` finds a runaway episode or `compare` a loop that'
 the input or the command line is refused, and otherwise 0. A trace that's cut off or looks damaged
 can also get warnings on standard error, which don't change the code.
 
-A million uses, in a trace of 150 MB, take about 5 seconds and 1.2 GB. With two triggers each they
-take about 8 seconds and 1.8 GB, and 10,000 uses with ten take under 2 seconds. Where uses with k
-triggers each feed one another, time grows as k^4 and memory as k^3: a thousand with thirty take up
-to 9 seconds and 0.5 GB, and with a hundred they can take many minutes or run out of memory.
-Time can also double with each use in a long pattern whose growing trigger has the symbol and size
-of another of its triggers, if the two lead back to uses that are alike but for their sizes.
+A million uses, in a trace of 150 MB, take about 3 seconds and 1 GB. With two triggers each they
+take 4 to 12 seconds and up to 2.5 GB, and 10,000 uses with ten take under 2 seconds. Where uses
+with k triggers each feed one another, time grows as k^4 and memory as k^3: a thousand with thirty
+take up to 9 seconds and 0.5 GB, and with a hundred they can take many minutes or run out of memory.
+Time and memory can also double with each use in a long pattern whose growing trigger has the symbol
+and size of another of its triggers, if the two lead back to uses that only differ in their sizes. A
+loop that was built with 21 of those in a round took 20 seconds and 6 GB.
 Comparing two traces takes about as long as reporting on both: 10 to 15 seconds and 2 GB for a
 million uses each, or 23 seconds and 3 GB if every use has a rule of its own.
 
@@ -127,7 +128,9 @@ reads it, and a warning or refusal says which it's about.
   `(was NAME)` if its partner has another.
 - Two loops are the same if their rules are exactly each other's partners. A loop's **cost** is its
   episodes' uses and side effects. It's `new` if only AFTER has it, `gone` if only BEFORE does,
-  `worse` if its cost has at least doubled, and otherwise `old`.
+  `worse` if its cost has at least doubled, and otherwise `old`. Those two go by cost alone. So a
+  loop with many more rounds can be `old` if most of its cost is side effects, and one can be `worse`
+  just because it now begins later than another, and so is charged the side effects that they share.
 - A use in AFTER **departs** if its rule has no partner (`new rule`), or if it's `fed by` a rule
   that, going by partners, never fed its rule in BEFORE. Each use is charged to the earliest
   departure among itself and its ancestors, if there is one. A row adds up a rule's charges, and
@@ -253,6 +256,12 @@ The warnings, the exit codes and all the output are only tested.
   the longest ancestry, one that the same rule produced, the largest, and one that seems to grow.
 - Growth is judged from one round of the shortest pattern to the next. A chain that only grows every
   other round isn't reported, and nor is a counter such as `(f 1)`, `(f 2)`, `(f 3)`.
+- A chain whose rules come in an irregular order has no rounds, so it isn't reported, even if it
+  grows at every use.
+- A loop through a nested quantifier is missed if one use only makes the quantifier that the next
+  applies. Making a quantifier doesn't count as feeding its uses.
+- A product that's attached again outside any use has no producer if a retreat had removed it, or if
+  a theory's step had made it. That cuts its chain, and can hide a loop of any length.
 - Where an expression has two arguments of more than 10^18 symbols, the smaller is judged by its
   depth. So its growth can be missed, and it's taken to grow if it only gets deeper.
 - Quantifiers can be joined or split wrongly. Different ones are one rule if you gave them the same
@@ -261,6 +270,10 @@ The warnings, the exit codes and all the output are only tested.
   rules if it comes back with another made-up name, or with a made-up name and another shape, as
   when Z3 simplifies it, renumbers its variables or fills in a value that has a quantifier in it.
   That can hide a loop.
+- All of a theory's axioms count as one rule. So five different ones, each used once on a growing
+  term, are shown as a loop.
+- A name with a space in it can't end with a word that looks like an identifier. In `old x#0`, `x#0`
+  is read as an argument, so the trace is refused unless that has been declared.
 - A rule that only supplies an equality between existing expressions isn't seen to feed the match
   that needed it, since `[eq-expl]` lines aren't followed. So it isn't named in the loop.
 - A helper solver that ends with no `[pop]` is only seen to have ended at its caller's next `[pop]`,

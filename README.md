@@ -129,8 +129,8 @@ reads it, and a warning or refusal says which it's about.
 - Two loops are the same if their rules are exactly each other's partners. A loop's **cost** is its
   episodes' uses and side effects. It's `new` if only AFTER has it, `gone` if only BEFORE does,
   `worse` if its cost has at least doubled, and otherwise `old`. Those two go by cost alone. So a
-  loop with many more rounds can be `old` if most of its cost is side effects, and one can be `worse`
-  just because it now begins later than another, and so is charged the side effects that they share.
+  loop with many more rounds can be `old` if most of its cost is side effects. And one can be
+  `worse` just because it now begins after another, and so gets the side effects that they share.
 - A use in AFTER **departs** if its rule has no partner (`new rule`), or if it's `fed by` a rule
   that, going by partners, never fed its rule in BEFORE. Each use is charged to the earliest
   departure among itself and its ancestors, if there is one. A row adds up a rule's charges, and

@@ -136,19 +136,6 @@ proof fn step_is_reached(
     }
   } by {
     chain_is_extended(chain, earlier, later, looks, links, search)
-    chain_is_witness(extended(chain, links.all[later.link]), later, looks, links, search)
-  }
-}
-
-proof fn tail_goes_on(tail: Tail, looks: [Look], links: Links, search: Search, rounds: Rounds) {
-  claim tail.goes_on(0, looks, links, search, rounds)
-
-  prove every chain: Chain {
-    if tail.ends(chain, looks, links, search) and chain.links.size >= rounds * tail.round.size {
-      are_runaway(chain, search, rounds)
-    }
-  } by {
-    prove chain.is_runaway(search, rounds)
   }
 }
 

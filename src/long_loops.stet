@@ -126,9 +126,7 @@ pub fn LongLoops.feeds(
 
   var feeds = List<(UseId, UseId)>()
   var ahead = List.filled(@tails.size, 0)  // How many more links can follow each tail.
-  prove every tail in @tails { tail.goes_on(0, @looks, links, search, rounds) } by {
-    tail_goes_on(tail, @looks, links, search, rounds)
-  }
+  prove every tail in @tails { tail.goes_on(0, @looks, links, search, rounds) }
 
   for step in reverse @steps {
     invariant ahead.size == @tails.size

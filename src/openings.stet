@@ -114,8 +114,6 @@ pub fn find(search: Search, links: Links, rounds: Rounds) -> Openings {
 
     var pattern = List<LookId>()
     for id in start.round {
-      invariant are_described(links.all, of_link, looks.keys())
-
       pattern.push(intern(edit looks, Look { ..looks.key_at(id), size: 0 }))
     }
 

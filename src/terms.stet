@@ -75,8 +75,9 @@ fn measure(arguments: [Measure]) -> Measure {
 
   var symbols: i128 = 1, most_left_out: i128 = 0, depth = 1
   for at, argument in arguments {
-    // The count is exact until an argument passes the limit.
     invariant most_left_out >= 0 and symbols <= 1 + arguments[..at].sum(each => each.size)
+
+    // The count is exact until an argument passes the limit.
     invariant symbols > max_counted_size
       or (most_left_out == 0 and symbols == 1 + arguments[..at].sum(each => each.size))
 

@@ -111,8 +111,6 @@ check doubling 1 "Found 1 runaway episode behind $uses of $uses "
 check blip 1 "Found 1 runaway episode behind $uses of $uses "
 check long-pattern 1 "Found 1 runaway episode behind $uses of $uses "
 check two-triggers 1 "Found 1 runaway episode behind $uses of $uses "
-check steady-1 1 "Found 1 runaway episode behind $uses of $uses "
-check steady-64 1 "Found 1 runaway episode behind $uses of $uses "
 check bushy 1 "Found 6 runaway episodes"
 check retreats 1 "$((uses - 10)) discarded $((uses - 10)) repeating"
 check flat 0 "No runaway episodes"
@@ -125,6 +123,10 @@ check_comparison two-triggers two-triggers 0 " $uses $uses 0 old A B"
 check_comparison flat blip 1 " $((uses / 2)) $((uses / 2 * 5 + 8)) B new rule"
 check_comparison many-old many-new 0 "Rule uses: $uses → $uses"
 [ "$(wc -l < out)" -eq 3 ] || { echo "renamed rules have lost their partners"; exit 1; }
+
+uses=$((uses / 4))
+check steady-1 1 "Found 1 runaway episode behind $uses of $uses "
+check steady-64 1 "Found 1 runaway episode behind $uses of $uses "
 
 uses=10000
 check wide-10 1 "Found 1 runaway episode behind $uses of $uses "

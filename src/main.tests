@@ -1,7 +1,37 @@
 import server/scenarios { CommandResult, run_command, write_file }
 import ./logs { Log }
 
-fn with_tool(scene: fn()) { scenarios.run(main, autostart: false, scene) }
+const tree: Str = embed "../examples/tree.log"
+const every_kind: Str = embed "../examples/every_kind.log"
+const traces = embed "../test/traces/"
+
+fn trace_file(name: Str) -> Text {
+  (_, contents) = traces.first_where(((file, _)) => file == name) else panic("there's no such file")
+  contents.utf8_lossy()
+}
+
+// The command runs in a folder that has the files of test/traces.
+fn with_tool(scene: fn()) {
+  scenarios.run(main, autostart: false, () => {
+    for (name, contents) in traces { write_file("./{name}", contents) }
+    scene()
+  })
+}
+
+// The output should be test/traces/NAME.out. As in a shell, a command can end with `< FILE`.
+fn expect_output(command: Str, name: Str, exit_code: u8, stderr: Str = "") {
+  (arguments, input) = command.cut_text(" < ")
+  with_tool(() => {
+    expect run_command(arguments, input: input.map(trace_file) else "")
+      == CommandResult { exit_code, stdout: trace_file("{name}.out"), stderr }
+  })
+}
+
+// Runs the command on a trace that the test has made, and gives it the file's name last.
+fn run_on(trace: [u8], command: Str = "report --rounds 3") -> CommandResult {
+  write_file("z3.log", trace)
+  run_command("{command} z3.log")
+}
 
 fn refusal(message: Str) -> CommandResult {
   CommandResult { exit_code: 2, stderr: "lost: {message}\n" }
@@ -115,20 +145,12 @@ test "report exits with 1 if a chain has enough rounds to be runaway" with scena
   })
 }
 
-const tree: Str = embed "../examples/tree.log"
-const every_kind: Str = embed "../examples/every_kind.log"
-
-fn report_on(trace: [u8]) -> CommandResult {
-  write_file("z3.log", trace)
-  run_command("report z3.log --rounds 3")
-}
-
 fn tag_of(line: Str) -> Str { line.cut(' ').0 }
 
 test "a name that isn't UTF-8 is still read" with scenarios {
   with_tool(() => {
     (before, some(after)) = every_kind.cut_text("größer") else panic("it's the rule's name")
-    outcome = report_on(concat([before, [0xf6], after]))
+    outcome = run_on(concat([before, [0xf6], after]))
     expect outcome.stderr == "" and outcome.stdout.contains("Loop 1: \\xF6\n")
   })
 }
@@ -139,7 +161,7 @@ test "a trace that's cut at any byte is reported on as far as its last whole lin
   with_tool(() => {
     var kept = "", begun = 0, open_lines = List<Int>()
     for at, line in every_kind.lines() {
-      whole = report_on(kept)
+      whole = run_on(kept)
       if at < 2 {
         expect whole == refusal("this isn't a Z3 trace, since it declares no expressions")
       } else {
@@ -158,7 +180,7 @@ test "a trace that's cut at any byte is reported on as far as its last whole lin
       next = "{line}{line_break}"
       stderr = "lost: line {at + 1} is cut off, so it was left out\n{whole.stderr}"
       for size in 1..next.size {
-        expect report_on(concat([kept, next.bytes[..size]])) == CommandResult { ..whole, stderr }
+        expect run_on(concat([kept, next.bytes[..size]])) == CommandResult { ..whole, stderr }
       }
 
       kept.add(next)
@@ -193,12 +215,12 @@ fn spaced(lines: [Str]) -> Text { lines.map(line => "\n{line}\n").join("") }
 // The lines at which this accident changes the report, with no refusal and no warning.
 fn unnoticed(trace: Str, accident: Accident) -> List<Text> {
   lines = trace.lines()
-  healthy = report_on(spaced(lines))
+  healthy = run_on(spaced(lines))
   expect healthy.exit_code == 1 and healthy.stderr == ""
 
   var found = List<Text>()
   for at, line in lines {
-    outcome = report_on(after_accident(lines, at, accident))
+    outcome = run_on(after_accident(lines, at, accident))
     expect outcome.exit_code <= 2 and outcome.stdout.is_empty() == (outcome.exit_code == 2)
     if outcome.stderr == "" and outcome != healthy { found.push("{at + 1} {tag_of(line)}") }
   }
@@ -229,14 +251,14 @@ test "a line that's cut or zeroed at any byte is refused, warned of or harmless"
   set_time_limit(120s)
   with_tool(() => {
     lines = every_kind.lines()
-    healthy = report_on(spaced(lines))
+    healthy = run_on(spaced(lines))
     var missed = List<Text>()
     for at, line in lines {
       for size in 1..line.size {
         kept = line.bytes[..size]
         for damaged in [concat([kept]), concat([kept, [0], line.bytes[size + 1..]])] {
           outcome =
-            report_on(concat([spaced(lines[..at]), "\n", damaged, "\n", spaced(lines[at + 1..])]))
+            run_on(concat([spaced(lines[..at]), "\n", damaged, "\n", spaced(lines[at + 1..])]))
           expect outcome.exit_code <= 2
           if outcome.stderr == "" and outcome != healthy {
             missed.push_unique(damaged.utf8_lossy().trim())
@@ -261,7 +283,7 @@ test "a trace that has lost every line of a kind that chains need isn't healthy"
     "[pop]",
   )
   with_tool(() => {
-    expect report_on(spaced(tree.lines().filter(line => tag_of(line) != tag))).stderr != ""
+    expect run_on(spaced(tree.lines().filter(line => tag_of(line) != tag))).stderr != ""
   })
 }
 
@@ -274,47 +296,34 @@ test "a line that no prover could have written doesn't hide a loop in silence" w
     ("arith# ; #7", "ari", "line 22: this [inst-discovered] record has the wrong fields"),
   )
   with_tool(() => {
-    expect report_on(every_kind.replace(line, damaged)).stderr == "lost: {message}\n"
-  })
-}
-
-const traces = embed "../test/traces/"
-
-fn trace_file(name: Str) -> Text {
-  (_, contents) = traces.first_where(((file, _)) => file == name) else panic("there's no such file")
-  contents.utf8_lossy()
-}
-
-// Runs the command on test/traces/NAME.log, whose output should be NAME.out.
-fn expect_output(command: Str, name: Str, exit_code: u8, stderr: Str = "") {
-  with_tool(() => {
-    expect run_command("{command} -", input: trace_file("{name}.log"))
-      == CommandResult { exit_code, stdout: trace_file("{name}.out"), stderr }
+    expect run_on(every_kind.replace(line, damaged)).stderr == "lost: {message}\n"
   })
 }
 
 test "a short loop is reported in full, whichever triggers it runs through" with scenarios {
-  expect_output("report", each("larger_trigger", "two_rules", "three_rules"), 1)
+  name = each("larger_trigger", "two_rules", "three_rules")
+  expect_output("report - < {name}.log", name, 1)
 }
 
 test "a long loop is reported in full, whatever its other triggers look like" with scenarios {
-  expect_output("report", each("changing_equality", "one_rule_thrice", "changing_order"), 1)
+  name = each("changing_equality", "one_rule_thrice", "changing_order")
+  expect_output("report - < {name}.log", name, 1)
 }
 
 test "a theory's step inside each use doesn't hide a loop, and can be part of one" with scenarios {
-  expect_output("report", "inner_steps", 1)
+  expect_output("report - < inner_steps.log", "inner_steps", 1)
 }
 
 test "two triggers that take turns at being the larger aren't a loop" with scenarios {
-  expect_output("report", "swapped_sizes", 0)
+  expect_output("report - < swapped_sizes.log", "swapped_sizes", 0)
 }
 
 test "different quantifiers that Z3 gave one name aren't a loop" with scenarios {
-  expect_output("report", "five_quantifiers", 0)
+  expect_output("report - < five_quantifiers.log", "five_quantifiers", 0)
 }
 
 test "names that only differ in their spaces aren't a loop" with scenarios {
-  expect_output("report", "spaced_names", 0)
+  expect_output("report - < spaced_names.log", "spaced_names", 0)
 }
 
 test "names that only differ in a byte that isn't UTF-8 aren't a loop" with scenarios {
@@ -326,8 +335,7 @@ test "names that only differ in a byte that isn't UTF-8 aren't a loop" with scen
   }
 
   with_tool(() => {
-    write_file("z3.log", trace)
-    expect run_command("report z3.log") == CommandResult { stdout: expected }
+    expect run_on(trace, "report") == CommandResult { stdout: expected }
   })
 }
 
@@ -373,12 +381,12 @@ test "two names are the same just if their bytes are, and are shown as written" 
   other = name_of([left, second])
   shown = "r{name_parts[left].1}{name_parts[first].1}z"
   with_tool(() => {
-    alike = report_on(named_chain([name, name, name], [name]))
+    alike = run_on(named_chain([name, name, name], [name]))
     expect alike.stdout.contains("Loop 1: {shown}\n") and alike.stdout.contains("({shown} a)\n")
 
     code = if name == other { 1 } else { 0 }
-    expect report_on(named_chain([name, other, name], [name])).exit_code == code
-    expect report_on(named_chain([name, name, name], [name, other])).exit_code == code
+    expect run_on(named_chain([name, other, name], [name])).exit_code == code
+    expect run_on(named_chain([name, name, name], [name, other])).exit_code == code
 
     // The quantifiers have different shapes, so only their names can pair them.
     write_file("old.log", named_chain([name], [name]).replace(" 1 #1\n", " 1 #1 #1\n"))
@@ -388,7 +396,7 @@ test "two names are the same just if their bytes are, and are shown as written" 
 }
 
 test "a nested quantifier that's declared anew with other values is one rule" with scenarios {
-  expect_output("report", "nested_quantifier", 1)
+  expect_output("report - < nested_quantifier.log", "nested_quantifier", 1)
 }
 
 test "ancestry tells rules apart as report does, though only one is in its chain" with scenarios {
@@ -403,12 +411,12 @@ test "ancestry tells rules apart as report does, though only one is in its chain
 
 test "helper solvers that end with no [pop] are discarded, with a warning" with scenarios {
   warning = "lost: found 3 helper solvers that ended with no [pop], starting at line 20\n"
-  expect_output("branches", "ended_helpers", 0, warning)
+  expect_output("branches - < ended_helpers.log", "ended_helpers", 0, warning)
 }
 
 test "a trigger that left the search and never came back gets a warning" with scenarios {
   warning = "lost: found 1 trigger with no [attach-enode], starting at line 50\n"
-  expect_output("report", "lost_attachment", 0, warning)
+  expect_output("report - < lost_attachment.log", "lost_attachment", 0, warning)
 }
 
 test "a level that fits no solver is refused" with scenarios {
@@ -420,57 +428,49 @@ test "a level that fits no solver is refused" with scenarios {
 }
 
 test "--from leaves out an earlier proof's loops and rules" with scenarios {
-  expect_output("report --from 100", "second_proof", 1)
+  expect_output("report --from 100 - < second_proof.log", "second_proof", 1)
 }
 
 test "--from exits with 0 if every episode is over before its line" with scenarios {
-  expect_output("report --from 54", "loop_is_over", 0)
+  expect_output("report --from 54 - < loop_is_over.log", "loop_is_over", 0)
 }
 
 test "--from covers the use on its line, and orders rules by their covered uses" with scenarios {
-  expect_output("report --from 44", "two_plain_rules", 0)
+  expect_output("report --from 44 - < two_plain_rules.log", "two_plain_rules", 0)
 }
 
 test "--from works with --rounds, and keeps line and branch numbers" with scenarios {
-  expect_output("report --from 24 --rounds 3", "done_again", 1)
+  expect_output("report --from 24 --rounds 3 - < done_again.log", "done_again", 1)
 }
 
 test "--from only names the rules of covered uses, and of the chain that leads to them"
     with scenarios {
-  (line, output) = each((65, "shared_start.out"), (108, "shared_start.last_use.out"))
-  with_tool(() => {
-    expect run_command("report --from {line} -", input: trace_file("shared_start.log"))
-      == CommandResult { exit_code: 1, stdout: trace_file(output) }
-  })
-}
-
-// Its last line is 64.
-fn run_on_plain_rules(command: Str, cut_off_line: Str = "") -> CommandResult {
-  write_file("z3.log", trace_file("two_plain_rules.log") + cut_off_line)
-  run_command(command)
+  (line, output) = each((65, "shared_start"), (108, "shared_start.last_use"))
+  expect_output("report --from {line} - < shared_start.log", output, 1)
 }
 
 test "--from can be the first line or the last" with scenarios {
   with_tool(() => {
-    expect run_on_plain_rules("report --from {each("1", "01", "+1")} z3.log") == CommandResult {
-      stdout: """
-        From line 1: 0 earlier rule uses left out.
+    expect run_command("report --from {each("1", "01", "+1")} two_plain_rules.log")
+      == CommandResult {
+        stdout: """
+          From line 1: 0 earlier rule uses left out.
 
-        No runaway episodes: no chain was found to repeat and grow for 5 rounds.
+          No runaway episodes: no chain was found to repeat and grow for 5 rounds.
 
-        Search
-          1 branch: 1 still open, 0 with a conflict
-          6 rule uses: 0 discarded, 0 repeating discarded work
+          Search
+            1 branch: 1 still open, 0 with a conflict
+            6 rule uses: 0 discarded, 0 repeating discarded work
 
-        Most used rules
-          uses  runaway  discarded  repeats  rule
-             4        0          0        0  key_positive
-             2        0          0        0  size_bounded
+          Most used rules
+            uses  runaway  discarded  repeats  rule
+               4        0          0        0  key_positive
+               2        0          0        0  size_bounded
 
-        """,
-    }
+          """,
+      }
 
-    expect run_on_plain_rules("report --from 64 z3.log") == CommandResult {
+    expect run_command("report --from 64 two_plain_rules.log") == CommandResult {
       stdout: """
         From line 64: 6 earlier rule uses left out.
 
@@ -489,8 +489,8 @@ test "--from is refused past the last whole line, however far" with scenarios {
   line = each("65", "99999999999999999999")
   message = "line {line} is past the end of the trace, whose last whole line is 64"
   with_tool(() => {
-    expect run_on_plain_rules("report --from {line} z3.log") == refusal(message)
-    expect run_on_plain_rules("report --from {line} z3.log", cut_off_line: "[push] 0")
+    expect run_command("report --from {line} two_plain_rules.log") == refusal(message)
+    expect run_on(trace_file("two_plain_rules.log") + "[push] 0", "report --from {line}")
       == refusal("line 65 is cut off, so it was left out\nlost: {message}")
   })
 }
@@ -498,7 +498,7 @@ test "--from is refused past the last whole line, however far" with scenarios {
 test "--from is refused unless it's a whole number from 1" with scenarios {
   with_tool(() => {
     for line in ["0", "00", "-1", "1.5", "1e1", "1,000", "x", "+", "++1", ""] {
-      expect run_on_plain_rules("report --from={line} z3.log")
+      expect run_command("report --from={line} two_plain_rules.log")
         == refusal("--from: must be a whole number, and at least 1 (see --help)")
     }
   })
@@ -545,53 +545,51 @@ test "damage before --from's line is still refused or warned of" with scenarios 
 
 test "only report takes --from" with scenarios {
   command = each(
-    "compare --from 1 z3.log z3.log",
-    "branches --from 1 z3.log",
-    "ancestry --from 1 z3.log 17",
+    "compare --from 1 two_plain_rules.log two_plain_rules.log",
+    "branches --from 1 two_plain_rules.log",
+    "ancestry --from 1 two_plain_rules.log 17",
   )
   with_tool(() => {
-    expect run_on_plain_rules(command) == refusal("unknown option --from (see --help)")
-  })
-}
-
-// Compares test/traces/NAME.before.log with NAME.after.log, and the output should be NAME.out.
-fn expect_comparison(command: Str, name: Str, exit_code: u8, stderr: Str = "") {
-  with_tool(() => {
-    before = trace_file("{name}.before.log")
-    write_file("old.log", before)
-    write_file("new.log", trace_file("{name}.after.log"))
-    expect run_command(command, input: before)
-      == CommandResult { exit_code, stdout: trace_file("{name}.out"), stderr }
+    expect run_command(command) == refusal("unknown option --from (see --help)")
   })
 }
 
 test "a loop whose made-up name was renumbered is old" with scenarios {
-  expect_comparison("compare {each("old.log", "-")} new.log", "renumbered", 0)
+  operands = each(
+    "renumbered.before.log renumbered.after.log",
+    "- renumbered.after.log < renumbered.before.log",
+  )
+  expect_output("compare {operands}", "renumbered", 0)
 }
 
 test "a loop that has doubled is worse, and the rules that changed are listed" with scenarios {
-  expect_comparison("compare --rounds 3 old.log new.log", "worse_loop", 1)
+  expect_output("compare --rounds 3 worse_loop.before.log worse_loop.after.log", "worse_loop", 1)
 }
 
 test "a rule that's fed in a new way departs" with scenarios {
-  expect_comparison("compare old.log new.log", "newly_fed", 0)
+  expect_output("compare newly_fed.before.log newly_fed.after.log", "newly_fed", 0)
 }
 
 test "a use is charged to the earliest departure behind it, even if it's discarded" with scenarios {
-  expect_comparison("compare old.log new.log", "two_departures", 0)
+  expect_output("compare two_departures.before.log two_departures.after.log", "two_departures", 0)
 }
 
 test "a new lemma is charged with the loop that it sets off" with scenarios {
-  expect_comparison("compare old.log new.log", "new_lemma", 1)
+  expect_output("compare new_lemma.before.log new_lemma.after.log", "new_lemma", 1)
 }
 
 test "rules that an edit renamed are compared with their partners" with scenarios {
-  expect_comparison("compare old.log new.log", "renamed", 0)
+  expect_output("compare renamed.before.log renamed.after.log", "renamed", 0)
 }
 
 test "--top limits each of a comparison's tables, but not its totals" with scenarios {
-  warning = "lost: new.log: line 61 is cut off, so it was left out\n"
-  expect_comparison("compare --rounds 3 --top 1 - new.log", "top_one", 1, warning)
+  warning = "lost: top_one.after.log: line 61 is cut off, so it was left out\n"
+  expect_output(
+    "compare --rounds 3 --top 1 - top_one.after.log < top_one.before.log",
+    "top_one",
+    1,
+    warning,
+  )
 }
 
 test "compare says which trace it refuses" with scenarios {

@@ -1,5 +1,5 @@
-// Compares the whole output with a plain reading of the ticket, which works on names. Each trace's
-// loops and repeats are read from its own report.
+// Compares the whole output with a plain model, which follows "Comparing two traces" in README.md
+// and works on names. Each trace's loops and repeats are read from its own report.
 import random
 import ./logs { Log, nested, replay }
 
@@ -229,7 +229,7 @@ fn compare(earlier: Str, later: Str, top: Top = 99) -> (Text, Bool) {
   (compared.render(top), compared.has_regressed())
 }
 
-test "a comparison is what the two reports and the ticket's rules give" (seed: u32) {
+test "a comparison agrees with a plain model that reads the two reports" (seed: u32) {
   (before, after) = random_pair(seed)
   model = model_of(before, after)
   (output, has_regressed) = compare(before.text, after.text)

@@ -83,6 +83,22 @@ test "a nested quantifier that's declared anew with other values is one rule" wi
   expect_output("report - < nested_quantifier.log", "nested_quantifier", 1)
 }
 
+test "a long loop can be found though a second trigger grows" with scenarios {
+  expect_output("report --rounds 3 second_growing.log", "second_growing", 1)
+}
+
+test "a size past 10^18 is only shown to be that large" with scenarios {
+  expect_output("report doubling.log", "doubling", 1)
+}
+
+test "a theory's steps are repeats if they name the same work" with scenarios {
+  expect_output("report repeated_steps.log", "repeated_steps", 0)
+}
+
+test "--top limits a report's loops and each of its tables, but not its totals" with scenarios {
+  expect_output("report --rounds 3 --top 1 top_loop.log", "top_loop", 1)
+}
+
 // `branches`
 
 test "branches lists each branch with its uses and its fate" with scenarios {
@@ -112,6 +128,10 @@ test "branches lists each branch with its uses and its fate" with scenarios {
         """,
     }
   })
+}
+
+test "branches shows guesses, and counts repeats in the branch that made them" with scenarios {
+  expect_output("branches guesses.log", "guesses", 0)
 }
 
 // `ancestry`
@@ -152,7 +172,27 @@ test "ancestry tells rules apart as report does, though only one is in its chain
   })
 }
 
+test "ancestry follows the longest chain, even through a theory's step" with scenarios {
+  expect_output("ancestry through_theory.log 45", "through_theory", 0)
+}
+
+test "ancestry refuses the line of a use's match" with scenarios {
+  with_tool(() => {
+    expect run_command("ancestry through_theory.log 44")
+      == refusal("line 44 isn't an [instance] line, so it isn't a rule use")
+  })
+}
+
 // Warnings and refusals
+
+test "a trace that's cut off inside a use still counts that use" with scenarios {
+  warnings = """
+    lost: line 48 is cut off, so it was left out
+    lost: found 1 rule use with no [end-of-instance], starting at line 47
+
+    """
+  expect_output("report cut_in_use.log", "cut_in_use", 1, warnings)
+}
 
 test "a cut-off line and unknown lines are left out, with a warning" with scenarios {
   with_tool(() => {

@@ -46,7 +46,7 @@ test "a chain doesn't continue through a retreat, though its identifiers do" {
   var log = Log.new()
   for start in 0..20 by 4 {
     log.guess("p")
-    for n in start..start + 4 { log.use("A", [nested("f", n)], [nested("f", n + 1)]) }
+    log.feed_itself("A", "f", start, start + 4)
     log.retreat(1)
   }
 
@@ -62,7 +62,7 @@ test "a loop that starts afresh is another episode, and one that resumes is the 
     afresh.retreat(1)
 
     resumed.guess("p")
-    for n in 1..rounds { resumed.use("A", [nested("f", n)], [nested("f", n + 1)]) }
+    resumed.feed_itself("A", "f", 1, rounds)
     resumed.retreat(1)
   }
 
@@ -82,8 +82,8 @@ test "what leads into a loop is left out, and what follows from it is a side eff
 
 test "a side effect belongs to the later episode, though it descends through the earlier one" {
   var log = Log.new()
-  for n in 0..5 { log.use("A", [nested("f", n)], [nested("f", n + 1)]) }
-  for n in 0..5 { log.use("B", [nested("h", n)], [nested("h", n + 1)]) }
+  log.feed_itself("A", "f", 0, 5)
+  log.feed_itself("B", "h", 0, 5)
   log.use("A", [nested("f", 5), nested("h", 5)], ["x"])
   log.use("bystander", ["x"], [])
   expect outline(log) == [(1, 6, 6, 0), (1, 5, 5, 1)]
@@ -150,10 +150,10 @@ test "one rule that alternates between two triggers has a pattern of two uses" {
 
 test "the chains that an episode sets off are one episode for each set of rules" {
   var log = Log.new()
-  for n in 0..5 { log.use("A", [nested("f", n)], [nested("f", n + 1)]) }
+  log.feed_itself("A", "f", 0, 5)
   for (rule, symbol) in [("A", "h"), ("B", "k"), ("B", "m")] {
     log.use("detour", [nested("f", 3)], [nested(symbol, 0)])
-    for n in 0..6 { log.use(rule, [nested(symbol, n)], [nested(symbol, n + 1)]) }
+    log.feed_itself(rule, symbol, 0, 6)
   }
 
   expect outline(log) == [(1, 6, 11, 3), (1, 6, 12, 0)]
@@ -190,7 +190,7 @@ test "an episode that resumes shows a chain with a covered use, though an earlie
   log.use("A", [nested("f", 0)], [nested("f", 1)])
   for rounds in [8, 6] {
     log.guess("p")
-    for n in 1..rounds { log.use("A", [nested("f", n)], [nested("f", n + 1)]) }
+    log.feed_itself("A", "f", 1, rounds)
     log.retreat(1)
   }
 

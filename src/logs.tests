@@ -75,6 +75,14 @@ pub fn replay(text: Str) -> Search {
 // The expression f(g(g(…a))), with `depth` g's. Its size is depth + 2.
 pub fn nested(symbol: Str, depth: Size) -> Text { "{symbol} {"g ".repeat(depth)}a" }
 
+// One rule that feeds itself. It's used on `nested(symbol, depth)` for each depth from `first` up
+// to `end`, and produces the next.
+pub fn Log.feed_itself(edit self, rule: Str, symbol: Str, first: Size, end: Size) {
+  for depth in first..end {
+    @use(rule, [nested(symbol, depth)], [nested(symbol, depth + 1)])
+  }
+}
+
 // Two rules that feed each other: `wrap` turns f(x) into h(x), and `unwrap` that into f(g(x)).
 pub fn Log.loop_for(edit self, rounds: Size) {
   for round in 0..rounds {

@@ -9,7 +9,7 @@ fn report_of(log: Log, top: Top = 10, from: Int = 1) -> Text {
 // A loop that's discarded and then done again, and a smaller one that's never discarded.
 fn two_loops() -> Log {
   var log = Log.new()
-  for n in 0..5 { log.use("self", [nested("k", n)], [nested("k", n + 1)]) }
+  log.feed_itself("self", "k", 0, 5)
   log.guess("p")
   log.loop_for(5)
   log.retreat(1)
@@ -97,10 +97,10 @@ fn next_line(log: Log) -> Int { log.text.count("\n") + 1 }
 test "loops and episodes are ranked by their covered uses, before --top is applied" {
   (rule, rest) = each(("B", "… and 1 more loop\n"), ("A", "  … and 1 more episode\n"))
   var log = Log.new()
-  for n in 0..9 { log.use("A", [nested("f", n)], [nested("f", n + 1)]) }
+  log.feed_itself("A", "f", 0, 9)
   from = next_line(log)
   log.use("A", [nested("f", 9)], [nested("f", 10)])
-  for n in 0..5 { log.use(rule, [nested("h", n)], [nested("h", n + 1)]) }
+  log.feed_itself(rule, "h", 0, 5)
 
   expect report_of(log, top: 1).contains("(f a)")
   text = report_of(log, top: 1, from: from)
@@ -156,9 +156,7 @@ expect preface(1000, 1234) == "From line 1000: 1,234 earlier rule uses left out.
 
 test "a rule's name can't send commands to the terminal" {
   var log = Log.new()
-  for n in 0..5 {
-    log.use("A\u{1b}[2J", [nested("f\u{1b}", n)], [nested("f\u{1b}", n + 1)])
-  }
+  log.feed_itself("A\u{1b}[2J", "f\u{1b}", 0, 5)
 
   expect report_of(log).contains("Loop 1") and not report_of(log).contains("\u{1b}")
 }

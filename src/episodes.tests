@@ -159,6 +159,30 @@ test "the chains that an episode sets off are one episode for each set of rules"
   expect outline(log) == [(1, 6, 11, 3), (1, 6, 12, 0)]
 }
 
+test "of two equally long chains, the one that ends first is shown" {
+  var log = Log.new()
+  log.feed_itself("A", "f", 0, 1)
+  for _ in 0..2 {
+    log.guess("p")
+    log.feed_itself("A", "f", 1, 5)
+    log.retreat(1)
+  }
+
+  shown = find(replay(log.text), 5).map(episode => episode.longest.links.map(link => link.use))
+  expect shown == [[0, 1, 2, 3, 4]]
+}
+
+// The lineages follow the larger trigger, and the search for short chains would show the first.
+test "of two chains through the same uses, a lineage's is shown" {
+  var log = Log.new()
+  for n in 0..5 {
+    log.use("A", [nested("f", n), nested("h", n + 9)], [nested("f", n + 1), nested("h", n + 10)])
+  }
+
+  shown = find(replay(log.text), 5).map(episode => episode.longest.links.map(link => link.size))
+  expect shown == [[11, 12, 13, 14, 15]]
+}
+
 // Each episode's rounds, covered uses and side effects.
 fn outline_from(log: Log, first: UseId) -> List<(Int, Int, Int)> {
   find_covered(replay(log.text), 5, first).map(episode => {

@@ -4,11 +4,12 @@ import unicode { Align }
 import ./changes { Change, Costs, Status }
 import ./departures { Departure }
 import ./episodes
+import ./loops
 import ./partners { Partners }
-import ./report { Top }
 import ./rules { RuleId }
 import ./runaway { Rounds }
 import ./search { Search }
+import ./tables { Top }
 
 pub type Comparison {
   before: read Search,
@@ -24,7 +25,7 @@ pub fn Comparison.of(before: Search, after: Search, rounds: Rounds) -> Compariso
 }
 
 fn loop_costs(search: Search, rounds: Rounds) -> Costs {
-  Map.of(report.loops_of(search, episodes.find(search, rounds)), each => (each.rules, each.cost()))
+  Map.of(loops.gather(search, episodes.find(search, rounds)), each => (each.rules, each.cost()))
 }
 
 // A rule is lined up as a set of one, which costs its number of uses.
@@ -143,6 +144,6 @@ fn section(
   if rows.is_empty() { return "" }
 
   "{title}\n"
-    + report.indented_table([headings] + rows.first_items(top), List.filled(numbers, Align.right))
-    + report.omitted(rows.size, top, noun)
+    + tables.indented([headings] + rows.first_items(top), List.filled(numbers, Align.right))
+    + tables.omitted(rows.size, top, noun)
 }

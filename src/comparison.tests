@@ -2,6 +2,7 @@
 // and works on names. Each trace's loops and repeats are read from its own report.
 import random
 import ./logs { Log, nested, replay }
+import ./report
 
 const names: List<Text> = ["k!1", "k!2", "k!3", "a", "a !", "b", "theory:arith"]
 

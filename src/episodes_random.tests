@@ -4,10 +4,10 @@ import ./episodes { Episode, find, find_covered }
 import ./episodes_planted { stalling_loops }
 import ./expressions { UseId }
 import ./logs { Log, nested, replay }
+import ./loops
 import ./plain_episodes {
   PlainEpisode, every_chain, families, plain_covered_episodes, plain_episodes,
 }
-import ./report
 
 // The random searches, and what they have to contain to be worth trying
 
@@ -206,7 +206,7 @@ test "from any use on, a loop names the rules of its covered uses and longest ch
     longest = family[first..].min_by(uses => -uses.size) else panic("a use is covered")
     behind =
       longest.map(use => replayed.uses[use].rule) + replayed.uses[first..].map(use => use.rule)
-    for found in report.loops_of(replayed, find_covered(replayed, 3, first)) {
+    for found in loops.gather(replayed, find_covered(replayed, 3, first)) {
       expect Set.of(found.rules) == Set.of(behind)
     }
   }

@@ -4,9 +4,10 @@ import ./ancestry_table
 import ./branch_table
 import ./comparison { Comparison }
 import ./episodes
-import ./report { Top }
+import ./report
 import ./runaway { Rounds }
 import ./search { Damage, Search }
+import ./tables { Top }
 
 // Rebuilds a prover's search from its trace, which Z3 writes when it's run with trace=true.
 // A trace of - is standard input.

@@ -3,18 +3,12 @@ import printf
 import unicode { Align }
 import ./episodes { Episode }
 import ./expressions { UseId }
+import ./loops { Loop }
 import ./rules { RuleId }
 import ./runaway { Rounds, Runaway }
 import ./search { Search }
+import ./tables { Top }
 import ./terms
-
-// How many loops, and how many rows of each table, are shown.
-pub type Top = Int where it >= 1, "must be at least 1"
-
-// The episodes that involve the same rules. A prover often rediscovers a loop after each retreat.
-pub data Loop { rules: List<RuleId>, episodes: List<Episode> }
-
-pub fn Loop.cost(self) -> Int { @episodes.sum(episode => episode.cost()) }
 
 // What comes before a report that only covers the uses from this line on.
 pub fn preface(line: Int, left_out: Int) -> Text {
@@ -31,10 +25,10 @@ pub fn render(
 ) -> Text {
   covered = search.uses[first..]
   var sections: List<Text> = [verdict(found, covered.size, rounds)]
-  loops = loops_of(search, found)
-  for at, each in loops.first_items(top) { sections.push(loop_section(search, at + 1, each, top)) }
-  if loops.size > top {
-    sections.push("… and {(loops.size - top).with_noun("more loop")}\n")
+  ranked = loops.gather(search, found)
+  for at, each in ranked.first_items(top) { sections.push(loop_section(search, at + 1, each, top)) }
+  if ranked.size > top {
+    sections.push("… and {(ranked.size - top).with_noun("more loop")}\n")
   }
 
   sections.push(search_section(search, first))
@@ -55,18 +49,6 @@ fn verdict(found: [Episode], uses: Int, rounds: Rounds) -> Text {
 
 fn share(part: Int, uses: Int) -> Text {
   "{part.with_commas()} of {uses.with_noun("rule use")} ({100 * part / uses}%)"
-}
-
-// The costliest loops come first, and so do the costliest episodes of each.
-pub fn loops_of(search: Search, found: [Episode]) -> List<Loop> {
-  var by_rules = Map<List<RuleId>, List<Episode>>()
-  for episode in found.sorted_by(episode => -episode.cost()) {
-    by_rules.get_or_insert(episode.rules(search), []).push(episode)
-  }
-
-  by_rules
-    .map((rules, members) => Loop { rules, episodes: members })
-    .sorted_by(each => -each.cost())
 }
 
 fn loop_section(search: Search, number: Int, found: Loop, top: Top) -> Text {
@@ -99,7 +81,7 @@ fn chain_table(search: Search, chain: Runaway) -> Text {
     }
   }
 
-  indented_table(rows, [:right, :right, :right])
+  tables.indented(rows, [:right, :right, :right])
 }
 
 fn episode_table(search: Search, found: [Episode], top: Top) -> Text {
@@ -121,7 +103,8 @@ fn episode_table(search: Search, found: [Episode], top: Top) -> Text {
     ])
   }
 
-  indented_table(rows, List.filled(7, Align.right)) + omitted(found.size, top, "more episode")
+  tables.indented(rows, List.filled(7, Align.right))
+    + tables.omitted(found.size, top, "more episode")
 }
 
 fn search_section(search: Search, first: UseId) -> Text {
@@ -171,8 +154,8 @@ fn rules_section(search: Search, found: [Episode], top: Top, first: UseId) -> Te
   }
 
   "Most used rules\n"
-    + indented_table(rows, [:right, :right, :right, :right])
-    + omitted(by_rule.size, top, "more rule")
+    + tables.indented(rows, [:right, :right, :right, :right])
+    + tables.omitted(by_rule.size, top, "more rule")
 }
 
 fn repeats_section(search: Search, top: Top, first: UseId) -> Text {
@@ -193,14 +176,6 @@ fn repeats_section(search: Search, top: Top, first: UseId) -> Text {
   }
 
   "Work repeated after being discarded\n"
-    + indented_table(rows, [:right, :right])
-    + omitted(counts.size, top, "more repeated use")
-}
-
-pub fn indented_table(rows: [List<Text>], alignments: [Align]) -> Text {
-  unicode.format_table(rows, alignments).lines().map(line => "  {line}\n").join("")
-}
-
-pub fn omitted(count: Int, top: Top, noun: Str) -> Text {
-  if count > top { "  … and {(count - top).with_noun(noun)}\n" } else { "" }
+    + tables.indented(rows, [:right, :right])
+    + tables.omitted(counts.size, top, "more repeated use")
 }

@@ -1,37 +1,12 @@
 // Follows a use back through the uses that fed it.
 import ./expressions { UseId }
-import ./rules { RuleId }
+import ./links { Link }
 import ./search { Search, Trigger, Use }
 import ./terms { TermId }
 
-// A use, seen through one of its triggers.
-pub data Link { use: UseId, rule: RuleId, producer: UseId?, term: TermId, head: Int, size: i128 }
-
-pub fn link_of(search: Search, use: UseId, trigger: Trigger) -> Link {
-  Link {
-    use,
-    rule: search.uses[use].rule,
-    producer: trigger.producer,
-    term: trigger.term,
-    head: search.terms.head(trigger.term),
-    size: search.terms.size(trigger.term),
-  }
-}
-
-// The link says of its use just what the search does.
-pub spec fn is_true_to(link: Link, search: Search) -> Bool {
-  link.use < search.uses.size
-    and link.rule == search.uses[link.use].rule
-    and (any trigger in search.uses[link.use].triggers {
-      trigger.term == link.term and trigger.producer == link.producer
-    })
-    and link.head == search.terms.head(link.term)
-    and link.size == search.terms.size(link.term)
-}
-
 pub spec fn are_true_to(lineage_links: [Link?], search: Search) -> Bool {
   lineage_links.size == search.uses.size and every use, each in lineage_links {
-    if each is some(link) { link.use == use and is_true_to(link, search) }
+    if each is some(link) { link.use == use and link.is_true_to(search) }
   }
 }
 
@@ -138,15 +113,14 @@ fn followed_trigger(
 }
 
 // Each use's link in this lineage, or none for a use that has no triggers.
-pub fn links(search: Search, lineage: Lineage) -> List<Link?> {
+pub fn Lineage.links(self, search: Search) -> List<Link?> {
   claim are_true_to(result, search)
   claim every id, use in search.uses { (result[id] is none) == use.triggers.is_empty() }
 
   known = generations(search)
-  growing = if lineage is :growing { growing_triggers(search) } else { Set<(UseId, TermId)>() }
+  growing = if self is :growing { growing_triggers(search) } else { Set<(UseId, TermId)>() }
   List.filled_by(search.uses.size, id => {
-    followed_trigger(search, id, lineage, known, growing)
-      .map(trigger => link_of(search, id, trigger))
+    followed_trigger(search, id, self, known, growing).map(trigger => Link.of(search, id, trigger))
   })
 }
 

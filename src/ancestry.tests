@@ -8,10 +8,10 @@ test "each lineage follows its own trigger" {
   log.use("A", ["f f f f given", "own", "deep", "f f large"], [])
 
   found = replay(log.text)
-  expect chain(links(found, :longest), 3, 9) == [1, 2, 3]
-  expect chain(links(found, :longest), 3, 2) == [2, 3]
-  expect chain(links(found, :own_rule), 3, 9) == [0, 3]
-  expect chain(links(found, :largest), 3, 9) == [1, 3]
+  expect chain(Lineage.longest.links(found), 3, 9) == [1, 2, 3]
+  expect chain(Lineage.longest.links(found), 3, 2) == [2, 3]
+  expect chain(Lineage.own_rule.links(found), 3, 9) == [0, 3]
+  expect chain(Lineage.largest.links(found), 3, 9) == [1, 3]
 }
 
 test "the growing lineage looks a limited way back for a use's last round" {
@@ -21,6 +21,6 @@ test "the growing lineage looks a limited way back for a use's last round" {
   for n in 0..detour { log.use("B", ["count {n}"], ["count {n + 1}"]) }
   log.use("A", ["f g a", "count {detour}"], [])
 
-  last = links(replay(log.text), :growing)[detour + 1]
+  last = Lineage.growing.links(replay(log.text))[detour + 1]
   expect last?.producer == if detour < max_lookback { 0 } else { detour }
 }

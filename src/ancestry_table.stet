@@ -1,13 +1,13 @@
 // The output of `lost ancestry`: the longest chain of uses that led to one, with all their
 // triggers.
 import unicode
-import ./ancestry
+import ./ancestry { Lineage }
 import ./expressions { UseId }
 import ./search { Search, Trigger }
 
 pub fn render(search: Search, last: UseId) -> Text {
   var rows: List<List<Text>> = [["line", "branch", "rule", "from", "trigger"]]
-  for id in ancestry.chain(ancestry.links(search, :longest), last, search.uses.size) {
+  for id in ancestry.chain(Lineage.longest.links(search), last, search.uses.size) {
     use = search.uses[id]
     heading: List<Text> = [
       "{use.line}",

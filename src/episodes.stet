@@ -3,14 +3,15 @@
 part episode_proofs
 
 import graph
-import ./ancestry { Lineage, Link }
+import ./ancestry { Lineage }
 import ./expressions { UseId }
+import ./links { Link, Links }
 import ./long_loops { LongLoops }
 import ./repetitions { Node, Run }
 import ./rules { RuleId }
 import ./runaway { Chain, Rounds, Runaway, is_on_runaway_chain }
 import ./search { Search, Use }
-import ./short_loops { Links, Loops }
+import ./short_loops { Loops }
 
 // A report covers the uses from some first one on, which is usually the search's first.
 pub data Episode {
@@ -129,7 +130,7 @@ pub fn find(search: Search, rounds: Rounds, first: UseId = 0) -> List<Episode> {
   claim count_short_chains(result, search, rounds)
   claim are_counted(result, search, first)
 
-  var lineages = Lineage.all.map(lineage => ancestry.links(search, lineage))
+  var lineages = Lineage.all.map(lineage => lineage.links(search))
   lineages.dedup()  // They often agree, and then one search is enough.
   var groups = graph.UnionFind.new(), found = List<Found>()
   var is_runaway = List.filled(search.uses.size, false)

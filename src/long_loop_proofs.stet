@@ -41,7 +41,7 @@ spec fn Tail.ends(self, chain: Chain, looks: [Look], links: Links, search: Searc
     and runaway.is_fed(chain.links)
     and runaway.repeats(chain.links, chain.period)
     and runaway.grows(chain.links, chain.period)
-    and (every link in chain.links { ancestry.is_true_to(link, search) })
+    and (every link in chain.links { link.is_true_to(search) })
     and every at, look in @round {
       if at + size >= chain.period {
         look < looks.size and looks[look].describes(chain.links[at + size - chain.period])

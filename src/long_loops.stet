@@ -5,13 +5,12 @@
 // openings, to work out how long they can be, and then back, for how much further they can go.
 part long_loop_proofs
 
-import ./ancestry { Link }
 import ./expressions { UseId }
+import ./links { Link, LinkId, Links }
 import ./openings { Look, LookId, Openings, Round }
 import ./repetitions { Run }
 import ./runaway { Chain, Rounds, is_on_runaway_chain }
 import ./search { Search }
-import ./short_loops { LinkId, Links }
 
 // The chains that end with this link and this round. Until a chain has a whole round, its pattern
 // fills the rest.

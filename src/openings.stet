@@ -4,12 +4,12 @@
 // two tracks go back side by side, from a use and from an ancestor, until the first reaches the
 // place where the second set out. That's two rounds, and the chain is then followed to its start.
 import splitmix
-import ./ancestry { Ancestors, Link }
+import ./ancestry { Ancestors }
 import ./expressions { UseId }
+import ./links { Link, LinkId, Links }
 import ./rules { RuleId }
 import ./runaway { Rounds }
 import ./search { Search }
-import ./short_loops { LinkId, Links }
 
 // Shorter patterns are left to short_loops.
 const min_period = 4
@@ -38,8 +38,8 @@ fn Look.of(search: Search, link: Link) -> Look {
 
   var listings = 0, use_hash: u64 = 0
   for trigger in search.uses[link.use].triggers {
-    other = ancestry.link_of(search, link.use, trigger)
-    if short_loops.traits(other) == short_loops.traits(link) { listings += 1 }
+    other = Link.of(search, link.use, trigger)
+    if other.traits() == link.traits() { listings += 1 }
     use_hash = use_hash +% hash(other.size)
   }
 

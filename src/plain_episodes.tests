@@ -1,8 +1,9 @@
 // A slow model of episodes, from a plain reading of README.md and NOTES.md. For the long patterns
 // that aren't promised, it shares the choice of each use's trigger with the code. It has to share
 // nothing else, or one slip could change both.
-import ./ancestry { Lineage, Link }
+import ./ancestry { Lineage }
 import ./expressions { UseId }
+import ./links { Link }
 import ./search { Search }
 
 pub data PlainEpisode { uses: List<UseId>, longest: Int, side_effects: Int = 0 }
@@ -111,7 +112,7 @@ fn plain_chains(search: Search, rounds: Int) -> List<List<UseId>> {
   }
 
   for lineage in Lineage.all {
-    links = ancestry.links(search, lineage)
+    links = lineage.links(search)
     for last in 0..links.size {
       var back = List<Link>(), next: UseId? = last
       while next is some(use) and links[use] is some(link) {

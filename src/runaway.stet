@@ -1,7 +1,7 @@
 // What it means for a chain to be runaway. Whatever finds a chain, only this module can call it
 // one.
-import ./ancestry { Link }
 import ./expressions { UseId }
+import ./links { Link }
 import ./search { Search }
 
 // Two rounds would be a single step of growth, which doesn't show that the growth repeats.
@@ -38,7 +38,7 @@ pub spec fn Chain.is_runaway(self, search: Search, rounds: Rounds) -> Bool {
     and is_fed(@links)
     and repeats(@links, @period)
     and grows(@links, @period)
-    and every link in @links { ancestry.is_true_to(link, search) }
+    and every link in @links { link.is_true_to(search) }
 }
 
 // The pattern has up to three uses, and isn't just a shorter one written several times.

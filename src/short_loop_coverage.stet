@@ -1,45 +1,20 @@
 // Why no runaway chain with a short pattern is missed.
 part of short_loops
 
-// Each of the use's triggers has a link that a chain can't tell from its own.
-spec fn covers(links: [Link], use: Int, search: Search) -> Bool {
-  0 <= use < search.uses.size and every trigger in search.uses[use].triggers {
-    any link in links {
-      link.use == use
-        and link.producer == trigger.producer
-        and link.head == search.terms.head(trigger.term)
-        and link.size == search.terms.size(trigger.term)
-    }
-  }
-}
-
-pub spec fn Links.cover(self, search: Search) -> Bool {
-  @all.size < 1 << 32 and every use in 0..search.uses.size { covers(@all, use, search) }
-}
-
-proof fn dedup_keeps_traits(links: [Link]) {
-  spec kept = links.deduped_by(link => traits(link))
-  claim every link in links {
-    any other in kept { traits(other) == traits(link) }
-  }
-
-  if links.size > 0 { dedup_keeps_traits(links[..links.size - 1]) }
-}
-
 // The round doesn't just repeat one step.
-spec fn Links.is_varied(self, round: Round, period: Period) -> Bool {
-  @is_round(round, period)
+spec fn is_varied(links: Links, round: Round, period: Period) -> Bool {
+  is_round(links, round, period)
     and (period == 1
-      or not @are_alike(round.newest, round.middle)
-      or not @are_alike(round.newest, round.oldest))
+      or not links.are_alike(round.newest, round.middle)
+      or not links.are_alike(round.newest, round.oldest))
 }
 
 // No chain that ends with the round is longer than the round's tail says.
-spec fn Links.is_measured(self, round: Round, tails: [Tail], period: Period) -> Bool {
+spec fn is_measured(links: Links, round: Round, tails: [Tail], period: Period) -> Bool {
   opaque
 
   every path: Path {
-    if @ends(path.ids, round, period) and path.ids.size > period {
+    if ends(links, path.ids, round, period) and path.ids.size > period {
       any tail in tails { tail.round == round and tail.length >= path.ids.size }
     }
   }
@@ -48,40 +23,33 @@ spec fn Links.is_measured(self, round: Round, tails: [Tail], period: Period) -> 
 // The rounds that end with the first `count` links have been measured.
 pub spec fn Loops.is_complete(self, links: Links, count: Int) -> Bool {
   every round: Round {
-    if round.newest < count and links.is_varied(round, @period) {
-      links.is_measured(round, @tails, @period)
+    if round.newest < count and is_varied(links, round, @period) {
+      is_measured(links, round, @tails, @period)
     }
   }
 }
 
-proof fn links_are_in_order(links: Links, first: LinkId, second: LinkId) {
-  require links.leads_to(first, second)
-  claim first < second
-
-  prove first < links.starts[links.all[second].use] <= second
-}
-
 proof fn chain_is_shortened(links: Links, ids: [LinkId], round: Round, period: Period) {
-  require links.ends(ids, round, period), ids.size > period
+  require ends(links, ids, round, period), ids.size > period
 
   spec shorter = ids[..ids.size - 1]
   spec earlier = last_round(shorter, period)
-  claim links.ends(shorter, earlier, period) and links.is_step(earlier, round, period)
+  claim ends(links, shorter, earlier, period) and is_step(links, earlier, round, period)
   claim earlier.newest < round.newest
-  claim links.is_varied(earlier, period) == links.is_varied(round, period)
+  claim is_varied(links, earlier, period) == is_varied(links, round, period)
 
-  links_are_in_order(links, earlier.newest, round.newest)
+  links.are_in_order(earlier.newest, round.newest)
 }
 
 proof fn round_is_measured(loops: Loops, links: Links, round: Round, length: u32) {
-  require loops.is_complete(links, round.newest), links.is_varied(round, loops.period)
+  require loops.is_complete(links, round.newest), is_varied(links, round, loops.period)
   require length >= loops.period
   require every tail in loops.tails {
-    if links.is_step(tail.round, round, loops.period) { tail.length <= length }
+    if is_step(links, tail.round, round, loops.period) { tail.length <= length }
   }
 
   claim every path: Path {
-    if links.ends(path.ids, round, loops.period) and path.ids.size > loops.period {
+    if ends(links, path.ids, round, loops.period) and path.ids.size > loops.period {
       path.ids.size <= length + 1
     }
   } by {
@@ -106,19 +74,19 @@ spec fn Loops.is_spread(
       and is_marked.get(tail.round.middle) == true
       and is_marked.get(tail.round.oldest) == true
       and every i, earlier in @tails {
-        if links.is_step(earlier.round, tail.round, @period) { ahead[i] > ahead[at] }
+        if is_step(links, earlier.round, tail.round, @period) { ahead[i] > ahead[at] }
       }
   }
 }
 
 // Each runaway chain's links are marked, except perhaps its first.
-spec fn Links.are_marked(self, is_marked: [Bool], period: Period, rounds: Rounds) -> Bool {
+spec fn are_marked(links: Links, is_marked: [Bool], period: Period, rounds: Rounds) -> Bool {
   opaque
 
   every path: Path {
-    if @is_steady(path.ids, period)
+    if is_steady(links, path.ids, period)
         and path.ids.size >= rounds * period
-        and @is_varied(last_round(path.ids, period), period) {
+        and is_varied(links, last_round(path.ids, period), period) {
       every i in 1..path.ids.size { is_marked.get(path.ids[i]) == true }
     }
   }
@@ -139,7 +107,7 @@ proof fn chain_is_marked(
 
   require loops.is_complete(links, links.all.size), ahead.size == loops.tails.size
   require every at in 0..loops.tails.size { loops.is_spread(at, ahead, is_marked, links, rounds) }
-  require links.ends(path.ids, round, loops.period), links.is_varied(round, loops.period)
+  require ends(links, path.ids, round, loops.period), is_varied(links, round, loops.period)
   require path.ids.size > loops.period, path.ids.size + further >= rounds * loops.period
   require every at, tail in loops.tails {
     if tail.round == round { ahead[at] >= further }
@@ -162,12 +130,12 @@ proof fn chains_are_marked(
 ) {
   require loops.is_complete(links, links.all.size), ahead.size == loops.tails.size
   require every at in 0..loops.tails.size { loops.is_spread(at, ahead, is_marked, links, rounds) }
-  claim links.are_marked(is_marked, loops.period, rounds)
+  claim are_marked(links, is_marked, loops.period, rounds)
 
   prove every path: Path {
-    if links.is_steady(path.ids, loops.period)
+    if is_steady(links, path.ids, loops.period)
         and path.ids.size >= rounds * loops.period
-        and links.is_varied(last_round(path.ids, loops.period), loops.period) {
+        and is_varied(links, last_round(path.ids, loops.period), loops.period) {
       every i in 1..path.ids.size { is_marked.get(path.ids[i]) == true }
     }
   } by {
@@ -176,8 +144,8 @@ proof fn chains_are_marked(
 }
 
 // The marked links among the first `count` are among the feeds.
-spec fn Links.lists(self, feeds: [(UseId, UseId)], is_marked: [Bool], count: Int) -> Bool {
-  every id, link in @all {
+spec fn lists(links: Links, feeds: [(UseId, UseId)], is_marked: [Bool], count: Int) -> Bool {
+  every id, link in links.all {
     if id < count and is_marked.get(id) == true and link.producer is some(producer) {
       feeds.has((producer, link.use))
     }
@@ -208,19 +176,19 @@ spec fn is_like(first: Link, second: Link) -> Bool {
     and first.size == second.size
 }
 
-spec fn Links.id_of(self, link: Link) -> LinkId {
-  LinkId.of(@all.find_where(each => is_like(each, link)) else 0) else 0
+spec fn id_of(links: Links, link: Link) -> LinkId {
+  LinkId.of(links.all.find_where(each => is_like(each, link)) else 0) else 0
 }
 
 proof fn link_has_id(links: Links, link: Link, search: Search) {
-  require links.are_true_to(search), links.cover(search), ancestry.is_true_to(link, search)
-  claim links.id_of(link) < links.all.size and is_like(links.all[links.id_of(link)], link)
+  require links.are_true_to(search), links.cover(search), link.is_true_to(search)
+  claim id_of(links, link) < links.all.size and is_like(links.all[id_of(links, link)], link)
 }
 
 proof fn one_step_repeats(links: Links, ids: [LinkId], period: Period) {
   decreases ids.size
-  require links.ends(ids, last_round(ids, period), period)
-  require not links.is_varied(last_round(ids, period), period)
+  require ends(links, ids, last_round(ids, period), period)
+  require not is_varied(links, last_round(ids, period), period)
   claim period > 1 and every i in 1..ids.size { links.are_alike(ids[i], ids[i - 1]) }
 
   if ids.size > period { one_step_repeats(links, ids[..ids.size - 1], period) }
@@ -236,13 +204,14 @@ proof fn chain_is_listed(
   rounds: Rounds,
 ) {
   require links.are_true_to(search), links.cover(search)
-  require links.are_marked(is_marked, period, rounds), links.lists(feeds, is_marked, links.all.size)
+  require are_marked(links, is_marked, period, rounds),
+    lists(links, feeds, is_marked, links.all.size)
   require chain.is_runaway(search, rounds), chain.is_short(), chain.period == period
   claim every link in chain.links {
     any feed in feeds { feed.0 == link.use or feed.1 == link.use }
   }
 
-  path = Path { ids: chain.links.map(link => links.id_of(link)) }
+  path = Path { ids: chain.links.map(link => id_of(links, link)) }
   prove every i, link in chain.links {
     path.ids[i] < links.all.size and is_like(links.all[path.ids[i]], link)
   } by {
@@ -253,7 +222,7 @@ proof fn chain_is_listed(
 
   prove every i in period..path.ids.size { links.outgrows(path.ids[i], path.ids[i - period]) }
 
-  if not links.is_varied(last_round(path.ids, period), period) {
+  if not is_varied(links, last_round(path.ids, period), period) {
     one_step_repeats(links, path.ids, period)
 
     prove runaway.repeats(chain.links, 1)
@@ -271,7 +240,8 @@ proof fn chains_are_listed(
   rounds: Rounds,
 ) {
   require links.are_true_to(search), links.cover(search)
-  require links.are_marked(is_marked, period, rounds), links.lists(feeds, is_marked, links.all.size)
+  require are_marked(links, is_marked, period, rounds),
+    lists(links, feeds, is_marked, links.all.size)
   claim are_listed(feeds, period, search, rounds)
 
   prove every chain: Chain {

@@ -5,83 +5,13 @@
 // pass back, how much further they can go. With k triggers each, a use ends up to k^3 rounds.
 part short_loop_proofs, short_loop_coverage
 
-import ./ancestry { Link }
 import ./expressions { UseId }
+import ./links { Link, LinkId, Links }
 import ./repetitions { Run }
 import ./runaway { Chain, Rounds, is_on_runaway_chain }
 import ./search { Search }
 
 pub type Period = Int where 1 <= it <= 3
-
-// A position in `Links.all`.
-pub type LinkId = u32
-
-// Every use's links, in the order of the log. Those of use n are from starts[n] to starts[n + 1].
-pub type Links { pub readonly all: List<Link>, starts: List<LinkId> }
-  claim every start in @starts { start <= @all.size }
-  claim every id, link in @all {
-    every use, start in @starts { (id < start) == (link.use < use) }
-  }
-  claim every link in @all {
-    link.use + 1 < @starts.size and (link.producer else -1) < link.use and every other in @all {
-      if other.use == link.use { other.rule == link.rule }
-    }
-  }
-
-pub spec fn Links.are_true_to(self, search: Search) -> Bool {
-  every link in @all { ancestry.is_true_to(link, search) }
-}
-
-pub fn Links.of(search: Search) -> Links {
-  claim result.are_true_to(search) and result.cover(search)
-
-  var all = List<Link>(), starts: List<LinkId> = [0]
-  for id in 0..search.uses.size {
-    invariant starts.size == id + 1 and every start in starts { start <= all.size }
-    invariant every use in 0..id { covers(all, use, search) }
-    invariant every link in all { link.use < id and ancestry.is_true_to(link, search) }
-    invariant every at, link in all {
-      every earlier, start in starts { (at < start) == (link.use < earlier) }
-    }
-
-    all.extend(distinct_links(search, id))
-    starts.push(LinkId(all.size))
-  }
-
-  Links { all, starts }
-}
-
-// A match often lists an expression several times, or several that a chain can't tell apart.
-fn distinct_links(search: Search, use: UseId) -> List<Link> {
-  claim every link in result { link.use == use and ancestry.is_true_to(link, search) }
-  claim covers(result, use, search)
-
-  var links = search.uses[use].triggers.map(trigger => ancestry.link_of(search, use, trigger))
-  links.sort_by(link => traits(link))
-  proof dedup_keeps_traits(links)
-  links.dedup_by(link => traits(link))
-  links
-}
-
-pub fn traits(link: Link) -> (Int, Int, i128) { (link.producer else -1, link.head, link.size) }
-
-pub fn Links.of_use(self, use: UseId) -> (LinkId, LinkId) { (@starts[use], @starts[use + 1]) }
-
-// The range of links that can come just before this one in a chain.
-pub fn Links.before(self, link: LinkId) -> (LinkId, LinkId) {
-  claim result.1 <= @all.size
-  claim every id: LinkId { (result.0 <= id < result.1) == @leads_to(id, link) }
-
-  @of_use(@all[link].producer else return (0, 0))
-}
-
-fn Links.are_alike(self, first: LinkId, second: LinkId) -> Bool {
-  @all[first].rule == @all[second].rule and @all[first].head == @all[second].head
-}
-
-fn Links.outgrows(self, later: LinkId, earlier: LinkId) -> Bool {
-  @are_alike(later, earlier) and @all[later].size > @all[earlier].size
-}
 
 // The last `period` links of a chain. If that's fewer than three, the oldest is written again.
 data Round { newest: LinkId, middle: LinkId, oldest: LinkId }
@@ -99,13 +29,13 @@ fn Round.back(self, link: LinkId, period: Period) -> Round {
 
 // The rounds that end with this link, in order. Growth is judged by the shortest pattern, so those
 // that just repeat one step are left out.
-fn Links.rounds_to(self, newest: LinkId, period: Period) -> List<Round> {
-  proved require newest < @all.size
+fn rounds_to(links: Links, newest: LinkId, period: Period) -> List<Round> {
+  proved require newest < links.all.size
   claim every round: Round {
-    if round.newest == newest and @is_varied(round, period) { result.has(round) }
+    if round.newest == newest and is_varied(links, round, period) { result.has(round) }
   }
 
-  claim every round in result { round.newest == newest and @is_round(round, period) }
+  claim every round in result { round.newest == newest and is_round(links, round, period) }
   claim every i, round in result {
     every j in 0..i { result[j] < round }
   }
@@ -113,14 +43,14 @@ fn Links.rounds_to(self, newest: LinkId, period: Period) -> List<Round> {
   if period == 1 { return [Round { newest, middle: newest, oldest: newest }] }
 
   var rounds = List<Round>()
-  (first, end) = @before(newest)
+  (first, end) = links.before(newest)
   for middle in first..end {
-    (from, to) = if period == 3 { @before(middle) } else { (middle, middle + 1) }
+    (from, to) = if period == 3 { links.before(middle) } else { (middle, middle + 1) }
     for oldest in from..to {
       invariant every round: Round {
         if round.newest == newest
             and round < Round { newest, middle, oldest }
-            and @is_varied(round, period) {
+            and is_varied(links, round, period) {
           rounds.has(round)
         }
       }
@@ -128,14 +58,14 @@ fn Links.rounds_to(self, newest: LinkId, period: Period) -> List<Round> {
       invariant every round in rounds {
         round.newest == newest
           and round < Round { newest, middle, oldest }
-          and @is_round(round, period)
+          and is_round(links, round, period)
       }
 
       invariant every i, round in rounds {
         every j in 0..i { rounds[j] < round }
       }
 
-      if @are_alike(newest, middle) and @are_alike(newest, oldest) { continue }
+      if links.are_alike(newest, middle) and links.are_alike(newest, oldest) { continue }
       rounds.push(Round { newest, middle, oldest })
     }
   }
@@ -170,7 +100,7 @@ pub fn Loops.find(links: Links, period: Period) -> Loops {
     invariant every tail in loops.tails { tail.round.newest < newest }
     invariant loops.is_complete(links, newest)
 
-    for round in links.rounds_to(newest, period) { loops.add(links, round) }
+    for round in rounds_to(links, newest, period) { loops.add(links, round) }
     loops.starts.push(loops.tails.size)
   }
 
@@ -179,19 +109,19 @@ pub fn Loops.find(links: Links, period: Period) -> Loops {
 
 // Gives the round its tail, if any link can come before it.
 fn Loops.add(edit self, links: Links, round: Round) {
-  proved require @is_sound(links) and links.is_round(round, @period)
+  proved require @is_sound(links) and is_round(links, round, @period)
   proved require @starts.size == round.newest + 1 and every tail in @tails { tail.round < round }
   proved require @is_complete(links, round.newest)
-  claim if links.is_varied(round, @period) { links.is_measured(round, @tails, @period) }
+  claim if is_varied(links, round, @period) { is_measured(links, round, @tails, @period) }
   claim every other: Round {
-    if links.is_measured(other, old @tails, @period) { links.is_measured(other, @tails, @period) }
+    if is_measured(links, other, old @tails, @period) { is_measured(links, other, @tails, @period) }
   }
 
   claim @is_sound(links) and @period == old @period and @starts == old @starts
   claim every tail in @tails { tail.round <= round }
 
   (link, length) = @best_before(links, round) else return
-  proof if links.is_varied(round, @period) { round_is_measured(self, links, round, length) }
+  proof if is_varied(links, round, @period) { round_is_measured(self, links, round, length) }
   proof round_is_reached(links, round.back(link, @period), @period)
   proof step_is_reached(links, round.back(link, @period), round, length, @period)
   @tails.push(Tail { round, length: length + 1 })
@@ -201,17 +131,17 @@ fn Loops.add(edit self, links: Links, round: Round) {
 // the round's newest link.
 fn Loops.best_before(self, links: Links, round: Round) -> (LinkId, u32)? {
   claim if result is none {
-    every link: LinkId { not links.can_precede(link, round) }
+    every link: LinkId { not can_precede(links, link, round) }
   }
 
-  claim if @is_sound(links) and links.is_round(round, @period) and result is some((_, length)) {
+  claim if @is_sound(links) and is_round(links, round, @period) and result is some((_, length)) {
     length >= @period and every tail in @tails {
-      if links.is_step(tail.round, round, @period) { tail.length <= length }
+      if is_step(links, tail.round, round, @period) { tail.length <= length }
     }
   }
 
-  claim if @is_sound(links) and links.is_round(round, @period) and result is some((link, length)) {
-    links.can_precede(link, round)
+  claim if @is_sound(links) and is_round(links, round, @period) and result is some((link, length)) {
+    can_precede(links, link, round)
       and (length == @period or any tail in @tails {
         tail.round == round.back(link, @period) and tail.length == length
       })
@@ -241,7 +171,7 @@ fn Loops.best_before(self, links: Links, round: Round) -> (LinkId, u32)? {
 // The range of tails whose rounds end one link before this one does.
 fn Loops.tails_before(self, links: Links, round: Round) -> (Size, Size) {
   claim result.1 <= @tails.size
-  claim if @is_sound(links) and links.is_round(round, @period) {
+  claim if @is_sound(links) and is_round(links, round, @period) {
     every at, tail in @tails {
       (result.0 <= at < result.1)
         == (links.leads_to(tail.round.oldest, round.oldest)
@@ -272,14 +202,14 @@ fn Loops.runaway_links(
 ) -> List<Bool> {
   proved require @is_sound(links) and links.are_true_to(search)
   claim every link: LinkId {
-    if link < result.size and result[link] { links.joins_runaways(link, search, rounds) }
+    if link < result.size and result[link] { joins_runaways(links, link, search, rounds) }
   }
 
-  claim if @is_complete(links, links.all.size) { links.are_marked(result, @period, rounds) }
+  claim if @is_complete(links, links.all.size) { are_marked(links, result, @period, rounds) }
 
   var is_runaway = List.filled(links.all.size, false)
   var ahead = List.filled(@tails.size, u32(0))  // How many more links can follow each tail.
-  prove every tail in @tails { links.goes_on(tail.round, 0, @period, search, rounds) } by {
+  prove every tail in @tails { goes_on(links, tail.round, 0, @period, search, rounds) } by {
     round_goes_on(links, tail.round, @period, search, rounds)
   }
 
@@ -287,11 +217,12 @@ fn Loops.runaway_links(
     // A tail only comes before later ones, so by its turn, its `ahead` is final.
     invariant every done in at..@tails.size { @is_spread(done, ahead, is_runaway, links, rounds) }
     invariant every link: LinkId {
-      if link < is_runaway.size and is_runaway[link] { links.joins_runaways(link, search, rounds) }
+      if link < is_runaway.size and is_runaway[link] { joins_runaways(links, link, search, rounds) }
     }
 
-    invariant ahead.size == @tails.size
-      and every i, each in @tails { links.goes_on(each.round, ahead[i], @period, search, rounds) }
+    invariant ahead.size == @tails.size and every i, each in @tails {
+      goes_on(links, each.round, ahead[i], @period, search, rounds)
+    }
 
     further = ahead[at]
     if (Int(tail.length) + further) / @period < rounds { continue }
@@ -303,7 +234,7 @@ fn Loops.runaway_links(
 
     (first, end) = @tails_before(links, tail.round)
     prove every i in first..end { i < at } by {
-      links_are_in_order(links, @tails[i].round.newest, tail.round.newest)
+      links.are_in_order(@tails[i].round.newest, tail.round.newest)
     }
 
     for earlier in first..end {
@@ -348,7 +279,7 @@ pub fn Loops.feeds(
   var feeds = List<(UseId, UseId)>()
   is_runaway = @runaway_links(links, rounds, search)
   for id in 0..LinkId(links.all.size) {
-    invariant links.lists(feeds, is_runaway, id)
+    invariant lists(links, feeds, is_runaway, id)
 
     if is_runaway[id] and links.all[id].producer is some(producer) {
       feeds.push((producer, links.all[id].use))
@@ -363,13 +294,14 @@ pub fn Loops.feeds(
 }
 
 fn Loops.longest_tail(self, links: Links, use: UseId) -> Tail? {
-  @tails[@starts[links.starts[use]]..@starts[links.starts[use + 1]]].max_by(tail => tail.length)
+  (first, end) = links.of_use(use)
+  @tails[@starts[first]..@starts[end]].max_by(tail => tail.length)
 }
 
 // For each use that ends a runaway chain, the longest that it ends.
 pub fn Loops.runs(self, links: Links, rounds: Rounds) -> List<Run> {
   var runs = List<Run>()
-  for last in 0..links.starts.size - 1 {
+  for last in 0..links.use_count() {
     tail = @longest_tail(links, last) else continue
     if tail.length / @period >= rounds {
       runs.push(Run { last, period: @period, length: tail.length })

@@ -6,12 +6,12 @@ import graph
 import ./ancestry { Lineage }
 import ./expressions { UseId }
 import ./links { Link, Links }
-import ./long_loops { LongLoops }
+import ./long_chains { LongChains }
 import ./repetitions { Node, Run }
 import ./rules { RuleId }
 import ./runaway { Chain, Rounds, Runaway, is_on_runaway_chain }
 import ./search { Search, Use }
-import ./short_loops { Loops }
+import ./short_chains { ShortChains }
 
 // A report covers the uses from some first one on, which is usually the search's first.
 pub data Episode {
@@ -82,7 +82,7 @@ spec fn count_short_chains(episodes: [Episode], search: Search, rounds: Rounds) 
 }
 
 // Which search found a run, and so can give its chain.
-type Finder = lineage(at: Size) | short | long(tail: Size)
+type Finder = lineage(at: Size) | short | long(ending: Size)
 
 data Found { finder: Finder, run: Run }
 
@@ -146,19 +146,21 @@ pub fn find(search: Search, rounds: Rounds, first: UseId = 0) -> List<Episode> {
 
   // The lineages find patterns of any length, but can miss some. This misses no short one.
   all_links = Links.of(search)
-  short = [1, 2, 3].map(period => Loops.find(all_links, period))
-  for at, loops in short {
+  short = [1, 2, 3].map(period => ShortChains.find(all_links, period))
+  for at, chains in short {
     invariant are_on_chains(is_runaway, search, rounds)
     invariant has_short_chains(is_runaway, at, search, rounds)
 
-    join_feeds(edit groups, edit is_runaway, loops.feeds(all_links, rounds, proof_only(search)))
-    for run in loops.runs(all_links, rounds) { found.push(Found { finder: :short, run }) }
+    join_feeds(edit groups, edit is_runaway, chains.feeds(all_links, rounds, proof_only(search)))
+    for run in chains.runs(all_links, rounds) { found.push(Found { finder: :short, run }) }
   }
 
   // Nor does this miss a long one in which just one trigger grows.
-  long = LongLoops.find(search, all_links, rounds)
+  long = LongChains.find(search, all_links, rounds)
   join_feeds(edit groups, edit is_runaway, long.feeds(all_links, rounds, proof_only(search)))
-  for (tail, run) in long.runs(all_links, rounds) { found.push(Found { finder: :long(tail), run }) }
+  for (ending, run) in long.runs(all_links, rounds) {
+    found.push(Found { finder: :long(ending), run })
+  }
 
   join_offshoots(edit groups, search, found)
 
@@ -181,7 +183,7 @@ pub fn find(search: Search, rounds: Rounds, first: UseId = 0) -> List<Episode> {
     chain = match best.finder {
       :lineage(at) => links_along(lineages[at], best.run)
       :short => short[best.run.period - 1].chain(all_links, best.run.last)
-      :long(tail) => long.chain(all_links, tail)
+      :long(ending) => long.chain(all_links, ending)
     }
 
     episodes.push(Episode {

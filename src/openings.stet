@@ -11,7 +11,7 @@ import ./rules { RuleId }
 import ./runaway { Rounds }
 import ./search { Search }
 
-// Shorter patterns are left to short_loops.
+// Shorter patterns are left to short_chains.
 const min_period = 4
 
 // Spans are slow to work out, and are only worth it once a walk has forked this often. They rule
@@ -78,17 +78,17 @@ pub type LookId = u32
 
 // The looks of one round's links, oldest first. Chains that only differ in which of two like
 // triggers they run through have the same rounds, so they're followed together.
-pub type Round = List<LookId>
+pub type RoundLooks = List<LookId>
 
 // A chain that begins with this link may have this as its first round.
-data Start { link: LinkId, round: Round }
+data Start { link: LinkId, round: RoundLooks }
 
 pub data Openings {
   looks: List<Look>,
   of_link: List<LookId>,
   // For each link that begins a chain, the first rounds that it can have, with their sizes set
   // to 0.
-  patterns: Map<LinkId, List<Round>>,
+  patterns: Map<LinkId, List<RoundLooks>>,
 }
 
 pub spec fn are_described(links: [Link], of_link: [LookId], looks: [Look]) -> Bool {
@@ -108,7 +108,7 @@ pub fn find(search: Search, links: Links, rounds: Rounds) -> Openings {
 
   var tracks = Tracks { search, links, rounds, looks, of_link }
   repeated = tracks.repeated_rounds()
-  var patterns = Map<LinkId, List<Round>>()
+  var patterns = Map<LinkId, List<RoundLooks>>()
   for start in tracks.earliest_starts(repeated) {
     invariant are_described(links.all, of_link, looks.keys())
 

@@ -1,5 +1,5 @@
 // Why the links that are called runaway are on runaway chains.
-part of short_loops
+part of short_chains
 
 spec fn is_round(links: Links, round: Round, period: Period) -> Bool {
   match period {
@@ -92,7 +92,7 @@ spec fn joins_runaways(links: Links, link: LinkId, search: Search, rounds: Round
     and is_on_runaway_chain(producer, search, rounds)
 }
 
-pub spec fn Loops.is_sound(self, links: Links) -> Bool {
+pub spec fn ShortChains.is_sound(self, links: Links) -> Bool {
   every tail in @tails {
     tail.length > @period
       and is_round(links, tail.round, @period)

@@ -3,7 +3,7 @@
 // Whether a link can be added to a chain depends only on the chain's last round. So all the chains
 // that end with the same round are taken together: one pass works out how long they can be, and a
 // pass back, how much further they can go. With k triggers each, a use ends up to k^3 rounds.
-part short_loop_proofs, short_loop_coverage
+part short_chain_proofs, short_chain_coverage
 
 import ./expressions { UseId }
 import ./links { Link, LinkId, Links }
@@ -77,7 +77,7 @@ fn rounds_to(links: Links, newest: LinkId, period: Period) -> List<Round> {
 data Tail { round: Round, length: u32 }
 
 // The chains whose pattern has `period` uses.
-pub type Loops {
+pub type ShortChains {
   pub readonly period: Period,
   tails: List<Tail> = [],    // Sorted by round. A round that no link can come before has none.
   starts: List<Size> = [0],  // Those that end with link n are from starts[n] to starts[n + 1].
@@ -90,25 +90,25 @@ pub type Loops {
     every link, start in @starts { (at < start) == (tail.round.newest < link) }
   }
 
-pub fn Loops.find(links: Links, period: Period) -> Loops {
+pub fn ShortChains.find(links: Links, period: Period) -> ShortChains {
   claim result.period == period
     and result.is_sound(links)
     and result.is_complete(links, links.all.size)
 
-  var loops = Loops { period }
+  var chains = ShortChains { period }
   for newest in 0..LinkId(links.all.size) {
-    invariant every tail in loops.tails { tail.round.newest < newest }
-    invariant loops.is_complete(links, newest)
+    invariant every tail in chains.tails { tail.round.newest < newest }
+    invariant chains.is_complete(links, newest)
 
-    for round in rounds_to(links, newest, period) { loops.add(links, round) }
-    loops.starts.push(loops.tails.size)
+    for round in rounds_to(links, newest, period) { chains.add(links, round) }
+    chains.starts.push(chains.tails.size)
   }
 
-  loops
+  chains
 }
 
 // Gives the round its tail, if any link can come before it.
-fn Loops.add(edit self, links: Links, round: Round) {
+fn ShortChains.add(edit self, links: Links, round: Round) {
   proved require @is_sound(links) and is_round(links, round, @period)
   proved require @starts.size == round.newest + 1 and every tail in @tails { tail.round < round }
   proved require @is_complete(links, round.newest)
@@ -129,7 +129,7 @@ fn Loops.add(edit self, links: Links, round: Round) {
 
 // The link that comes just before the round in its longest chain, and that chain's length without
 // the round's newest link.
-fn Loops.best_before(self, links: Links, round: Round) -> (LinkId, u32)? {
+fn ShortChains.best_before(self, links: Links, round: Round) -> (LinkId, u32)? {
   claim if result is none {
     every link: LinkId { not can_precede(links, link, round) }
   }
@@ -169,7 +169,7 @@ fn Loops.best_before(self, links: Links, round: Round) -> (LinkId, u32)? {
 }
 
 // The range of tails whose rounds end one link before this one does.
-fn Loops.tails_before(self, links: Links, round: Round) -> (Size, Size) {
+fn ShortChains.tails_before(self, links: Links, round: Round) -> (Size, Size) {
   claim result.1 <= @tails.size
   claim if @is_sound(links) and is_round(links, round, @period) {
     every at, tail in @tails {
@@ -184,7 +184,7 @@ fn Loops.tails_before(self, links: Links, round: Round) -> (Size, Size) {
 }
 
 // How many tails have an earlier round than this.
-fn Loops.position(self, round: Round) -> Size {
+fn ShortChains.position(self, round: Round) -> Size {
   claim result <= @tails.size
   claim every at, tail in @tails { (at < result) == (tail.round < round) }
 
@@ -194,7 +194,7 @@ fn Loops.position(self, round: Round) -> Size {
 }
 
 // For each link, whether a runaway chain goes from its producer to its use.
-fn Loops.runaway_links(
+fn ShortChains.runaway_links(
   self,
   links: Links,
   rounds: Rounds,
@@ -261,7 +261,7 @@ fn Loops.runaway_links(
 }
 
 // The pairs of uses of which the first feeds the second on a runaway chain.
-pub fn Loops.feeds(
+pub fn ShortChains.feeds(
   self,
   links: Links,
   rounds: Rounds,
@@ -293,13 +293,13 @@ pub fn Loops.feeds(
   feeds
 }
 
-fn Loops.longest_tail(self, links: Links, use: UseId) -> Tail? {
+fn ShortChains.longest_tail(self, links: Links, use: UseId) -> Tail? {
   (first, end) = links.of_use(use)
   @tails[@starts[first]..@starts[end]].max_by(tail => tail.length)
 }
 
 // For each use that ends a runaway chain, the longest that it ends.
-pub fn Loops.runs(self, links: Links, rounds: Rounds) -> List<Run> {
+pub fn ShortChains.runs(self, links: Links, rounds: Rounds) -> List<Run> {
   var runs = List<Run>()
   for last in 0..links.use_count() {
     tail = @longest_tail(links, last) else continue
@@ -312,7 +312,7 @@ pub fn Loops.runs(self, links: Links, rounds: Rounds) -> List<Run> {
 }
 
 // The longest chain that ends with this use, oldest first.
-pub fn Loops.chain(self, links: Links, last: UseId) -> List<Link> {
+pub fn ShortChains.chain(self, links: Links, last: UseId) -> List<Link> {
   claim every link in result { links.all.has(link) }
 
   var round = (@longest_tail(links, last) else panic("the use ends a chain")).round

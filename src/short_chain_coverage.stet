@@ -1,5 +1,5 @@
 // Why no runaway chain with a short pattern is missed.
-part of short_loops
+part of short_chains
 
 // The round doesn't just repeat one step.
 spec fn is_varied(links: Links, round: Round, period: Period) -> Bool {
@@ -21,7 +21,7 @@ spec fn is_measured(links: Links, round: Round, tails: [Tail], period: Period) -
 }
 
 // The rounds that end with the first `count` links have been measured.
-pub spec fn Loops.is_complete(self, links: Links, count: Int) -> Bool {
+pub spec fn ShortChains.is_complete(self, links: Links, count: Int) -> Bool {
   every round: Round {
     if round.newest < count and is_varied(links, round, @period) {
       is_measured(links, round, @tails, @period)
@@ -41,24 +41,24 @@ proof fn chain_is_shortened(links: Links, ids: [LinkId], round: Round, period: P
   links.are_in_order(earlier.newest, round.newest)
 }
 
-proof fn round_is_measured(loops: Loops, links: Links, round: Round, length: u32) {
-  require loops.is_complete(links, round.newest), is_varied(links, round, loops.period)
-  require length >= loops.period
-  require every tail in loops.tails {
-    if is_step(links, tail.round, round, loops.period) { tail.length <= length }
+proof fn round_is_measured(chains: ShortChains, links: Links, round: Round, length: u32) {
+  require chains.is_complete(links, round.newest), is_varied(links, round, chains.period)
+  require length >= chains.period
+  require every tail in chains.tails {
+    if is_step(links, tail.round, round, chains.period) { tail.length <= length }
   }
 
   claim every path: Path {
-    if ends(links, path.ids, round, loops.period) and path.ids.size > loops.period {
+    if ends(links, path.ids, round, chains.period) and path.ids.size > chains.period {
       path.ids.size <= length + 1
     }
   } by {
-    chain_is_shortened(links, path.ids, round, loops.period)
+    chain_is_shortened(links, path.ids, round, chains.period)
   }
 }
 
 // If the tail is on a runaway chain, its links are marked, and the tails before it have been told.
-spec fn Loops.is_spread(
+spec fn ShortChains.is_spread(
   self,
   at: Int,
   ahead: [u32],
@@ -93,7 +93,7 @@ spec fn are_marked(links: Links, is_marked: [Bool], period: Period, rounds: Roun
 }
 
 proof fn chain_is_marked(
-  loops: Loops,
+  chains: ShortChains,
   ahead: [u32],
   is_marked: [Bool],
   links: Links,
@@ -103,43 +103,43 @@ proof fn chain_is_marked(
 ) {
   decreases path.ids.size
 
-  spec round = last_round(path.ids, loops.period)
+  spec round = last_round(path.ids, chains.period)
 
-  require loops.is_complete(links, links.all.size), ahead.size == loops.tails.size
-  require every at in 0..loops.tails.size { loops.is_spread(at, ahead, is_marked, links, rounds) }
-  require ends(links, path.ids, round, loops.period), is_varied(links, round, loops.period)
-  require path.ids.size > loops.period, path.ids.size + further >= rounds * loops.period
-  require every at, tail in loops.tails {
+  require chains.is_complete(links, links.all.size), ahead.size == chains.tails.size
+  require every at in 0..chains.tails.size { chains.is_spread(at, ahead, is_marked, links, rounds) }
+  require ends(links, path.ids, round, chains.period), is_varied(links, round, chains.period)
+  require path.ids.size > chains.period, path.ids.size + further >= rounds * chains.period
+  require every at, tail in chains.tails {
     if tail.round == round { ahead[at] >= further }
   }
 
   claim every i in 1..path.ids.size { is_marked.get(path.ids[i]) == true }
 
   shorter = Path { ids: path.ids[..path.ids.size - 1] }
-  if shorter.ids.size > loops.period {
-    chain_is_marked(loops, ahead, is_marked, links, rounds, shorter, further + 1)
+  if shorter.ids.size > chains.period {
+    chain_is_marked(chains, ahead, is_marked, links, rounds, shorter, further + 1)
   }
 }
 
 proof fn chains_are_marked(
-  loops: Loops,
+  chains: ShortChains,
   ahead: [u32],
   is_marked: [Bool],
   links: Links,
   rounds: Rounds,
 ) {
-  require loops.is_complete(links, links.all.size), ahead.size == loops.tails.size
-  require every at in 0..loops.tails.size { loops.is_spread(at, ahead, is_marked, links, rounds) }
-  claim are_marked(links, is_marked, loops.period, rounds)
+  require chains.is_complete(links, links.all.size), ahead.size == chains.tails.size
+  require every at in 0..chains.tails.size { chains.is_spread(at, ahead, is_marked, links, rounds) }
+  claim are_marked(links, is_marked, chains.period, rounds)
 
   prove every path: Path {
-    if is_steady(links, path.ids, loops.period)
-        and path.ids.size >= rounds * loops.period
-        and is_varied(links, last_round(path.ids, loops.period), loops.period) {
+    if is_steady(links, path.ids, chains.period)
+        and path.ids.size >= rounds * chains.period
+        and is_varied(links, last_round(path.ids, chains.period), chains.period) {
       every i in 1..path.ids.size { is_marked.get(path.ids[i]) == true }
     }
   } by {
-    chain_is_marked(loops, ahead, is_marked, links, rounds, path, 0)
+    chain_is_marked(chains, ahead, is_marked, links, rounds, path, 0)
   }
 }
 

@@ -1,15 +1,15 @@
 // Why the uses that are called runaway are on runaway chains.
-part of long_loops
+part of long_chains
 
 // The round ends with the link's own look.
-spec fn Tail.fits(self, looks: [Look], links: Links) -> Bool {
+spec fn Ending.fits(self, looks: [Look], links: Links) -> Bool {
   @link < links.all.size
     and @round.last() is some(look)
     and look < looks.size
     and looks[look].describes(links.all[@link])
 }
 
-spec fn Tail.leads_to(self, later: Tail, looks: [Look], links: Links) -> Bool {
+spec fn Ending.leads_to(self, later: Ending, looks: [Look], links: Links) -> Bool {
   if not (@fits(looks, links) and later.fits(looks, links) and @round[0] < looks.size) {
     return false
   }
@@ -24,14 +24,14 @@ spec fn Tail.leads_to(self, later: Tail, looks: [Look], links: Links) -> Bool {
     and link.size > before.size
 }
 
-spec fn Step.joins(self, tails: [Tail], looks: [Look], links: Links) -> Bool {
-  @earlier < tails.size
-    and @later < tails.size
-    and tails[@earlier].leads_to(tails[@later], looks, links)
+spec fn Step.joins(self, endings: [Ending], looks: [Look], links: Links) -> Bool {
+  @earlier < endings.size
+    and @later < endings.size
+    and endings[@earlier].leads_to(endings[@later], looks, links)
 }
 
 // The search has this chain, which repeats and grows, and its last links look as the round says.
-spec fn Tail.ends(self, chain: Chain, looks: [Look], links: Links, search: Search) -> Bool {
+spec fn Ending.ends(self, chain: Chain, looks: [Look], links: Links, search: Search) -> Bool {
   opaque
 
   size = chain.links.size
@@ -49,8 +49,8 @@ spec fn Tail.ends(self, chain: Chain, looks: [Look], links: Links, search: Searc
     }
 }
 
-// Some chain of this length ends with the tail.
-spec fn Tail.is_reached(self, length: Int, looks: [Look], links: Links, search: Search) -> Bool {
+// Some chain of this length has this ending.
+spec fn Ending.is_reached(self, length: Int, looks: [Look], links: Links, search: Search) -> Bool {
   opaque
 
   any chain: Chain {
@@ -64,8 +64,8 @@ spec fn are_runaway(chain: Chain, search: Search, rounds: Rounds) -> Bool {
   every link in chain.links { is_on_runaway_chain(link.use, search, rounds) }
 }
 
-// Any chain that ends with the tail is part of a runaway one, if `ahead` more links are enough.
-spec fn Tail.goes_on(
+// Any chain that has this ending is part of a runaway one, if `ahead` more links are enough.
+spec fn Ending.goes_on(
   self,
   ahead: Int,
   looks: [Look],
@@ -82,10 +82,12 @@ spec fn Tail.goes_on(
   }
 }
 
-pub spec fn LongLoops.is_sound(self, links: Links, search: Search) -> Bool {
-  @longest.size == @tails.size
-    and (every step in @steps { step.joins(@tails, @looks, links) })
-    and every at, tail in @tails { tail.is_reached(@longest[at].length, @looks, links, search) }
+pub spec fn LongChains.is_sound(self, links: Links, search: Search) -> Bool {
+  @longest.size == @endings.size
+    and (every step in @steps { step.joins(@endings, @looks, links) })
+    and every at, ending in @endings {
+      ending.is_reached(@longest[at].length, @looks, links, search)
+    }
 }
 
 spec fn extended(chain: Chain, link: Link) -> Chain {
@@ -94,8 +96,8 @@ spec fn extended(chain: Chain, link: Link) -> Chain {
 
 proof fn chain_is_extended(
   chain: Chain,
-  earlier: Tail,
-  later: Tail,
+  earlier: Ending,
+  later: Ending,
   looks: [Look],
   links: Links,
   search: Search,
@@ -105,22 +107,28 @@ proof fn chain_is_extended(
   claim later.ends(extended(chain, links.all[later.link]), looks, links, search)
 }
 
-proof fn chain_is_witness(chain: Chain, tail: Tail, looks: [Look], links: Links, search: Search) {
-  require tail.ends(chain, looks, links, search)
-  claim tail.is_reached(chain.links.size, looks, links, search)
+proof fn chain_is_witness(
+  chain: Chain,
+  ending: Ending,
+  looks: [Look],
+  links: Links,
+  search: Search,
+) {
+  require ending.ends(chain, looks, links, search)
+  claim ending.is_reached(chain.links.size, looks, links, search)
 }
 
-proof fn tail_is_reached(tail: Tail, looks: [Look], links: Links, search: Search) {
-  require links.are_true_to(search), tail.fits(looks, links)
-  claim tail.is_reached(1, looks, links, search)
+proof fn ending_is_reached(ending: Ending, looks: [Look], links: Links, search: Search) {
+  require links.are_true_to(search), ending.fits(looks, links)
+  claim ending.is_reached(1, looks, links, search)
 
-  chain = Chain { links: [links.all[tail.link]], period: tail.round.size }
-  chain_is_witness(chain, tail, looks, links, search)
+  chain = Chain { links: [links.all[ending.link]], period: ending.round.size }
+  chain_is_witness(chain, ending, looks, links, search)
 }
 
 proof fn step_is_reached(
-  earlier: Tail,
-  later: Tail,
+  earlier: Ending,
+  later: Ending,
   length: Int,
   looks: [Look],
   links: Links,
@@ -140,8 +148,8 @@ proof fn step_is_reached(
 }
 
 proof fn step_goes_on(
-  earlier: Tail,
-  later: Tail,
+  earlier: Ending,
+  later: Ending,
   ahead: Int,
   looks: [Look],
   links: Links,
@@ -164,8 +172,8 @@ proof fn step_goes_on(
 }
 
 proof fn step_is_runaway(
-  earlier: Tail,
-  later: Tail,
+  earlier: Ending,
+  later: Ending,
   length: Int,
   ahead: Int,
   looks: [Look],

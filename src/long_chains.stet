@@ -1,0 +1,180 @@
+// Finds the runaway chains whose pattern has more than three uses, if just one trigger of each use
+// grows and the others keep their sizes.
+//
+// As in short_chains, the chains that end alike are taken together. They're followed from their
+// openings, to work out how long they can be, and then back, for how much further they can go.
+part long_chain_proofs
+
+import ./expressions { UseId }
+import ./links { Link, LinkId, Links }
+import ./openings { Look, LookId, Openings, RoundLooks }
+import ./repetitions { Run }
+import ./runaway { Chain, Rounds, is_on_runaway_chain }
+import ./search { Search }
+
+// The chains that end with this link and this round. Until a chain has a whole round, its pattern
+// fills the rest.
+data Ending { link: LinkId, round: RoundLooks }
+
+// The chains of the earlier ending can go on for one link, to the later. Each is known by its
+// position.
+data Step { earlier: Size, later: Size }
+
+// An ending's longest chain has `length` links, and comes through the `previous` ending.
+data Longest { length: Size = 1, previous: Size? = none }
+
+pub type LongChains {
+  looks: ProofOnly<List<Look>> = proof_only([]),
+  endings: List<Ending> = [],
+  steps: List<Step> = [],  // In the order of their later endings' links.
+  longest: List<Longest> = [],
+}
+
+pub fn LongChains.find(search: Search, links: Links, rounds: Rounds) -> LongChains {
+  proved require links.are_true_to(search)
+  claim result.is_sound(links, search)
+
+  // The lineages miss nothing if there's no trigger to choose.
+  if search.uses.all(use => use.triggers.size < 2) { return LongChains {} }
+
+  found = openings.find(search, links, rounds)
+  (endings, steps) = follow(found, links)
+  var longest = List.filled(endings.size, Longest {})
+  prove every ending in endings { ending.is_reached(1, found.looks, links, search) } by {
+    ending_is_reached(ending, found.looks, links, search)
+  }
+
+  for step in steps {
+    invariant longest.size == endings.size and every at, ending in endings {
+      ending.is_reached(longest[at].length, found.looks, links, search)
+    }
+
+    length = longest[step.earlier].length
+    if length >= longest[step.later].length {
+      proof step_is_reached(
+        endings[step.earlier],
+        endings[step.later],
+        length,
+        found.looks,
+        links,
+        search,
+      )
+      longest[step.later] = Longest { length: length + 1, previous: step.earlier }
+    }
+  }
+
+  LongChains { looks: proof_only(found.looks), endings, steps, longest }
+}
+
+fn follow(found: Openings, links: Links) -> (List<Ending>, List<Step>) {
+  proved require openings.are_described(links.all, found.of_link, found.looks)
+  claim every ending in result.0 { ending.fits(found.looks, links) }
+  claim every step in result.1 { step.joins(result.0, found.looks, links) }
+
+  var endings = Set<Ending>(), steps = List<Step>()
+  var starts: List<Size> = [0]  // Link n's endings are from starts[n] to starts[n + 1].
+  for link in 0..LinkId(links.all.size) {
+    invariant starts.size == link + 1 and starts[link] == endings.size
+    invariant every start in starts { start <= endings.size }
+    invariant every at, ending in endings.keys() {
+      ending.fits(found.looks, links)
+        and every other, start in starts { (at < start) == (ending.link < other) }
+    }
+
+    invariant every step in steps { step.joins(endings.keys(), found.looks, links) }
+
+    look = found.of_link[link]
+    if found.patterns.get(link) is some(patterns) {
+      for pattern in patterns { _ = add_ending(edit endings, link, look, pattern) }
+    }
+
+    (first, end) = links.before(link)
+    for earlier in starts[first]..starts[end] {
+      if found.looks[look].follows(found.looks[endings.key_at(earlier).round[0]]) {
+        later = add_ending(edit endings, link, look, copy endings.key_at(earlier).round)
+        steps.push(Step { earlier, later })
+      }
+    }
+
+    starts.push(endings.size)
+  }
+
+  (endings.into_list(), steps)
+}
+
+// Returns the position of the ending that the link makes, when it comes after this round.
+fn add_ending(edit endings: Set<Ending>, link: LinkId, look: LookId, before: [LookId]) -> Size {
+  ending = Ending { link, round: before[1..] + [look] }
+  if endings.position(ending) is some(known) { return known }
+
+  endings.put(ending)
+  endings.size - 1
+}
+
+// The pairs of uses of which the first feeds the second on a runaway chain.
+pub fn LongChains.feeds(
+  self,
+  links: Links,
+  rounds: Rounds,
+  search: ProofOnly<Search>,
+) -> List<(UseId, UseId)> {
+  proved require @is_sound(links, search) and links.are_true_to(search)
+  claim every feed in result {
+    is_on_runaway_chain(feed.0, search, rounds) and is_on_runaway_chain(feed.1, search, rounds)
+  }
+
+  var feeds = List<(UseId, UseId)>()
+  var ahead = List.filled(@endings.size, 0)  // How many more links can follow each ending.
+  prove every ending in @endings { ending.goes_on(0, @looks, links, search, rounds) }
+
+  for step in reverse @steps {
+    invariant ahead.size == @endings.size
+      and every at, ending in @endings { ending.goes_on(ahead[at], @looks, links, search, rounds) }
+    invariant every feed in feeds {
+      is_on_runaway_chain(feed.0, search, rounds) and is_on_runaway_chain(feed.1, search, rounds)
+    }
+
+    earlier = @endings[step.earlier]
+    later = @endings[step.later]
+    length = @longest[step.earlier].length
+    further = ahead[step.later]
+    proof step_goes_on(earlier, later, further, @looks, links, search, rounds)
+    ahead[step.earlier] = max(ahead[step.earlier], further + 1)
+    if (length + 1 + further) / later.round.size >= rounds {
+      proof step_is_runaway(earlier, later, length, further, @looks, links, search, rounds)
+      feeds.push((links.all[earlier.link].use, links.all[later.link].use))
+    }
+  }
+
+  feeds
+}
+
+// The longest chain of each ending, if that chain is runaway, with the ending's position.
+pub fn LongChains.runs(self, links: Links, rounds: Rounds) -> List<(Size, Run)> {
+  var runs = List<(Size, Run)>()
+  for at, ending in @endings {
+    run = Run {
+      last: links.all[ending.link].use,
+      period: ending.round.size,
+      length: @longest[at].length,
+    }
+
+    if run.length / run.period >= rounds { runs.push((at, run)) }
+  }
+
+  runs
+}
+
+// The longest chain that has this ending, oldest first.
+pub fn LongChains.chain(self, links: Links, last: Size) -> List<Link> {
+  claim every link in result { links.all.has(link) }
+
+  var chain = List<Link>(), next: Size? = last
+  while next is some(at) {
+    chain.push(links.all[@endings[at].link])
+    next = @longest[at].previous
+  }
+
+  chain.reverse()
+  chain
+}

@@ -61,12 +61,13 @@ fn add_producers(edit waiting: Heap<UseId>, use: Use) {
   }
 }
 
-// The latest ancestor that applied the same rule to the same function symbols.
+// The latest ancestor that applied the same rule to the same function symbols, in the same order.
 fn last_round(search: Search, use: Use) -> UseId? {
-  Ancestors.of(search, use).first_where(earlier => are_alike(search, search.uses[earlier], use))
+  Ancestors.of(search, use)
+    .first_where(earlier => have_same_rule_and_symbols(search, search.uses[earlier], use))
 }
 
-fn are_alike(search: Search, first: Use, second: Use) -> Bool {
+fn have_same_rule_and_symbols(search: Search, first: Use, second: Use) -> Bool {
   first.rule == second.rule
     and first.triggers.map(trigger => search.terms.head(trigger.term))
       == second.triggers.map(trigger => search.terms.head(trigger.term))

@@ -5,7 +5,7 @@ part episode_proofs
 import graph
 import ./ancestry { Lineage }
 import ./expressions { UseId }
-import ./links { Link, Links }
+import ./links { Link, Links, Role }
 import ./long_chains { LongChains }
 import ./repetitions { Node, Run }
 import ./rules { RuleId }
@@ -258,21 +258,21 @@ fn latest_sources(
   latest
 }
 
-// Two uses are of one kind if they apply the same rule to the same function symbol. A use with no
-// triggers is a root and has a kind that only such roots have, so it's never part of a run.
+// Two uses are of one kind if their links have the same role. A use with no triggers is a root and
+// has a kind that only such roots have, so it's never part of a run.
 fn nodes_of(links: [Link?]) -> List<Node> {
   claim stand_for(result, links)
 
-  var kinds = Map<(RuleId, Int), ()>(), nodes = List<Node>()
+  var kinds = Map<Role, ()>(), nodes = List<Node>()
   for at, each in links {
     invariant every use, earlier in links[..at] {
-      if earlier is some(link) { kinds.position((link.rule, link.head)) == nodes[use].kind }
+      if earlier is some(link) { kinds.position(link.role()) == nodes[use].kind }
     }
 
     nodes.push(match each {
       some(link) => Node {
         parent: link.producer,
-        kind: kinds.position_or_insert((link.rule, link.head), ()),
+        kind: kinds.position_or_insert(link.role(), ()),
         size: link.size,
       }
       none => Node { parent: none, kind: -1, size: 0 }

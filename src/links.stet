@@ -31,6 +31,11 @@ pub spec fn Link.is_true_to(self, search: Search) -> Bool {
     and @size == search.terms.size(@term)
 }
 
+// A rule that's applied to a function symbol. A pattern repeats if its links' roles do.
+pub data Role { rule: RuleId, head: Int }
+
+pub fn Link.role(self) -> Role { Role { rule: @rule, head: @head } }
+
 // All that a chain can tell about one of a use's links.
 pub fn Link.traits(self) -> (Int, Int, i128) { (@producer else -1, @head, @size) }
 
@@ -96,10 +101,10 @@ pub fn Links.before(self, link: LinkId) -> (LinkId, LinkId) {
   @of_use(@all[link].producer else return (0, 0))
 }
 
-pub fn Links.are_alike(self, first: LinkId, second: LinkId) -> Bool {
-  @all[first].rule == @all[second].rule and @all[first].head == @all[second].head
+pub fn Links.have_one_role(self, first: LinkId, second: LinkId) -> Bool {
+  @all[first].role() == @all[second].role()
 }
 
 pub fn Links.outgrows(self, later: LinkId, earlier: LinkId) -> Bool {
-  @are_alike(later, earlier) and @all[later].size > @all[earlier].size
+  @have_one_role(later, earlier) and @all[later].size > @all[earlier].size
 }

@@ -19,8 +19,7 @@ spec fn Ending.leads_to(self, later: Ending, looks: [Look], links: Links) -> Boo
   link.producer == links.all[@link].use
     and later.round.size == @round.size
     and later.round[..@round.size - 1] == @round[1..]
-    and link.rule == before.rule
-    and link.head == before.head
+    and link.role() == before.role
     and link.size > before.size
 }
 

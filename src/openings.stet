@@ -6,8 +6,7 @@
 import splitmix
 import ./ancestry { Ancestors }
 import ./expressions { UseId }
-import ./links { Link, LinkId, Links }
-import ./rules { RuleId }
+import ./links { Link, LinkId, Links, Role }
 import ./runaway { Rounds }
 import ./search { Search }
 
@@ -21,17 +20,14 @@ const forks_without_spans = 64
 // All that matters about a link to the one that comes a round before or after it. The hashes only
 // choose which chains are followed, so a collision can't make a chain runaway.
 pub data Look {
-  rule: RuleId,
-  head: Int,
+  role: Role,
   size: i128,
   listings: Size,  // How many of the use's triggers a chain can't tell from this one.
   own_hash: u64,   // Of its size.
   use_hash: u64,   // The sum of that for all the use's triggers.
 }
 
-pub spec fn Look.describes(self, link: Link) -> Bool {
-  @rule == link.rule and @head == link.head and @size == link.size
-}
+pub spec fn Look.describes(self, link: Link) -> Bool { @role == link.role() and @size == link.size }
 
 fn Look.of(search: Search, link: Link) -> Look {
   claim result.describes(link)
@@ -44,23 +40,19 @@ fn Look.of(search: Search, link: Link) -> Look {
   }
 
   own_hash = hash(link.size)
-  Look { rule: link.rule, head: link.head, size: link.size, listings, own_hash, use_hash }
+  Look { role: link.role(), size: link.size, listings, own_hash, use_hash }
 }
 
 fn hash(size: i128) -> u64 {
   splitmix.mix(u64.wrap(size) +% splitmix.mix(u64.wrap(size >> 64)))
 }
 
-fn Look.is_like(self, other: Look) -> Bool { @rule == other.rule and @head == other.head }
-
 // This trigger has grown since the earlier round, and the use's others have kept their sizes. A
 // look whose size was set to 0 stands before a first round, and is only followed by what it was.
 pub fn Look.follows(self, earlier: Look) -> Bool {
-  claim if result {
-    @rule == earlier.rule and @head == earlier.head and @size > earlier.size
-  }
+  claim if result { @role == earlier.role and @size > earlier.size }
 
-  if not @is_like(earlier) or @size <= earlier.size { return false }
+  if @role != earlier.role or @size <= earlier.size { return false }
   if earlier.size == 0 {
     return @own_hash == earlier.own_hash and @use_hash == earlier.use_hash
   }
@@ -282,7 +274,8 @@ fn Tracks.is_long_pattern(self, round: [LookId]) -> Bool {
   for shorter in 1..=round.size / 2 {
     if round.size % shorter != 0 { continue }
     var at = shorter
-    while at < round.size and @looks.key_at(round[at]).is_like(@looks.key_at(round[at - shorter])) {
+    while at < round.size
+        and @looks.key_at(round[at]).role == @looks.key_at(round[at - shorter]).role {
       at += 1
     }
 

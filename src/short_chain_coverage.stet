@@ -5,8 +5,8 @@ part of short_chains
 spec fn is_varied(links: Links, round: Round, period: Period) -> Bool {
   is_round(links, round, period)
     and (period == 1
-      or not links.are_alike(round.newest, round.middle)
-      or not links.are_alike(round.newest, round.oldest))
+      or not links.have_one_role(round.newest, round.middle)
+      or not links.have_one_role(round.newest, round.oldest))
 }
 
 // No chain that ends with the round is longer than the round's tail says.
@@ -168,7 +168,7 @@ pub spec fn are_listed(
   }
 }
 
-spec fn is_like(first: Link, second: Link) -> Bool {
+spec fn are_interchangeable(first: Link, second: Link) -> Bool {
   first.use == second.use
     and first.rule == second.rule
     and first.producer == second.producer
@@ -177,19 +177,20 @@ spec fn is_like(first: Link, second: Link) -> Bool {
 }
 
 spec fn id_of(links: Links, link: Link) -> LinkId {
-  LinkId.of(links.all.find_where(each => is_like(each, link)) else 0) else 0
+  LinkId.of(links.all.find_where(each => are_interchangeable(each, link)) else 0) else 0
 }
 
 proof fn link_has_id(links: Links, link: Link, search: Search) {
   require links.are_true_to(search), links.cover(search), link.is_true_to(search)
-  claim id_of(links, link) < links.all.size and is_like(links.all[id_of(links, link)], link)
+  claim id_of(links, link) < links.all.size
+    and are_interchangeable(links.all[id_of(links, link)], link)
 }
 
 proof fn one_step_repeats(links: Links, ids: [LinkId], period: Period) {
   decreases ids.size
   require ends(links, ids, last_round(ids, period), period)
   require not is_varied(links, last_round(ids, period), period)
-  claim period > 1 and every i in 1..ids.size { links.are_alike(ids[i], ids[i - 1]) }
+  claim period > 1 and every i in 1..ids.size { links.have_one_role(ids[i], ids[i - 1]) }
 
   if ids.size > period { one_step_repeats(links, ids[..ids.size - 1], period) }
 }
@@ -213,7 +214,7 @@ proof fn chain_is_listed(
 
   path = Path { ids: chain.links.map(link => id_of(links, link)) }
   prove every i, link in chain.links {
-    path.ids[i] < links.all.size and is_like(links.all[path.ids[i]], link)
+    path.ids[i] < links.all.size and are_interchangeable(links.all[path.ids[i]], link)
   } by {
     link_has_id(links, link, search)
   }

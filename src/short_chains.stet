@@ -65,7 +65,7 @@ fn rounds_to(links: Links, newest: LinkId, period: Period) -> List<Round> {
         every j in 0..i { rounds[j] < round }
       }
 
-      if links.are_alike(newest, middle) and links.are_alike(newest, oldest) { continue }
+      if links.have_one_role(newest, middle) and links.have_one_role(newest, oldest) { continue }
       rounds.push(Round { newest, middle, oldest })
     }
   }

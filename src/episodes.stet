@@ -5,9 +5,10 @@ part episode_proofs
 import graph
 import ./ancestry { Lineage }
 import ./expressions { UseId }
-import ./links { Link, Links, Role }
+import ./findings { Feed, Run }
+import ./lineage_chains { LineageChains }
+import ./links { Links }
 import ./long_chains { LongChains }
-import ./repetitions { Node, Run }
 import ./rules { RuleId }
 import ./runaway { Chain, Rounds, Runaway, is_on_runaway_chain }
 import ./search { Search, Use }
@@ -82,7 +83,7 @@ spec fn count_short_chains(episodes: [Episode], search: Search, rounds: Rounds) 
 }
 
 // Which search found a run, and so can give its chain.
-type Finder = lineage(at: Size) | short | long(ending: Size)
+type Finder = lineage(at: Size) | short | long
 
 data Found { finder: Finder, run: Run }
 
@@ -130,18 +131,17 @@ pub fn find(search: Search, rounds: Rounds, first: UseId = 0) -> List<Episode> {
   claim count_short_chains(result, search, rounds)
   claim are_counted(result, search, first)
 
-  var lineages = Lineage.all.map(lineage => lineage.links(search))
-  lineages.dedup()  // They often agree, and then one search is enough.
-  var groups = graph.UnionFind.new(), found = List<Found>()
+  var distinct = Lineage.all.map(lineage => lineage.links(search))
+  distinct.dedup()  // They often agree, and then one search is enough.
+  var groups = graph.UnionFind.new(), found = List<Found>(), lineages = List<LineageChains>()
   var is_runaway = List.filled(search.uses.size, false)
-  for lineage, links in lineages {
+  for followed in take distinct {
     invariant are_on_chains(is_runaway, search, rounds)
 
-    nodes = nodes_of(links)
-    runs = repetitions.find(nodes, rounds)
-    proof runs_are_runaway(runs, nodes, links, search, rounds)
-    join_runs(edit groups, edit is_runaway, links, runs, proof_only(nodes))
-    for run in runs { found.push(Found { finder: :lineage(lineage), run }) }
+    chains = LineageChains.find(followed, rounds, proof_only(search))
+    join_feeds(edit groups, edit is_runaway, chains.feeds(proof_only(rounds), proof_only(search)))
+    for run in chains.runs { found.push(Found { finder: :lineage(lineages.size), run }) }
+    lineages.push(chains)
   }
 
   // The lineages find patterns of any length, but can miss some. This misses no short one.
@@ -158,9 +158,7 @@ pub fn find(search: Search, rounds: Rounds, first: UseId = 0) -> List<Episode> {
   // Nor does this miss a long one in which just one trigger grows.
   long = LongChains.find(search, all_links, rounds)
   join_feeds(edit groups, edit is_runaway, long.feeds(all_links, rounds, proof_only(search)))
-  for (ending, run) in long.runs(all_links, rounds) {
-    found.push(Found { finder: :long(ending), run })
-  }
+  for run in long.runs(all_links, rounds) { found.push(Found { finder: :long, run }) }
 
   join_offshoots(edit groups, search, found)
 
@@ -181,9 +179,9 @@ pub fn find(search: Search, rounds: Rounds, first: UseId = 0) -> List<Episode> {
     best = longest[group]
     positions[group] = episodes.size
     chain = match best.finder {
-      :lineage(at) => links_along(lineages[at], best.run)
-      :short => short[best.run.period - 1].chain(all_links, best.run.last)
-      :long(ending) => long.chain(all_links, ending)
+      :lineage(at) => lineages[at].chain(best.run)
+      :short => short[best.run.period - 1].chain(all_links, best.run)
+      :long => long.chain(all_links, best.run)
     }
 
     episodes.push(Episode {
@@ -258,73 +256,13 @@ fn latest_sources(
   latest
 }
 
-// Two uses are of one kind if their links have the same role. A use with no triggers is a root and
-// has a kind that only such roots have, so it's never part of a run.
-fn nodes_of(links: [Link?]) -> List<Node> {
-  claim stand_for(result, links)
-
-  var kinds = Map<Role, ()>(), nodes = List<Node>()
-  for at, each in links {
-    invariant every use, earlier in links[..at] {
-      if earlier is some(link) { kinds.position(link.role()) == nodes[use].kind }
-    }
-
-    nodes.push(match each {
-      some(link) => Node {
-        parent: link.producer,
-        kind: kinds.position_or_insert(link.role(), ()),
-        size: link.size,
-      }
-      none => Node { parent: none, kind: -1, size: 0 }
-    })
-  }
-
-  nodes
-}
-
-// Runs overlap heavily, so this remembers how far back from each use the joining has been done.
-fn join_runs(
-  edit groups: graph.UnionFind,
-  edit is_joined: List<Bool>,
-  links: [Link?],
-  runs: [Run],
-  nodes: ProofOnly<List<Node>>,
-) {
-  proved require stand_for(nodes, links)
+fn join_feeds(edit groups: graph.UnionFind, edit is_joined: List<Bool>, feeds: [Feed]) {
   claim is_joined.size == old is_joined.size
   claim every use, is_set in is_joined {
-    if is_set {
-      (old is_joined)[use]
-        or any run in runs { repetitions.path_to(run.last, run.length, nodes).has(use) }
-    }
+    is_set == ((old is_joined)[use] or findings.is_listed(use, feeds))
   }
 
-  var joined = List.filled(links.size, 1)
-  for run in runs {
-    var use = run.last, length = run.length
-    is_joined[use] = true
-    while joined[use] < length {
-      invariant repetitions.path_to(use, length, nodes)
-        .is_prefix_of(repetitions.path_to(run.last, run.length, nodes))
-      invariant every each in joined { each >= 1 }
-
-      joined[use] = length
-      producer = links[use]?.producer else panic("a run lies along one path")
-      _ = groups.union(use, producer)
-      is_joined[producer] = true
-      use = producer
-      length -= 1
-    }
-  }
-}
-
-fn join_feeds(edit groups: graph.UnionFind, edit is_joined: List<Bool>, feeds: [(UseId, UseId)]) {
-  claim is_joined.size == old is_joined.size
-  claim every use, is_set in is_joined {
-    is_set == ((old is_joined)[use] or any feed in feeds { feed.0 == use or feed.1 == use })
-  }
-
-  for (producer, use) in feeds {
+  for Feed { producer, use } in feeds {
     _ = groups.union(use, producer)
     is_joined[producer] = true
     is_joined[use] = true
@@ -354,10 +292,4 @@ fn join_offshoots(edit groups: graph.UnionFind, search: Search, found: [Found]) 
   for group, used in rules {
     _ = groups.union(first_alike.get_or_insert((sources[group], used.sorted()), group), group)
   }
-}
-
-fn links_along(links: [Link?], run: Run) -> List<Link> {
-  claim every link in result { links.has(link) }
-
-  ancestry.chain(links, run.last, run.length).filter_map(use => links[use])
 }

@@ -5,10 +5,9 @@
 // openings, to work out how long they can be, and then back, for how much further they can go.
 part long_chain_proofs
 
-import ./expressions { UseId }
+import ./findings { Feed, Run }
 import ./links { Link, LinkId, Links }
 import ./openings { Look, LookId, Openings, RoundLooks }
-import ./repetitions { Run }
 import ./runaway { Chain, Rounds, is_on_runaway_chain }
 import ./search { Search }
 
@@ -25,8 +24,8 @@ data Longest { length: Size = 1, previous: Size? = none }
 
 pub type LongChains {
   looks: ProofOnly<List<Look>> = proof_only([]),
-  endings: List<Ending> = [],
-  steps: List<Step> = [],  // In the order of their later endings' links.
+  endings: List<Ending> = [],  // In the order of their links.
+  steps: List<Step> = [],      // In the order of their later endings' links.
   longest: List<Longest> = [],
 }
 
@@ -111,28 +110,23 @@ fn add_ending(edit endings: Set<Ending>, link: LinkId, look: LookId, before: [Lo
   endings.size - 1
 }
 
-// The pairs of uses of which the first feeds the second on a runaway chain.
 pub fn LongChains.feeds(
   self,
   links: Links,
   rounds: Rounds,
   search: ProofOnly<Search>,
-) -> List<(UseId, UseId)> {
+) -> List<Feed> {
   proved require @is_sound(links, search) and links.are_true_to(search)
-  claim every feed in result {
-    is_on_runaway_chain(feed.0, search, rounds) and is_on_runaway_chain(feed.1, search, rounds)
-  }
+  claim findings.are_on_chains(result, search, rounds)
 
-  var feeds = List<(UseId, UseId)>()
+  var feeds = List<Feed>()
   var ahead = List.filled(@endings.size, 0)  // How many more links can follow each ending.
   prove every ending in @endings { ending.goes_on(0, @looks, links, search, rounds) }
 
   for step in reverse @steps {
     invariant ahead.size == @endings.size
       and every at, ending in @endings { ending.goes_on(ahead[at], @looks, links, search, rounds) }
-    invariant every feed in feeds {
-      is_on_runaway_chain(feed.0, search, rounds) and is_on_runaway_chain(feed.1, search, rounds)
-    }
+    invariant findings.are_on_chains(feeds, search, rounds)
 
     earlier = @endings[step.earlier]
     later = @endings[step.later]
@@ -142,32 +136,36 @@ pub fn LongChains.feeds(
     ahead[step.earlier] = max(ahead[step.earlier], further + 1)
     if (length + 1 + further) / later.round.size >= rounds {
       proof step_is_runaway(earlier, later, length, further, @looks, links, search, rounds)
-      feeds.push((links.all[earlier.link].use, links.all[later.link].use))
+      feeds.push(Feed { producer: links.all[earlier.link].use, use: links.all[later.link].use })
     }
   }
 
   feeds
 }
 
-// The longest chain of each ending, if that chain is runaway, with the ending's position.
-pub fn LongChains.runs(self, links: Links, rounds: Rounds) -> List<(Size, Run)> {
-  var runs = List<(Size, Run)>()
-  for at, ending in @endings {
-    run = Run {
-      last: links.all[ending.link].use,
-      period: ending.round.size,
-      length: @longest[at].length,
-    }
+// The longest chain that has the ending at this position.
+fn LongChains.run_to(self, links: Links, at: Size) -> Run {
+  ending = @endings[at]
+  Run { last: links.all[ending.link].use, period: ending.round.size, length: @longest[at].length }
+}
 
-    if run.length / run.period >= rounds { runs.push((at, run)) }
+// Each ending's longest chain, if that's runaway.
+pub fn LongChains.runs(self, links: Links, rounds: Rounds) -> List<Run> {
+  var runs = List<Run>()
+  for at in 0..@endings.size {
+    run = @run_to(links, at)
+    if run.length / run.period >= rounds { runs.push(run) }
   }
 
   runs
 }
 
-// The longest chain that has this ending, oldest first.
-pub fn LongChains.chain(self, links: Links, last: Size) -> List<Link> {
+// The run's links, oldest first. If several endings have the same run, they're the first one's.
+pub fn LongChains.chain(self, links: Links, run: Run) -> List<Link> {
   claim every link in result { links.all.has(link) }
+
+  var last = @endings.partition_point(ending => links.all[ending.link].use < run.last)
+  while @run_to(links, last) != run { last += 1 }
 
   var chain = List<Link>(), next: Size? = last
   while next is some(at) {

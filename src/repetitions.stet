@@ -7,13 +7,10 @@
 // end of its third, so it's known by the time that it matters.
 part repetition_proofs
 
+import ./findings { Run }
 import ./runaway { Rounds }
 
 pub data Node { parent: Size?, kind: Int, size: i128 }
-
-// The `length` nodes that end with `last` repeat their kinds every `period` nodes, and no sooner.
-// Each is larger than the one a period before it, and no longer path that ends there does that.
-pub data Run { last: Size, period: Size, length: Size }
 
 // The `length` nodes that end with `last`, oldest first, or as many of them as there are.
 pub spec fn path_to(last: Size, length: Int, nodes: [Node]) -> [Size] {
@@ -30,16 +27,16 @@ pub spec fn is_path(ids: [Size], nodes: [Node]) -> Bool {
     and every i in 1..ids.size { nodes[ids[i]].parent == ids[i - 1] }
 }
 
-pub spec fn Run.is_in(self, nodes: [Node], rounds: Rounds) -> Bool {
-  ids = path_to(@last, @length, nodes)
-  @period >= 1
-    and ids.size == @length
-    and @length >= rounds * @period
-    and ids.last() == @last
+pub spec fn is_run(run: Run, nodes: [Node], rounds: Rounds) -> Bool {
+  ids = path_to(run.last, run.length, nodes)
+  run.period >= 1
+    and ids.size == run.length
+    and run.length >= rounds * run.period
+    and ids.last() == run.last
     and is_path(ids, nodes)
-    and every i in @period..@length {
+    and every i in run.period..run.length {
       now = nodes[ids[i]]
-      before = nodes[ids[i - @period]]
+      before = nodes[ids[i - run.period]]
       now.kind == before.kind and now.size > before.size
     }
 }
@@ -53,8 +50,10 @@ data Frame { kind: Int, size: i128, hash: u64, power: u64, patterns: List<Patter
 
 const hash_base: u64 = 0x9e37_79b9_7f4a_7c15
 
+// A run's nodes repeat their kinds every `period` nodes, and no sooner. Each is larger than the one
+// a period before it, and no longer path that ends there does that.
 pub fn find(nodes: [Node], rounds: Rounds) -> List<Run> {
-  claim every run in result { run.is_in(nodes, rounds) }
+  claim every run in result { is_run(run, nodes, rounds) }
 
   forest = Forest.of(nodes)
   periods = periods_to_try(forest.depths.max() else 0)
@@ -64,7 +63,7 @@ pub fn find(nodes: [Node], rounds: Rounds) -> List<Run> {
   while waiting.pop() is some(id) {
     invariant mirrors(path, ids, nodes) and patterns_hold(path)
     invariant forest.can_resume(waiting, ids, nodes)
-    invariant every run in runs { run.is_in(nodes, rounds) }
+    invariant every run in runs { is_run(run, nodes, rounds) }
 
     depth = forest.depths[id]
     path.truncate(depth)

@@ -144,26 +144,19 @@ proof fn chains_are_marked(
 }
 
 // The marked links among the first `count` are among the feeds.
-spec fn lists(links: Links, feeds: [(UseId, UseId)], is_marked: [Bool], count: Int) -> Bool {
+spec fn lists(links: Links, feeds: [Feed], is_marked: [Bool], count: Int) -> Bool {
   every id, link in links.all {
     if id < count and is_marked.get(id) == true and link.producer is some(producer) {
-      feeds.has((producer, link.use))
+      feeds.has(Feed { producer, use: link.use })
     }
   }
 }
 
 // Each use on a runaway chain with this period is in one of the feeds.
-pub spec fn are_listed(
-  feeds: [(UseId, UseId)],
-  period: Period,
-  search: Search,
-  rounds: Rounds,
-) -> Bool {
+pub spec fn are_listed(feeds: [Feed], period: Period, search: Search, rounds: Rounds) -> Bool {
   every chain: Chain {
     if chain.is_runaway(search, rounds) and chain.is_short() and chain.period == period {
-      every link in chain.links {
-        any feed in feeds { feed.0 == link.use or feed.1 == link.use }
-      }
+      every link in chain.links { findings.is_listed(link.use, feeds) }
     }
   }
 }
@@ -197,7 +190,7 @@ proof fn one_step_repeats(links: Links, ids: [LinkId], period: Period) {
 
 proof fn chain_is_listed(
   links: Links,
-  feeds: [(UseId, UseId)],
+  feeds: [Feed],
   is_marked: [Bool],
   chain: Chain,
   period: Period,
@@ -208,9 +201,7 @@ proof fn chain_is_listed(
   require are_marked(links, is_marked, period, rounds),
     lists(links, feeds, is_marked, links.all.size)
   require chain.is_runaway(search, rounds), chain.is_short(), chain.period == period
-  claim every link in chain.links {
-    any feed in feeds { feed.0 == link.use or feed.1 == link.use }
-  }
+  claim every link in chain.links { findings.is_listed(link.use, feeds) }
 
   path = Path { ids: chain.links.map(link => id_of(links, link)) }
   prove every i, link in chain.links {
@@ -229,12 +220,14 @@ proof fn chain_is_listed(
     prove runaway.repeats(chain.links, 1)
   }
 
-  prove every i in 1..path.ids.size { feeds.has((chain.links[i - 1].use, chain.links[i].use)) }
+  prove every i in 1..path.ids.size {
+    feeds.has(Feed { producer: chain.links[i - 1].use, use: chain.links[i].use })
+  }
 }
 
 proof fn chains_are_listed(
   links: Links,
-  feeds: [(UseId, UseId)],
+  feeds: [Feed],
   is_marked: [Bool],
   period: Period,
   search: Search,
@@ -247,9 +240,7 @@ proof fn chains_are_listed(
 
   prove every chain: Chain {
     if chain.is_runaway(search, rounds) and chain.is_short() and chain.period == period {
-      every link in chain.links {
-        any feed in feeds { feed.0 == link.use or feed.1 == link.use }
-      }
+      every link in chain.links { findings.is_listed(link.use, feeds) }
     }
   } by {
     chain_is_listed(links, feeds, is_marked, chain, period, search, rounds)

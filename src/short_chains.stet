@@ -6,8 +6,8 @@
 part short_chain_proofs, short_chain_coverage
 
 import ./expressions { UseId }
+import ./findings { Feed, Run }
 import ./links { Link, LinkId, Links }
-import ./repetitions { Run }
 import ./runaway { Chain, Rounds, is_on_runaway_chain }
 import ./search { Search }
 
@@ -260,29 +260,26 @@ fn ShortChains.runaway_links(
   is_runaway
 }
 
-// The pairs of uses of which the first feeds the second on a runaway chain.
 pub fn ShortChains.feeds(
   self,
   links: Links,
   rounds: Rounds,
   search: ProofOnly<Search>,
-) -> List<(UseId, UseId)> {
+) -> List<Feed> {
   proved require @is_sound(links) and links.are_true_to(search)
-  claim every feed in result {
-    is_on_runaway_chain(feed.0, search, rounds) and is_on_runaway_chain(feed.1, search, rounds)
-  }
+  claim findings.are_on_chains(result, search, rounds)
 
   claim if @is_complete(links, links.all.size) and links.cover(search) {
     are_listed(result, @period, search, rounds)
   }
 
-  var feeds = List<(UseId, UseId)>()
+  var feeds = List<Feed>()
   is_runaway = @runaway_links(links, rounds, search)
   for id in 0..LinkId(links.all.size) {
     invariant lists(links, feeds, is_runaway, id)
 
     if is_runaway[id] and links.all[id].producer is some(producer) {
-      feeds.push((producer, links.all[id].use))
+      feeds.push(Feed { producer, use: links.all[id].use })
     }
   }
 
@@ -311,11 +308,11 @@ pub fn ShortChains.runs(self, links: Links, rounds: Rounds) -> List<Run> {
   runs
 }
 
-// The longest chain that ends with this use, oldest first.
-pub fn ShortChains.chain(self, links: Links, last: UseId) -> List<Link> {
+// The run's links, oldest first.
+pub fn ShortChains.chain(self, links: Links, run: Run) -> List<Link> {
   claim every link in result { links.all.has(link) }
 
-  var round = (@longest_tail(links, last) else panic("the use ends a chain")).round
+  var round = (@longest_tail(links, run.last) else panic("the run was found here")).round
   var chain = [round.newest, round.middle, round.oldest][..@period].map(link => links.all[link])
   while @best_before(links, round) is some((link, _)) {
     chain.push(links.all[link])

@@ -10,9 +10,8 @@ pub spec fn are_true_to(lineage_links: [Link?], search: Search) -> Bool {
   }
 }
 
-// A use with several triggers has too many lines of ancestors to try them all for a long pattern.
-// Each of these picks one trigger to follow. The first three prefer any that a rule produced to
-// those that were given.
+// Each of these picks one of a use's triggers to follow. The first three prefer any that a rule
+// produced to those that were given.
 pub type Lineage =
   | longest   // The one with the most uses behind it.
   | own_rule  // One that the same rule produced, however much else happened in between.

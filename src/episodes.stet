@@ -3,16 +3,12 @@
 part episode_proofs
 
 import graph
-import ./ancestry { Lineage }
 import ./expressions { UseId }
+import ./finders { Finders, Found }
 import ./findings { Feed, Run }
-import ./lineage_chains { LineageChains }
-import ./links { Links }
-import ./long_chains { LongChains }
 import ./rules { RuleId }
 import ./runaway { Chain, Rounds, Runaway, is_on_runaway_chain }
 import ./search { Search, Use }
-import ./short_chains { ShortChains }
 
 // A report covers the uses from some first one on, which is usually the search's first.
 pub data Episode {
@@ -82,16 +78,6 @@ spec fn count_short_chains(episodes: [Episode], search: Search, rounds: Rounds) 
   }
 }
 
-// Which search found a run, and so can give its chain.
-type Finder = lineage(at: Size) | short | long
-
-data Found { finder: Finder, run: Run }
-
-// An episode shows the chain that ranks highest.
-fn Found.rank(self, first: UseId) -> (Bool, Int, Int) {
-  (@run.last >= first, @run.length, -@run.last)
-}
-
 // The episodes that aren't over before the `first` use. They're found in the whole search, since a
 // chain is no less runaway for having begun earlier.
 pub fn find_covered(search: Search, rounds: Rounds, first: UseId) -> List<Episode> {
@@ -131,76 +117,80 @@ pub fn find(search: Search, rounds: Rounds, first: UseId = 0) -> List<Episode> {
   claim count_short_chains(result, search, rounds)
   claim are_counted(result, search, first)
 
-  var distinct = Lineage.all.map(lineage => lineage.links(search))
-  distinct.dedup()  // They often agree, and then one search is enough.
-  var groups = graph.UnionFind.new(), found = List<Found>(), lineages = List<LineageChains>()
-  var is_runaway = List.filled(search.uses.size, false)
-  for followed in take distinct {
-    invariant are_on_chains(is_runaway, search, rounds)
-
-    chains = LineageChains.find(followed, rounds, proof_only(search))
-    join_feeds(edit groups, edit is_runaway, chains.feeds(proof_only(rounds), proof_only(search)))
-    for run in chains.runs { found.push(Found { finder: :lineage(lineages.size), run }) }
-    lineages.push(chains)
-  }
-
-  // The lineages find patterns of any length, but can miss some. This misses no short one.
-  all_links = Links.of(search)
-  short = [1, 2, 3].map(period => ShortChains.find(all_links, period))
-  for at, chains in short {
-    invariant are_on_chains(is_runaway, search, rounds)
-    invariant has_short_chains(is_runaway, at, search, rounds)
-
-    join_feeds(edit groups, edit is_runaway, chains.feeds(all_links, rounds, proof_only(search)))
-    for run in chains.runs(all_links, rounds) { found.push(Found { finder: :short, run }) }
-  }
-
-  // Nor does this miss a long one in which just one trigger grows.
-  long = LongChains.find(search, all_links, rounds)
-  join_feeds(edit groups, edit is_runaway, long.feeds(all_links, rounds, proof_only(search)))
-  for run in long.runs(all_links, rounds) { found.push(Found { finder: :long, run }) }
-
-  join_offshoots(edit groups, search, found)
-
-  // A group is known by its first use.
-  var longest = Map<UseId, Found>()
-  for each in found {
-    edit best = longest.get_or_insert(groups.find(each.run.last), each)
-    if each.rank(first) > best.rank(first) { best = each }
-  }
-
-  var episodes = List<Episode>(), positions = Map<UseId, Size>()
-  for group in longest.keys().sorted() {
-    invariant every episode in episodes { episode.is_uncounted() }
-
-    // The proof is found without this, but only after a long search.
-    invariant every episode in episodes { episode.longest.is_in(search, rounds) }
-
-    best = longest[group]
-    positions[group] = episodes.size
-    chain = match best.finder {
-      :lineage(at) => lineages[at].chain(best.run)
-      :short => short[best.run.period - 1].chain(all_links, best.run)
-      :long => long.chain(all_links, best.run)
-    }
-
-    episodes.push(Episode {
-      longest: Runaway.of(chain, best.run.period, rounds)
-        else panic("a run meets the definition of runaway"),
-    })
-  }
-
-  var owners = List<Size?>()
-  for id in 0..search.uses.size {
-    invariant every use, owner in owners { (owner is not none) == is_runaway[use] }
-
-    owners.push(if is_runaway[id] { positions[groups.find(id)] } else { none })
+  searched = Finders.of(search, rounds)
+  owners = owners_of(search, searched.feeds(rounds, proof_only(search)))
+  var episodes = List<Episode>()
+  for found in longest_runs(searched.runs(rounds), owners, first) {
+    episodes.push(Episode { longest: searched.chain(found, rounds, proof_only(search)) })
   }
 
   count_uses(edit episodes, search, owners, first)
-  proof short_chains_are_owned(episodes, owners, is_runaway, search, rounds)
   episodes
 }
+
+// The episode of each use that's on a runaway chain. They're numbered in the order that they began.
+fn owners_of(search: Search, feeds: [Feed]) -> List<Size?> {
+  claim result.size == search.uses.size
+  claim every use, owner in result { (owner is not none) == findings.is_listed(use, feeds) }
+
+  var groups = graph.UnionFind.new(), is_runaway = List.filled(search.uses.size, false)
+  for feed in feeds {
+    _ = groups.union(feed.use, feed.producer)
+    is_runaway[feed.producer] = true
+    is_runaway[feed.use] = true
+  }
+
+  join_offshoots(edit groups, search, is_runaway)
+
+  var numbers = Map<UseId, ()>(), owners = List<Size?>()
+  for id in 0..search.uses.size {
+    invariant every use, owner in owners { (owner is not none) == is_runaway[use] }
+
+    owners.push(if is_runaway[id] { numbers.position_or_insert(groups.find(id), ()) } else { none })
+  }
+
+  owners
+}
+
+// Rules that can feed each other in several orders make a tree, with a short chain in every corner.
+// That's one explosion, which would otherwise be reported as thousands of episodes.
+fn join_offshoots(edit groups: graph.UnionFind, search: Search, is_runaway: [Bool]) {
+  var rules = Map<UseId, List<RuleId>>()  // A group is known by its first use.
+
+  // For each use, the earliest group that it's in or descends from.
+  var sources = List<UseId?>()
+  for id, use in search.uses {
+    var candidates = use.triggers.filter_map(trigger => sources[try trigger.producer])
+    if is_runaway[id] {
+      group = groups.find(id)
+      rules.get_or_insert(group, []).push_unique(use.rule)
+      candidates.push(group)
+    }
+
+    sources.push(candidates.min())
+  }
+
+  var first_alike = Map<(UseId?, List<RuleId>), UseId>()
+  for group, used in rules {
+    _ = groups.union(first_alike.get_or_insert((sources[group], used.sorted()), group), group)
+  }
+}
+
+// For each episode, the first of its runs that rank highest.
+fn longest_runs(runs: [Found], owners: [Size?], first: UseId) -> List<Found> {
+  var longest = Map<Size, Found>()
+  for found in runs {
+    episode = owners[found.run.last] else panic("a run's last use is on a runaway chain")
+    edit best = longest.get_or_insert(episode, found)
+    if rank(found.run, first) > rank(best.run, first) { best = found }
+  }
+
+  List.filled_by(longest.size, episode => longest[episode])
+}
+
+// A run that ends with a covered use comes first, then the longer, and then the one that ends
+// sooner.
+fn rank(run: Run, first: UseId) -> (Bool, Int, Int) { (run.last >= first, run.length, -run.last) }
 
 // `owners` has the episode of each use that's on a runaway chain.
 fn count_uses(edit episodes: List<Episode>, search: Search, owners: [Size?], first: UseId) {
@@ -254,42 +244,4 @@ fn latest_sources(
   }
 
   latest
-}
-
-fn join_feeds(edit groups: graph.UnionFind, edit is_joined: List<Bool>, feeds: [Feed]) {
-  claim is_joined.size == old is_joined.size
-  claim every use, is_set in is_joined {
-    is_set == ((old is_joined)[use] or findings.is_listed(use, feeds))
-  }
-
-  for Feed { producer, use } in feeds {
-    _ = groups.union(use, producer)
-    is_joined[producer] = true
-    is_joined[use] = true
-  }
-}
-
-// Rules that can feed each other in several orders make a tree, with a short chain in every corner.
-// That's one explosion, which would otherwise be reported as thousands of episodes.
-fn join_offshoots(edit groups: graph.UnionFind, search: Search, found: [Found]) {
-  var rules = Map<UseId, List<RuleId>>()
-  for each in found { rules[groups.find(each.run.last)] = [] }
-
-  // For each use, the earliest group that it's in or descends from.
-  var sources = List<UseId?>()
-  for id, use in search.uses {
-    var candidates = use.triggers.filter_map(trigger => sources[try trigger.producer])
-    group = groups.find(id)
-    if edit rules.get(group) is some(used) {
-      used.push_unique(use.rule)
-      candidates.push(group)
-    }
-
-    sources.push(candidates.min())
-  }
-
-  var first_alike = Map<(UseId?, List<RuleId>), UseId>()
-  for group, used in rules {
-    _ = groups.union(first_alike.get_or_insert((sources[group], used.sorted()), group), group)
-  }
 }

@@ -10,6 +10,7 @@ import ./links { Link, LinkId, Links }
 import ./openings { Look, LookId, Openings, RoundLooks }
 import ./runaway { Chain, Rounds, is_on_runaway_chain }
 import ./search { Search }
+import ./sets
 
 // The chains that end with this link and this round. Until a chain has a whole round, its pattern
 // fills the rest.
@@ -103,11 +104,7 @@ fn follow(found: Openings, links: Links) -> (List<Ending>, List<Step>) {
 
 // Returns the position of the ending that the link makes, when it comes after this round.
 fn add_ending(edit endings: Set<Ending>, link: LinkId, look: LookId, before: [LookId]) -> Size {
-  ending = Ending { link, round: before[1..] + [look] }
-  if endings.position(ending) is some(known) { return known }
-
-  endings.put(ending)
-  endings.size - 1
+  sets.intern(edit endings, Ending { link, round: before[1..] + [look] })
 }
 
 pub fn LongChains.feeds(

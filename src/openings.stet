@@ -9,6 +9,7 @@ import ./expressions { UseId }
 import ./links { Link, LinkId, Links, Role }
 import ./runaway { Rounds }
 import ./search { Search }
+import ./sets
 
 // Shorter patterns are left to short_chains.
 const min_period = 4
@@ -95,7 +96,7 @@ pub fn find(search: Search, links: Links, rounds: Rounds) -> Openings {
   for at, link in links.all {
     invariant are_described(links.all[..at], of_link, looks.keys())
 
-    of_link.push(intern(edit looks, Look.of(search, link)))
+    of_link.push(LookId(sets.intern(edit looks, Look.of(search, link))))
   }
 
   var tracks = Tracks { search, links, rounds, looks, of_link }
@@ -106,20 +107,13 @@ pub fn find(search: Search, links: Links, rounds: Rounds) -> Openings {
 
     var pattern = List<LookId>()
     for id in start.round {
-      pattern.push(intern(edit looks, Look { ..looks.key_at(id), size: 0 }))
+      pattern.push(LookId(sets.intern(edit looks, Look { ..looks.key_at(id), size: 0 })))
     }
 
     patterns.get_or_insert(start.link, []).push(pattern)
   }
 
   Openings { looks: looks.into_list(), of_link, patterns }
-}
-
-fn intern(edit looks: Set<Look>, look: Look) -> LookId {
-  claim (old looks).keys().is_prefix_of(looks.keys()) and looks.keys().get(result) == look
-
-  looks.add(look)
-  LookId(looks.position(look) else panic("it was just added"))
 }
 
 // The most rounds that a link could have up to it, and from it on, judging each use alone.

@@ -6,6 +6,7 @@
 import ./expressions { ExpressionId }
 import ./names { Name }
 import ./records { Kind }
+import ./sets
 import ./terms { TermId, Terms }
 
 // Rules are numbered from 0, in the order that they were first matched.
@@ -22,7 +23,7 @@ data Shape { named: TermId, unnamed: TermId }
 pub data Identity { rule: RuleId, name: Name?, shape: TermId? }
 
 pub type Rules {
-  all: Set<Rule> = Set(),
+  all: Set<Rule> = Set(),                // A rule's position is its RuleId.
   used: Map<Name, Set<RuleId>> = Map(),  // The rules that have uses, by their names.
   shape_terms: Terms,
   blank: Shape,
@@ -69,16 +70,11 @@ pub fn Rules.declare(
 }
 
 pub fn Rules.of_quantifier(edit self, id: ExpressionId, name: [u8]) -> RuleId {
-  @id_of(Rule { name, line: @lines.get(id) })
+  sets.intern(edit @all, Rule { name, line: @lines.get(id) })
 }
 
 pub fn Rules.of_theory(edit self, name: [u8]) -> RuleId {
-  @id_of(Rule { name: concat(["theory:", name]), line: none })
-}
-
-fn Rules.id_of(edit self, rule: Rule) -> RuleId {
-  @all.add(rule)
-  @all.position(rule) else panic("it was just added")
+  sets.intern(edit @all, Rule { name: concat(["theory:", name]), line: none })
 }
 
 pub fn Rules.note_use(edit self, id: RuleId, quantifier: ExpressionId?) {

@@ -1,6 +1,7 @@
 // What expressions look like, apart from who made them and when. Each distinct term is stored once,
 // so two expressions read the same exactly when they have the same TermId.
 import ./names { Name }
+import ./sets
 
 pub type TermId = index of Terms.measures
 
@@ -45,13 +46,13 @@ pub fn Terms.intern(edit self, symbol: [u8], take arguments: List<TermId>) -> Te
   claim (old @nodes).keys().is_prefix_of(@nodes.keys())
   claim (old @measures).is_prefix_of(@measures)
 
-  @symbols.add(symbol)
-  node = Node { symbol: @symbols.position(symbol) else panic("it was just added"), arguments }
-  if @nodes.position(node) is some(known) { return TermId.at(@measures, known) }
+  head = sets.intern(edit @symbols, symbol)
+  term = sets.intern(edit @nodes, Node { symbol: head, arguments })
+  if term == @measures.size {
+    @measures.push(measure(@nodes.key_at(term).arguments.map(argument => @measures[argument])))
+  }
 
-  @measures.push(measure(node.arguments.map(argument => @measures[argument])))
-  @nodes.put(node)
-  TermId.at(@measures, @measures.size - 1)
+  TermId.at(@measures, term)
 }
 
 // Returns what each of the other's terms is here. Arguments come before the terms that have them.

@@ -1,9 +1,10 @@
 // Why the uses that are called runaway are on runaway chains.
 part of long_chains
 
-// The round ends with the link's own look.
+// The round ends with the link's own look, which isn't missing.
 spec fn Ending.fits(self, looks: [Look], links: Links) -> Bool {
   @link < links.all.size
+    and @missing < @round.size
     and @round.last() is some(look)
     and look < looks.size
     and looks[look].describes(links.all[@link])
@@ -20,7 +21,8 @@ spec fn Ending.leads_to(self, later: Ending, looks: [Look], links: Links) -> Boo
     and later.round.size == @round.size
     and later.round[..@round.size - 1] == @round[1..]
     and link.role() == before.role
-    and link.size > before.size
+    and later.missing == max(@missing - 1, 0)
+    and (@missing > 0 or link.size > before.size)
 }
 
 spec fn Step.joins(self, endings: [Ending], looks: [Look], links: Links) -> Bool {
@@ -36,6 +38,7 @@ spec fn Ending.ends(self, chain: Chain, looks: [Look], links: Links, search: Sea
   size = chain.links.size
   @fits(looks, links)
     and chain.period == @round.size
+    and (@missing == 0 or size + @missing <= chain.period)
     and chain.links.last() == links.all[@link]
     and runaway.is_fed(chain.links)
     and runaway.repeats(chain.links, chain.period)

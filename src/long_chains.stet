@@ -7,14 +7,30 @@ part long_chain_proofs
 
 import ./findings { Feed, Run }
 import ./links { Link, LinkId, Links }
-import ./openings { Look, LookId, Openings, RoundLooks }
+import ./looks { Look, LookId, Looks, RoundLooks }
+import ./openings { Openings }
 import ./runaway { Chain, Rounds, is_on_runaway_chain }
 import ./search { Search }
 import ./sets
 
-// The chains that end with this link and this round. Until a chain has a whole round, its pattern
-// fills the rest.
-data Ending { link: LinkId, round: RoundLooks }
+// The chains that end with this link and this round. In their first round, they're still `missing`
+// some links of a whole one, and so many looks at the start of `round` are those that they expect.
+data Ending { link: LinkId, round: RoundLooks, missing: u32 }
+
+// The ending of a chain that has just begun with this link, and is to have this first round.
+fn Ending.opened(link: LinkId, look: LookId, first_round: RoundLooks) -> Ending {
+  Ending { link, round: first_round[1..] + [look], missing: u32(first_round.size - 1) }
+}
+
+// A link has to be as expected in a chain's first round, and after that it has to have grown.
+fn Ending.accepts(self, look: Look, looks: Looks) -> Bool {
+  in_its_place = looks.all[@round[0]]
+  if @missing > 0 { look.matches(in_its_place) } else { look.follows(in_its_place) }
+}
+
+fn Ending.then(self, link: LinkId, look: LookId) -> Ending {
+  Ending { link, round: @round[1..] + [look], missing: if @missing > 0 { @missing - 1 } else { 0 } }
+}
 
 // The chains of the earlier ending can go on for one link, to the later. Each is known by its
 // position.
@@ -37,16 +53,16 @@ pub fn LongChains.find(search: Search, links: Links, rounds: Rounds) -> LongChai
   // The lineages miss nothing if there's no trigger to choose.
   if search.uses.all(use => use.triggers.size < 2) { return LongChains {} }
 
-  found = openings.find(search, links, rounds)
-  (endings, steps) = follow(found, links)
+  looks = Looks.of(search, links)
+  (endings, steps) = follow(openings.find(search, links, looks, rounds), links, looks)
   var longest = List.filled(endings.size, Longest {})
-  prove every ending in endings { ending.is_reached(1, found.looks, links, search) } by {
-    ending_is_reached(ending, found.looks, links, search)
+  prove every ending in endings { ending.is_reached(1, looks.all, links, search) } by {
+    ending_is_reached(ending, looks.all, links, search)
   }
 
   for step in steps {
     invariant longest.size == endings.size and every at, ending in endings {
-      ending.is_reached(longest[at].length, found.looks, links, search)
+      ending.is_reached(longest[at].length, looks.all, links, search)
     }
 
     length = longest[step.earlier].length
@@ -55,7 +71,7 @@ pub fn LongChains.find(search: Search, links: Links, rounds: Rounds) -> LongChai
         endings[step.earlier],
         endings[step.later],
         length,
-        found.looks,
+        looks.all,
         links,
         search,
       )
@@ -63,13 +79,13 @@ pub fn LongChains.find(search: Search, links: Links, rounds: Rounds) -> LongChai
     }
   }
 
-  LongChains { looks: proof_only(found.looks), endings, steps, longest }
+  LongChains { looks: proof_only(looks.all), endings, steps, longest }
 }
 
-fn follow(found: Openings, links: Links) -> (List<Ending>, List<Step>) {
-  proved require openings.are_described(links.all, found.of_link, found.looks)
-  claim every ending in result.0 { ending.fits(found.looks, links) }
-  claim every step in result.1 { step.joins(result.0, found.looks, links) }
+fn follow(first_rounds: Openings, links: Links, looks: Looks) -> (List<Ending>, List<Step>) {
+  proved require looks.describe(links)
+  claim every ending in result.0 { ending.fits(looks.all, links) }
+  claim every step in result.1 { step.joins(result.0, looks.all, links) }
 
   var endings = Set<Ending>(), steps = List<Step>()
   var starts: List<Size> = [0]  // Link n's endings are from starts[n] to starts[n + 1].
@@ -77,21 +93,21 @@ fn follow(found: Openings, links: Links) -> (List<Ending>, List<Step>) {
     invariant starts.size == link + 1 and starts[link] == endings.size
     invariant every start in starts { start <= endings.size }
     invariant every at, ending in endings.keys() {
-      ending.fits(found.looks, links)
+      ending.fits(looks.all, links)
         and every other, start in starts { (at < start) == (ending.link < other) }
     }
 
-    invariant every step in steps { step.joins(endings.keys(), found.looks, links) }
+    invariant every step in steps { step.joins(endings.keys(), looks.all, links) }
 
-    look = found.of_link[link]
-    if found.patterns.get(link) is some(patterns) {
-      for pattern in patterns { _ = add_ending(edit endings, link, look, pattern) }
+    look = looks.of_link[link]
+    if first_rounds.get(link) is some(own) {
+      for round in own { endings.put(Ending.opened(link, look, round)) }
     }
 
     (first, end) = links.before(link)
     for earlier in starts[first]..starts[end] {
-      if found.looks[look].follows(found.looks[endings.key_at(earlier).round[0]]) {
-        later = add_ending(edit endings, link, look, copy endings.key_at(earlier).round)
+      if endings.key_at(earlier).accepts(looks.all[look], looks) {
+        later = sets.intern(edit endings, endings.key_at(earlier).then(link, look))
         steps.push(Step { earlier, later })
       }
     }
@@ -100,11 +116,6 @@ fn follow(found: Openings, links: Links) -> (List<Ending>, List<Step>) {
   }
 
   (endings.into_list(), steps)
-}
-
-// Returns the position of the ending that the link makes, when it comes after this round.
-fn add_ending(edit endings: Set<Ending>, link: LinkId, look: LookId, before: [LookId]) -> Size {
-  sets.intern(edit endings, Ending { link, round: before[1..] + [look] })
 }
 
 pub fn LongChains.feeds(

@@ -41,26 +41,34 @@ data Tracks {
   links: read Links,
   looks: read Looks,
   rounds: Rounds,
-  spans: List<Span> = [],  // Each link's, once they've been worked out.
+  spans: List<Span>? = none,  // Each link's, once a walk has needed them.
 }
+
+// Where the two tracks stand.
+data Pair { later: LinkId, earlier: LinkId }
 
 fn Tracks.look(self, link: LinkId) -> read Look { @looks.all[@looks.of_link[link]] }
 
 // The two links could be a round apart on a runaway chain.
-fn Tracks.can_pair(self, later: LinkId, earlier: LinkId) -> Bool {
-  @look(later).follows(@look(earlier))
-    and (@spans.is_empty() or @spans[earlier].before + @spans[later].after >= @rounds)
+fn Tracks.can_pair(self, pair: Pair) -> Bool {
+  @look(pair.later).follows(@look(pair.earlier)) and not @is_ruled_out(pair)
 }
 
-// The links of the use and of its recent ancestors that could be a round apart, later first.
-fn Tracks.pairs(self, use: UseId) -> List<(LinkId, LinkId)> {
-  var pairs = List<(LinkId, LinkId)>()
+// No chain through the two links has enough rounds. Without spans, that isn't known of any pair.
+fn Tracks.is_ruled_out(self, pair: Pair) -> Bool {
+  @spans is some(spans) and spans[pair.earlier].before + spans[pair.later].after < @rounds
+}
+
+// The links of the use and of its recent ancestors that could be a round apart.
+fn Tracks.pairs(self, use: UseId) -> List<Pair> {
+  var pairs = List<Pair>()
   (first, end) = @links.of_use(use)
   for ancestor in Ancestors.of(@search, @search.uses[use]) {
     (from, to) = @links.of_use(ancestor)
     for later in first..end {
       for earlier in from..to {
-        if @can_pair(later, earlier) { pairs.push((later, earlier)) }
+        pair = Pair { later, earlier }
+        if @can_pair(pair) { pairs.push(pair) }
       }
     }
   }
@@ -71,13 +79,13 @@ fn Tracks.pairs(self, use: UseId) -> List<(LinkId, LinkId)> {
 fn Tracks.find_spans(self) -> List<Span> {
   var spans = List.filled(@links.all.size, Span {})
   for use in 0..@search.uses.size {
-    for (later, earlier) in @pairs(use) {
+    for Pair { later, earlier } in @pairs(use) {
       spans[later].before = max(spans[later].before, spans[earlier].before + 1)
     }
   }
 
   for use in reverse 0..@search.uses.size {
-    for (later, earlier) in @pairs(use) {
+    for Pair { later, earlier } in @pairs(use) {
       spans[earlier].after = max(spans[earlier].after, spans[later].after + 1)
     }
   }
@@ -110,14 +118,6 @@ fn Tracks.earliest_starts(self, take starts: Set<Start>) -> List<Start> {
   earliest
 }
 
-// The first track has to reach the `goal` within `max_period` links. `passed` is newest first.
-data Walk {
-  goal: UseId,
-  max_period: Int,
-  passed: List<LookId> = [],
-  forks: Set<(LinkId, LinkId, List<LookId>)> = Set(),
-}
-
 // Some rounds that follow another, including one of each chain that has enough of them.
 fn Tracks.repeated_rounds(edit self) -> Set<Start> {
   generations = ancestry.generations(@search)
@@ -131,10 +131,7 @@ fn Tracks.repeated_rounds(edit self) -> Set<Start> {
     (first, end) = @links.of_use(use)
     if max_periods[first..end].all(period => period < min_period) { continue }
 
-    for (later, earlier) in @pairs(use) {
-      var walk = Walk { goal: @links.all[earlier].use, max_period: max_periods[later] }
-      @go_back(later, earlier, edit walk, edit found)
-    }
+    for pair in @pairs(use) { @walk_back(pair, max_periods[pair.later], edit found) }
   }
 
   found
@@ -149,34 +146,62 @@ fn max_period_between(earlier: Int, later: Int, rounds: Rounds) -> Int {
   (step - 1) / (rounds - 2)
 }
 
-fn Tracks.go_back(
-  edit self,
-  later: LinkId,
-  earlier: LinkId,
-  edit walk: Walk,
-  edit found: Set<Start>,
-) {
-  producer = @links.all[later].producer else return
-  walk.passed.push(@looks.of_link[later])
-  if producer == walk.goal and @is_long_pattern(walk.passed) {
-    found.put(Start { link: later, round: walk.passed.reversed() })
-  } else if producer > walk.goal and walk.passed.size < walk.max_period {
-    // There's only more than one way on where two of a use's triggers have one size.
-    var is_fork = false
-    (first, end) = @links.before(later)
-    (from, to) = @links.before(earlier)
-    for next in first..end {
-      for other in from..to {
-        if not @can_pair(next, other) { continue }
-        if is_fork and not walk.forks.add((next, other, copy walk.passed)) { continue }
-        if walk.forks.size > forks_without_spans and @spans.is_empty() { @spans = @find_spans() }
-        is_fork = true
-        @go_back(next, other, edit walk, edit found)
-      }
+// Puts in `found` each round that takes the later track to the use where the earlier one set out.
+fn Tracks.walk_back(edit self, first: Pair, max_period: Int, edit found: Set<Start>) {
+  goal = @links.all[first.earlier].use
+  var walk = Walk {}, next: Pair? = first
+  while next is some(pair) {
+    walk.passed.push(@looks.of_link[pair.later])
+    producer = @links.all[pair.later].producer
+    if producer == goal and @is_long_pattern(walk.passed) {
+      found.put(Start { link: pair.later, round: walk.passed.reversed() })
+    } else if producer is some(use) and use > goal and walk.passed.size < max_period {
+      walk.add_ways_on(pair, self)
+    }
+
+    next = walk.take_next_way(self)
+
+    // The walk goes on from where it is. To start it again could change which loops are found, of
+    // those that aren't promised.
+    if walk.forks.size > forks_without_spans and @spans is none { @spans = @find_spans() }
+  }
+}
+
+// A pair that a walk can go on to, from where it had passed `depth` links.
+data Way { pair: Pair, depth: Size }
+
+data Walk {
+  passed: List<LookId> = [],  // The later track's looks, newest first.
+  untried: List<Way> = [],    // The one to try next is last.
+  // The ways that it backed up for, and what it had passed.
+  forks: Set<(Pair, List<LookId>)> = Set(),
+}
+
+// There's only more than one way on where two of a use's triggers have one size.
+fn Walk.add_ways_on(edit self, from: Pair, tracks: Tracks) {
+  (first_later, end_later) = tracks.links.before(from.later)
+  (first_earlier, end_earlier) = tracks.links.before(from.earlier)
+  for later in reverse first_later..end_later {
+    for earlier in reverse first_earlier..end_earlier {
+      pair = Pair { later, earlier }
+      if tracks.can_pair(pair) { @untried.push(Way { pair, depth: @passed.size }) }
     }
   }
+}
 
-  _ = walk.passed.pop()
+// Backs up as far as it has to. It never backs up twice for one pair with the same looks behind it.
+fn Walk.take_next_way(edit self, tracks: Tracks) -> Pair? {
+  while @untried.pop() is some(way) {
+    if tracks.is_ruled_out(way.pair) { continue }  // The spans can be newer than the way.
+
+    is_fork = way.depth < @passed.size
+    if is_fork and not @forks.put((way.pair, copy @passed[..way.depth])) { continue }
+
+    @passed.truncate(way.depth)
+    return way.pair
+  }
+
+  none
 }
 
 // Growth is judged by the shortest pattern, so one that's a shorter one written again doesn't

@@ -134,7 +134,10 @@ fn owners_of(search: Search, feeds: [Feed]) -> List<Size?> {
   claim every use, owner in result { (owner is not none) == findings.is_listed(use, feeds) }
 
   var groups = graph.UnionFind.new(), is_runaway = List.filled(search.uses.size, false)
-  for feed in feeds {
+  for at, feed in feeds {
+    invariant is_runaway.size == search.uses.size
+      and every use, is_set in is_runaway { is_set == findings.is_listed(use, feeds[..at]) }
+
     _ = groups.union(feed.use, feed.producer)
     is_runaway[feed.producer] = true
     is_runaway[feed.use] = true

@@ -36,11 +36,23 @@ pub fn Finders.of(search: Search, rounds: Rounds) -> Finders {
   var lineages = Lineage.all.map(lineage => lineage.links(search))
   lineages.dedup()  // They often agree, and then one search is enough.
   for followed in take lineages {
+    invariant every finder in all {
+      finder is :lineage(chains) and chains.is_sound(search, rounds)
+    }
+
     all.push(:lineage(LineageChains.find(followed, rounds, proof_only(search))))
   }
 
   links = Links.of(search)
-  for period in 1..=3 { all.push(:short(ShortChains.find(links, period))) }
+  for period in 1..4 {
+    invariant every finder in all { finder.is_sound(links, search, rounds) }
+    invariant every done in 1..period {
+      any finder in all { finder.is_complete_for(done, links) }
+    }
+
+    all.push(:short(ShortChains.find(links, period)))
+  }
+
   all.push(:long(LongChains.find(search, links, rounds)))
   Finders { links, all }
 }
@@ -52,7 +64,14 @@ pub fn Finders.feeds(self, rounds: Rounds, search: ProofOnly<Search>) -> List<Fe
   claim every period in 1..=3 { short_chains.are_listed(result, period, search, rounds) }
 
   var feeds = List<Feed>()
-  for finder in @all {
+  for at, finder in @all {
+    invariant findings.are_on_chains(feeds, search, rounds)
+    invariant every done in @all[..at] {
+      if done is :short(chains) and chains.is_complete(@links, @links.all.size) {
+        short_chains.are_listed(feeds, chains.period, search, rounds)
+      }
+    }
+
     feeds.append(match finder {
       :lineage(chains) => chains.feeds(proof_only(rounds), search)
       :short(chains) => chains.feeds(@links, rounds, search)

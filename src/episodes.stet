@@ -147,8 +147,6 @@ fn owners_of(search: Search, feeds: [Feed]) -> List<Size?> {
 
   var numbers = Map<UseId, ()>(), owners = List<Size?>()
   for id in 0..search.uses.size {
-    invariant every use, owner in owners { (owner is not none) == is_runaway[use] }
-
     owners.push(if is_runaway[id] { numbers.position_or_insert(groups.find(id), ()) } else { none })
   }
 

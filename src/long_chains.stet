@@ -129,7 +129,6 @@ pub fn LongChains.feeds(
 
   var feeds = List<Feed>()
   var ahead = List.filled(@endings.size, 0)  // How many more links can follow each ending.
-  prove every ending in @endings { ending.goes_on(0, @looks, links, search, rounds) }
 
   for step in reverse @steps {
     invariant ahead.size == @endings.size

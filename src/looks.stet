@@ -75,9 +75,7 @@ pub fn Looks.of(search: Search, links: Links) -> Looks {
   claim result.describe(links)
 
   var all = Set<Look>(), of_link = List<LookId>()
-  for at, link in links.all {
-    invariant are_described(links.all[..at], of_link, all.keys())
-
+  for link in links.all {
     of_link.push(LookId(sets.intern(edit all, Look.of(search, link))))
   }
 

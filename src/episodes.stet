@@ -9,6 +9,7 @@ import ./findings { Feed, Run }
 import ./rules { RuleId }
 import ./runaway { Chain, Rounds, Runaway, is_on_runaway_chain }
 import ./search { Search, Use }
+import ./sets
 
 // A report covers the uses from some first one on, which is usually the search's first.
 pub data Episode {
@@ -145,9 +146,9 @@ fn owners_of(search: Search, feeds: [Feed]) -> List<Size?> {
 
   join_offshoots(edit groups, search, is_runaway)
 
-  var numbers = Map<UseId, ()>(), owners = List<Size?>()
+  var firsts = Set<UseId>(), owners = List<Size?>()
   for id in 0..search.uses.size {
-    owners.push(if is_runaway[id] { numbers.position_or_insert(groups.find(id), ()) } else { none })
+    owners.push(if is_runaway[id] { sets.intern(edit firsts, groups.find(id)) } else { none })
   }
 
   owners

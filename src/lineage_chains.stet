@@ -7,6 +7,7 @@ import ./links { Link, Role }
 import ./repetitions { Node }
 import ./runaway { Chain, Rounds, is_on_runaway_chain }
 import ./search { Search }
+import ./sets
 
 pub type LineageChains {
   pub readonly links: List<Link?>,  // Each use's link in the lineage.
@@ -31,7 +32,7 @@ pub fn LineageChains.find(
 fn nodes_of(links: [Link?]) -> List<Node> {
   claim stand_for(result, links)
 
-  var kinds = Map<Role, ()>(), nodes = List<Node>()
+  var kinds = Set<Role>(), nodes = List<Node>()
   for at, each in links {
     invariant every use, earlier in links[..at] {
       if earlier is some(link) { kinds.position(link.role()) == nodes[use].kind }
@@ -40,7 +41,7 @@ fn nodes_of(links: [Link?]) -> List<Node> {
     nodes.push(match each {
       some(link) => Node {
         parent: link.producer,
-        kind: kinds.position_or_insert(link.role(), ()),
+        kind: sets.intern(edit kinds, link.role()),
         size: link.size,
       }
       none => Node { parent: none, kind: -1, size: 0 }

@@ -23,3 +23,24 @@ spec fn are_latest(latest: [Size?], members: [[Int]], search: Search) -> Bool {
       }
   }
 }
+
+proof fn short_chains_are_owned(
+  episodes: [Episode],
+  owners: [Size?],
+  feeds: [Feed],
+  search: Search,
+  rounds: Rounds,
+) {
+  require every period in 1..=3 { short_chains.are_listed(feeds, period, search, rounds) }
+  require are_owned(episodes.map(episode => episode.uses), owners), owners.size == search.uses.size
+  require every use, owner in owners { (owner is not none) == findings.is_listed(use, feeds) }
+  claim count_short_chains(episodes, search, rounds)
+
+  prove every use, owner in owners {
+    if owner is not none {
+      any episode in episodes { episode.uses.has(use) }
+    }
+  } by {
+    if owner is some(at) { prove episodes[at].uses.has(use) }
+  }
+}

@@ -10,6 +10,7 @@ import ./rules { RuleId }
 import ./runaway { Chain, Rounds, Runaway, is_on_runaway_chain }
 import ./search { Search, Use }
 import ./sets
+import ./short_chains
 
 // A report covers the uses from some first one on, which is usually the search's first.
 pub data Episode {
@@ -119,13 +120,17 @@ pub fn find(search: Search, rounds: Rounds, first: UseId = 0) -> List<Episode> {
   claim are_counted(result, search, first)
 
   searched = Finders.of(search, rounds)
-  owners = owners_of(search, searched.feeds(rounds, proof_only(search)))
+  feeds = searched.feeds(rounds, proof_only(search))
+  owners = owners_of(search, feeds)
   var episodes = List<Episode>()
   for found in longest_runs(searched.runs(rounds), owners, first) {
     episodes.push(Episode { longest: searched.chain(found, rounds, proof_only(search)) })
   }
 
   count_uses(edit episodes, search, owners, first)
+
+  // This saves a long search.
+  proof short_chains_are_owned(episodes, owners, feeds, search, rounds)
   episodes
 }
 

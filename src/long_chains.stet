@@ -15,11 +15,11 @@ import ./sets
 
 // The chains that end with this link and this round. In their first round, they're still `missing`
 // some links of a whole one, and so many looks at the start of `round` are those that they expect.
-data Ending { link: LinkId, round: RoundLooks, missing: u32 }
+data Ending { link: LinkId, missing: u32, round: RoundLooks }
 
 // The ending of a chain that has just begun with this link, and is to have this first round.
 fn Ending.opened(link: LinkId, look: LookId, first_round: RoundLooks) -> Ending {
-  Ending { link, round: first_round[1..] + [look], missing: u32(first_round.size - 1) }
+  Ending { link, missing: u32(first_round.size - 1), round: first_round[1..] + [look] }
 }
 
 // A link has to be as expected in a chain's first round, and after that it has to have grown.
@@ -29,7 +29,7 @@ fn Ending.accepts(self, look: Look, looks: Looks) -> Bool {
 }
 
 fn Ending.then(self, link: LinkId, look: LookId) -> Ending {
-  Ending { link, round: @round[1..] + [look], missing: if @missing > 0 { @missing - 1 } else { 0 } }
+  Ending { link, missing: if @missing > 0 { @missing - 1 } else { 0 }, round: @round[1..] + [look] }
 }
 
 // The chains of the earlier ending can go on for one link, to the later. Each is known by its

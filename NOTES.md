@@ -63,7 +63,6 @@ These add to what SPEC.md and README.md say.
   even after a helper solver has run. The first origin stands until its branch is discarded, except
   that a theory gives way to any other origin. So an expression that comes back after a retreat has
   lost its ancestry, even if it isn't declared again.
-- A theory's steps are uses of a rule such as `theory:arith`.
 - A theory's step that nothing feeds only gives its products to the use that it's directly inside,
   which can be another such step.
 - Two of a theory's steps are the same work if they have the same axiom number, and their bindings,

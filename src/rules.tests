@@ -155,3 +155,15 @@ test "the random quantifiers have made-up names that are shared or not, and used
 
   expect kinds.size == 4
 }
+
+test "a quantifier that's named after a theory is one rule with it" {
+  found = replay("""
+    [mk-app] #1 a
+    [mk-quant] #2 theory:arith 1 #1
+    [inst-discovered] MBQI 0x1 #2 #1
+    [instance] 0x1
+    [inst-discovered] theory-solving 0x2 arith# ; #1
+    [instance] 0x2
+    """)
+  expect found.uses[0].rule == found.uses[1].rule
+}
